@@ -1,0 +1,151 @@
+// The cylinders and the bookings, as the logbook leaves them. None of this is saved. It's worked
+// out afresh, so that an entry can be added late, corrected or deleted.
+import ./days { Day }
+import ./logbook { Entry, Logbook }
+
+// A cylinder holds one of these, so it's always exactly one of full, connected or empty. Only an
+// empty one has an end date, so only an empty one can be measured.
+pub type Cylinder = full(arrived: Day) | connected(since: Day) | empty(since: Day, until: Day)
+
+// A booking and the delivery that answered it.
+pub data Refill { booked: Day, delivered: Day } where booked <= delivered
+
+// The day of the latest booking or delivery. If the family didn't log it, then `is_logged` is false
+// and `day` is the latest that it could have been.
+pub data Latest { day: Day, is_logged: Bool }
+
+pub type Kitchen {
+  pub readonly cylinders: List<Cylinder> = [],
+  pub readonly empty_count: Size = 0,
+  pub readonly open_booking: Day? = none,
+  pub readonly refills: List<Refill> = [],
+  pub readonly last_booking: Latest? = none,
+  pub readonly last_delivery: Latest? = none,
+}
+  // Cylinders are used in the order that they came: first the empty ones, then at most one that's
+  // connected, and then the full ones.
+  claim @empty_count <= @cylinders.size
+  claim every i, cylinder in @cylinders {
+    match cylinder {
+      :empty(_, _) => i < @empty_count
+      :connected(_) => i == @empty_count
+      :full(_) => i >= @empty_count
+    }
+  }
+
+pub fn replay(log: Logbook) -> Kitchen {
+  // The cylinders that have been used are just those that the changeovers and flame-outs describe.
+  claim result.connected_since() == in_use_since(log.entries)
+  claim every cylinder in result.cylinders { is_borne_out(cylinder, log.entries) }
+  claim result.used_count() == log.entries.count(entry => entry.event is :changed)
+
+  // No booking or delivery is overlooked when the waiting period is counted.
+  claim every entry in log.entries { result.remembers(entry) }
+
+  var kitchen = Kitchen {}
+  for at, entry in log.entries {
+    invariant kitchen.connected_since() == in_use_since(log.entries[..at])
+    invariant every cylinder in kitchen.cylinders { is_borne_out(cylinder, log.entries[..at]) }
+    invariant kitchen.used_count() == log.entries[..at].count(it => it.event is :changed)
+    invariant every earlier in log.entries[..at] { kitchen.remembers(earlier) }
+
+    kitchen.apply(entry)
+  }
+
+  kitchen
+}
+
+// The day of the last changeover, unless the gas has run out since.
+pub spec fn in_use_since(entries: [Entry]) -> Day? {
+  last = entries.last() else return none
+  match last.event {
+    :changed => last.day
+    :ran_out => none
+    :booked | :delivered => in_use_since(entries[..entries.size - 1])
+  }
+}
+
+// A cylinder is empty only if the family logged both its start and, on a later day, its end.
+pub spec fn is_borne_out(cylinder: Cylinder, entries: [Entry]) -> Bool {
+  match cylinder {
+    :full(_) => true
+    :connected(since) => any entry in entries { entry.event is :changed and entry.day == since }
+    :empty(since, until) => since < until
+      and (any entry in entries { entry.event is :changed and entry.day == since })
+      and (any entry in entries { entry.event is :changed | :ran_out and entry.day == until })
+  }
+}
+
+pub spec fn Kitchen.used_count(self) -> Int {
+  @empty_count + if @connected_since() is none { 0 } else { 1 }
+}
+
+pub spec fn Kitchen.remembers(self, entry: Entry) -> Bool {
+  match entry.event {
+    :booked => @last_booking is some(latest) and entry.day <= latest.day
+    :delivered => @last_delivery is some(latest) and entry.day <= latest.day
+    :changed | :ran_out => true
+  }
+}
+
+pub fn Kitchen.connected_since(self) -> Day? {
+  if @cylinders.get(@empty_count) is some(:connected(since)) { since } else { none }
+}
+
+pub fn Kitchen.full_count(self) -> Size { @cylinders.count(cylinder => cylinder is :full(_)) }
+
+fn Kitchen.apply(edit self, entry: Entry) {
+  match entry.event {
+    :booked => @book(entry.day)
+    :delivered => @receive(entry.day)
+    :ran_out => @empty_the_connected(entry.day)
+    :changed => {
+      @empty_the_connected(entry.day)
+      @connect_the_next(entry.day)
+    }
+  }
+}
+
+// A new booking replaces one that's still open, which the dealer must have dropped.
+fn Kitchen.book(edit self, day: Day) {
+  if @last_booking == (Latest { day, is_logged: false }) and @was_delivery_logged_on(day) {
+    // Today's delivery had no booking, so this is it: the dealer came the same day.
+    @refills.push(Refill { booked: day, delivered: day })
+  } else {
+    @open_booking = day
+  }
+
+  @last_booking = Latest { day, is_logged: true }
+}
+
+fn Kitchen.was_delivery_logged_on(self, day: Day) -> Bool {
+  @last_delivery == Latest { day, is_logged: true }
+}
+
+fn Kitchen.receive(edit self, day: Day) {
+  if @open_booking is some(booked) { @refills.push(Refill { booked, delivered: day }) }
+  @add_full_cylinder(Latest { day, is_logged: true })
+}
+
+fn Kitchen.add_full_cylinder(edit self, delivery: Latest) {
+  if @open_booking is none {
+    @last_booking = Latest { day: delivery.day, is_logged: false }
+  }
+
+  @open_booking = none
+  @last_delivery = delivery
+  @cylinders.push(:full(delivery.day))
+}
+
+fn Kitchen.empty_the_connected(edit self, day: Day) {
+  since = @connected_since() else return
+  @cylinders[@empty_count] = :empty(since, day)
+  @empty_count += 1
+}
+
+// Changeover dates alone are enough. If no full cylinder is known of, one came without being
+// logged.
+fn Kitchen.connect_the_next(edit self, day: Day) {
+  if @empty_count == @cylinders.size { @add_full_cylinder(Latest { day, is_logged: false }) }
+  @cylinders[@empty_count] = :connected(day)
+}

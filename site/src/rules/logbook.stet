@@ -1,0 +1,45 @@
+// What the family has written down about its cylinders, in order of date.
+import json { Json }
+import ./days { Day }
+
+// Things that happen on the same day are taken in this order, however they were logged.
+pub type Event = ran_out | delivered | changed | booked
+
+pub data Entry { day: Day, event: Event, note: Text = "" }
+
+pub fn Entry.is_before(self, other: Entry) -> Bool {
+  @day < other.day or (@day == other.day and Int(@event) < Int(other.event))
+}
+
+pub fn Entry.is_same_as(self, other: Entry) -> Bool { @day == other.day and @event == other.event }
+
+// The order is strict, so a button that's pressed twice can't log a changeover twice.
+pub type Logbook { pub readonly entries: List<Entry> = [] }
+  // allow(slow-guard): a household logs about 40 entries a year.
+  claim every later in 0..@entries.size {
+    every earlier in 0..later { @entries[earlier].is_before(@entries[later]) }
+  }
+
+pub Logbook is Json
+
+pub fn Logbook.new() -> Logbook { Logbook {} }
+
+pub fn Logbook.has(self, entry: Entry) -> Bool { @entries.any(it => it.is_same_as(entry)) }
+
+// Returns false, and changes nothing, if that event is already logged for that day.
+pub fn Logbook.add(edit self, entry: Entry) -> ignorable Bool {
+  claim result == not old @has(entry)
+  claim if result { is_permutation(@entries, old @entries + [entry]) }
+  claim if not result { identical(self, old self) }
+
+  if @has(entry) { return false }
+  place = @entries.find_where(it => entry.is_before(it)) else @entries.size
+  @entries.insert(place, entry)
+  true
+}
+
+pub fn Logbook.remove(edit self, entry: Entry) {
+  claim @entries == old @entries.filter(it => not it.is_same_as(entry))
+
+  @entries.retain(it => not it.is_same_as(entry))
+}
