@@ -1,0 +1,104 @@
+import ./fixtures { day, entry, log_of, spell }
+import ./kitchen
+import ./logbook { Logbook }
+import ./measure
+import ./spells { Spell }
+
+// Learns from a run of cylinders, each given as its ordinary, busy and away days. One more cylinder
+// is left connected.
+fn learned_from(cylinders: [(Int, Int, Int)]) -> Usage {
+  var log = log_of([(:changed, 0)]), diary_spells = List<Spell>(), at = 0
+  for (ordinary, busy, away) in cylinders {
+    if busy > 0 { diary_spells.push(spell(:guests, at, at + busy - 1)) }
+    if away > 0 {
+      diary_spells.push(spell(:away, at + busy, at + busy + away - 1))
+    }
+
+    at += ordinary + busy + away
+    log.add(entry(:changed, at))
+  }
+
+  learn(measure.measure(kitchen.replay(log), diary_spells), 40)
+}
+
+fn plain(lives: [Int]) -> Usage { learned_from(lives.map(life => (life, 0, 0))) }
+
+test "until a cylinder is finished, the family's guess stands" {
+  usage = plain([])
+  expect usage.capacity == Capacity { low: 3000, typical: 4000, high: 5000 }
+  expect usage.cylinders_used == 0 and not usage.is_busy_cost_learned
+}
+
+test "the range narrows as cylinders agree" {
+  expect plain([30]).capacity == Capacity { low: 2550, typical: 3000, high: 3450 }
+  expect plain([30, 30]).capacity == Capacity { low: 2760, typical: 3000, high: 3240 }
+  expect plain([30, 28, 32]).capacity == Capacity { low: 2680, typical: 3000, high: 3320 }
+}
+
+test "days away don't make a cylinder look longer" {
+  expect learned_from([(30, 0, 20)]).capacity.typical == 3000
+}
+
+test "the cost of a busy day is learned from cylinders that differ in them" {
+  // A busy day really costs two ordinary ones. The spread is 200, and the guess of 150 weighs 8.
+  usage = learned_from([(40, 0, 0), (20, 10, 0), (0, 20, 0)])
+  expect usage.busy_cost == (200 * 200 + 8 * 150) / 208 and usage.is_busy_cost_learned
+  expect usage.verdicts == [:usual, :usual, :usual]
+}
+
+test "cylinders with equal numbers of busy days say nothing of their cost" {
+  usage = learned_from([(30, 4, 0), (26, 4, 0)])
+  expect usage.busy_cost == 150 and not usage.is_busy_cost_learned
+}
+
+test "a busy day never costs less than an ordinary one" {
+  expect learned_from([(30, 0, 0), (30, 10, 0)]).busy_cost == 100
+}
+
+test "a short-lived cylinder is pointed out, and left out of the estimate" {
+  usage = plain([30, 23, 30, 24, 30])
+  expect usage.verdicts == [:usual, :short, :usual, :usual, :usual]
+  expect usage.capacity.typical == 2850 and usage.cylinders_used == 4
+}
+
+test "a short-lived cylinder doesn't distort the cost of a busy day" {
+  usage = learned_from([(40, 0, 0), (15, 0, 0), (20, 10, 0), (0, 20, 0)])
+  expect usage.verdicts == [:usual, :short, :usual, :usual] and usage.busy_cost == 198
+}
+
+test "a cylinder that fed a wedding isn't short-lived" {
+  expect learned_from([(40, 0, 0), (41, 0, 0), (4, 12, 0)]).verdicts == [:usual, :usual, :usual]
+}
+
+test "if the last cylinder was short-lived, the range allows for another" {
+  expect plain([30, 30, 18]).capacity == Capacity { low: 1800, typical: 3000, high: 3240 }
+}
+
+test "a changeover that was never logged doesn't stretch the forecast" {
+  usage = plain([30, 61, 30, 30])
+  expect usage.verdicts[1] is :long and usage.capacity.high == 3120
+}
+
+test "two cylinders are too few to call either odd" {
+  expect plain([30, 10]).verdicts == [:usual, :usual]
+}
+
+test "a cylinder that was never lit teaches nothing" {
+  usage = learned_from([(0, 0, 9)])
+  expect usage.verdicts == [:never_lit] and usage.capacity.typical == 4000
+}
+
+test "only the last eight cylinders count" {
+  usage = plain([35] + List.filled(8, 30))
+  expect usage.verdicts[..2] == [:too_old, :usual] and usage.capacity.typical == 3000
+}
+
+type FewDays = Int where 0 <= it <= 60
+
+test "any history gives a range that's drawn from the cylinders that are called usual" (
+  cylinders: List<(FewDays, FewDays, FewDays)>,
+) {
+  usage = learned_from(cylinders.map(((a, b, c)) => (Int(a), Int(b), Int(c))))
+  expect usage.cylinders_used == usage.verdicts.count(verdict => verdict is :usual)
+  if usage.verdicts.any(verdict => verdict is :short | :long) { expect usage.cylinders_used > 0 }
+}
