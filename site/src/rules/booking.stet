@@ -1,0 +1,81 @@
+// Chooses the day to book a refill, and finds any days that would be left without gas.
+import ./days { Day }
+import ./dealer { Delays }
+import ./spells { Spell }
+
+pub type Reason = in_good_time | before_a_trip | waiting_period | running_late
+
+pub data Advice { book_on: Int, reason: Reason }
+
+// `needed_by` is the first day on which the house may have no gas, and `opens` is the first on
+// which the dealer takes a booking.
+pub fn advise(
+  needed_by: Int,
+  opens: Int,
+  delays: Delays,
+  margin: Size,
+  plans: [Spell],
+  today: Day,
+) -> Advice {
+  claim result.book_on >= opens and result.book_on >= today
+
+  // It's never later than it has to be for the slowest delivery to come with the margin to spare.
+  claim result.book_on + delays.slowest + margin <= needed_by or result.book_on == max(opens, today)
+
+  first = max(opens, today)
+  ideal = needed_by - margin - delays.slowest
+  if ideal < first {
+    return Advice {
+      book_on: first,
+      reason: if opens > today { :waiting_period } else { :running_late },
+    }
+  }
+
+  // Somebody has to be in to take the cylinder.
+  for day in reverse first..=ideal {
+    if not is_away_during(plans, day, day + delays.slowest) {
+      return Advice {
+        book_on: day,
+        reason: if day == ideal { :in_good_time } else { :before_a_trip },
+      }
+    }
+  }
+
+  Advice { book_on: ideal, reason: :in_good_time }
+}
+
+pub fn is_away_during(plans: [Spell], first: Int, last: Int) -> Bool {
+  plans.any(spell => spell.kind is :away and spell.first <= last and first <= spell.last)
+}
+
+// When a refill should come, if the dealer takes the usual time or the longest.
+pub data Arrival { usual: Int, latest: Int, is_overdue: Bool }
+
+// One that's overdue could come at any time, so this counts on no sooner than tomorrow.
+pub fn arrival(booked: Int, delays: Delays, today: Day) -> Arrival {
+  claim result.latest >= booked + delays.slowest and today <= result.usual <= result.latest
+  claim if not result.is_overdue { result.latest == booked + delays.slowest }
+
+  due = booked + delays.slowest
+  if due < today {
+    return Arrival { usual: today + 1, latest: today + 1, is_overdue: true }
+  }
+
+  Arrival { usual: max(today, booked + delays.usual), latest: due, is_overdue: false }
+}
+
+// A stretch with no gas in the house. `cold_days` leaves out any on which the family is away.
+pub data Gap { first: Int, last: Int, cold_days: Size }
+
+pub fn gap(runs_out: Int, arrives: Int, plans: [Spell]) -> Gap? {
+  claim (result is none) == (arrives <= runs_out)
+  claim if result is some(found) {
+    found.first == runs_out
+      and found.last + 1 == arrives
+      and found.cold_days == arrives - runs_out - spells.count_days(plans, runs_out, arrives, :away)
+  }
+
+  if arrives <= runs_out { return none }
+  days = spells.tally(plans, runs_out, arrives)
+  Gap { first: runs_out, last: arrives - 1, cold_days: days.days_at_home() }
+}

@@ -1,0 +1,30 @@
+// Learns how long the dealer takes from a booking to its delivery.
+import ./kitchen { Refill }
+import ./settings { FewDays }
+
+pub const refills_remembered = 6
+
+// A quick delivery or two could be luck, so until there are this many the guess counts as well.
+pub const refills_to_trust = 3
+
+pub data Delays { usual: Int, slowest: Int, refills_used: Size } where 0 <= usual <= slowest
+
+pub fn delay_of(refill: Refill) -> Int { refill.delivered - refill.booked }
+
+pub fn recent(refills: [Refill]) -> [Refill] {
+  refills[max(0, refills.size - refills_remembered)..]
+}
+
+pub fn learn(refills: [Refill], guess: FewDays) -> Delays {
+  claim every i in max(0, refills.size - 6)..refills.size {
+    refills[i].delivered - refills[i].booked <= result.slowest
+  }
+
+  delays = recent(refills).map(delay_of)
+  slowest = delays.max() else return Delays { usual: guess, slowest: guess, refills_used: 0 }
+  Delays {
+    usual: delays.sorted()[delays.size / 2],
+    slowest: if delays.size < refills_to_trust { max(slowest, guess) } else { slowest },
+    refills_used: delays.size,
+  }
+}

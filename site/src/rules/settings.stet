@@ -1,0 +1,28 @@
+// What the family tells the diary about its dealer and its kitchen.
+import json { Json }
+import ./usage { GuessedLife }
+
+pub type WaitingDays = Int where 0 <= it <= 120, "Give a number of days from 0 to 120."
+pub type FewDays = Int where 0 <= it <= 30, "Give a number of days from 0 to 30."
+
+// Dealers differ over which day the waiting period starts from.
+pub type WaitingFrom = booking | delivery
+
+pub table CylinderSize | label: Str | grams: Int {
+  kg_5                 | "5 kg"     | 5_000
+  kg_10                | "10 kg"    | 10_000
+  kg_14_2              | "14.2 kg"  | 14_200
+  kg_19                | "19 kg"    | 19_000
+}
+
+pub data Settings {
+  waiting_days: WaitingDays = 21,
+  waiting_from: WaitingFrom = :delivery,
+  // How long before the gas could run out the refill should be in the house.
+  margin_days: FewDays = 2,
+  guessed_life: GuessedLife = 35,
+  guessed_delay: FewDays = 4,
+  size: CylinderSize = :kg_14_2,
+}
+
+pub Settings is Json
