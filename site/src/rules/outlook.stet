@@ -1,0 +1,118 @@
+// Puts the rules together: everything that the page says is worked out here, from the diary and
+// today's date.
+import ./booking { Advice, Arrival, Gap }
+import ./days { Day }
+import ./dealer { Delays }
+import ./diary { Diary }
+import ./forecast { Range, Supply }
+import ./kitchen { Kitchen, Latest }
+import ./measure { Measurement }
+import ./settings { Settings }
+import ./logbook { Entry }
+import ./usage { Usage }
+
+pub type NextStep = book(Advice) | await_refill(booked: Day)
+
+// The dealer takes no booking before the day that it `opens`.
+pub data WaitingPeriod { from: Latest, opens: Int }
+
+pub data Outlook {
+  kitchen: Kitchen,
+  measurements: List<Measurement>,
+  usage: Usage,
+  delays: Delays,
+  gas_in_connected: Supply,
+  // When the connected cylinder will run out, and when it and all the spares will have.
+  flame: Range,
+  all_gas: Range,
+  waiting: WaitingPeriod?,
+  step: NextStep,
+  arrival: Arrival,
+  // The first is for early gas and a slow dealer, and the second for the usual of each.
+  worst_gap: Gap?,
+  likely_gap: Gap?,
+}
+
+pub fn outlook(diary: Diary, today: Day) -> Outlook {
+  // The booking date keeps the family's waiting period after every booking or delivery that they
+  // logged, whichever it's counted from.
+  claim if result.step is :book(advice) {
+    advice.book_on >= today and every entry in diary.log.entries {
+      if starts_the_wait(entry, diary.settings) {
+        advice.book_on >= entry.day + diary.settings.waiting_days
+      }
+    }
+  }
+
+  // No day between the earliest end of the gas and the slowest delivery goes without a warning.
+  claim every day in result.all_gas.earliest..ordered_on(result.step) + result.delays.slowest {
+    result.worst_gap is some(gap) and gap.first <= day <= gap.last
+  }
+
+  // The advice never causes a gap. If there's one, the dealer would have taken no earlier booking.
+  claim if result.step is :book(advice) and result.worst_gap is not none {
+    advice.book_on == today or advice.book_on == result.waiting?.opens
+  }
+
+  // A cylinder counts only once the family has logged its end, so the one in use never does.
+  claim every measured in result.measurements {
+    kitchen.is_borne_out(:empty(measured.since, measured.until), diary.log.entries)
+  }
+
+  claim result.usage == usage.learn(result.measurements, diary.settings.guessed_life)
+
+  home = kitchen.replay(diary.log)
+  measurements = measure.measure(home, diary.spells)
+  learned = usage.learn(measurements, diary.settings.guessed_life)
+  delays = dealer.learn(home.refills, diary.settings.guessed_delay)
+
+  gas_in_connected = forecast.left_in_connected(home, diary.spells, learned, today)
+  gas_in_house = gas_in_connected.with_spares(home.full_count(), learned.capacity)
+  all_gas = forecast.range(gas_in_house, diary.spells, learned.busy_cost, today)
+
+  waiting = waiting_period(home, diary.settings)
+  opens = waiting?.opens else today
+  margin = diary.settings.margin_days
+  step: NextStep = match home.open_booking {
+    some(booked) => :await_refill(booked)
+    none => :book(booking.advise(all_gas.earliest, opens, delays, margin, diary.spells, today))
+  }
+
+  arrival = booking.arrival(ordered_on(step), delays, today)
+
+  Outlook {
+    kitchen: home,
+    measurements,
+    usage: learned,
+    delays,
+    gas_in_connected,
+    flame: forecast.range(gas_in_connected, diary.spells, learned.busy_cost, today),
+    all_gas,
+    waiting,
+    step,
+    arrival,
+    worst_gap: booking.gap(all_gas.earliest, arrival.latest, diary.spells),
+    likely_gap: booking.gap(all_gas.likely, arrival.usual, diary.spells),
+  }
+}
+
+pub fn ordered_on(step: NextStep) -> Int {
+  match step {
+    :book(advice) => advice.book_on
+    :await_refill(booked) => booked
+  }
+}
+
+fn waiting_period(home: Kitchen, chosen: Settings) -> WaitingPeriod? {
+  from = try match chosen.waiting_from {
+    :booking => home.last_booking
+    :delivery => home.last_delivery
+  }
+
+  WaitingPeriod { from, opens: from.day + chosen.waiting_days }
+}
+
+spec fn starts_the_wait(entry: Entry, chosen: Settings) -> Bool {
+  (entry.event is :booked and chosen.waiting_from is :booking)
+    or (entry.event is :delivered and chosen.waiting_from is :delivery)
+}

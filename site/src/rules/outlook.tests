@@ -1,0 +1,86 @@
+import ./fixtures { day, log_of, spell }
+import ./logbook { Event }
+import ./spells { Spell, SpellKind }
+
+// Three cylinders have each lasted 30 days, so the range is 28.8 to 31.2. The fourth was connected
+// on day 0. The dealer has taken 2, 5 and 3 days.
+const history: List<(Event, Int)> = [
+  (:changed, -90),
+  (:booked, -63),
+  (:delivered, -61),
+  (:changed, -60),
+  (:booked, -37),
+  (:delivered, -32),
+  (:changed, -30),
+  (:booked, -5),
+  (:delivered, -2),
+  (:changed, 0),
+]
+
+fn outlook_on(
+  today: Int,
+  more: List<(Event, Int)> = [],
+  chosen: Settings = Settings {},
+) -> Outlook {
+  outlook(Diary { settings: chosen, log: log_of(history + more), spells: [] }, day(today))
+}
+
+test "the booking date is the earliest flame-out, less the slowest delivery and the margin" {
+  found = outlook_on(10)
+  expect (found.flame.earliest, found.flame.likely, found.flame.latest)
+    == (day(28), day(30), day(31))
+  expect found.step == :book(Advice { book_on: day(21), reason: :in_good_time })
+  expect found.worst_gap is none and found.likely_gap is none
+}
+
+test "a long waiting period puts the booking off, and leaves a gap" {
+  found = outlook_on(10, chosen: Settings { waiting_days: 30 })
+  expect found.step == :book(Advice { book_on: day(28), reason: :waiting_period })
+  expect found.worst_gap == Gap { first: day(28), last: day(32), cold_days: 5 }
+  expect found.likely_gap == Gap { first: day(30), last: day(30), cold_days: 1 }
+}
+
+test "the waiting period can be counted from the booking" {
+  found = outlook_on(10, chosen: Settings { waiting_days: 30, waiting_from: :booking })
+  expect ordered_on(found.step) == day(25)
+}
+
+test "a spare puts the booking off by a cylinder, but not the flame-out" {
+  found = outlook_on(10, more: [(:delivered, 9)])
+  expect (found.flame.earliest, found.all_gas.earliest) == (day(28), day(57))
+  expect ordered_on(found.step) == day(50)
+}
+
+test "a booking that was made too late shows its gap too" {
+  found = outlook_on(26, more: [(:booked, 26)])
+  expect found.step == :await_refill(day(26))
+  expect found.worst_gap == Gap { first: day(28), last: day(30), cold_days: 3 }
+  expect found.likely_gap is none
+}
+
+test "with no gas in the house, the gap starts today" {
+  found = outlook_on(29, more: [(:ran_out, 29)])
+  expect found.worst_gap == Gap { first: day(29), last: day(33), cold_days: 5 }
+}
+
+test "however long the connected cylinder burns, it teaches nothing" {
+  expect outlook_on(each(0, 1, 29, 45, 900)).usage == outlook_on(10).usage
+  expect outlook_on(45).measurements.size == 3
+}
+
+type Offset = Int where -60 <= it <= 60
+type Length = Int where 0 <= it <= 40
+
+test "any diary has an outlook, even one that runs past today" (
+  events: List<(Event, Offset)>,
+  planned: List<(SpellKind, Offset, Length)>,
+  chosen: Settings,
+) {
+  log = log_of(events.map(((event, offset)) => (event, Int(offset))))
+  plans = planned.map(((kind, first, length)) => spell(kind, first, first + length))
+  found = outlook(Diary { settings: chosen, log, spells: plans }, day(0))
+  expect found.flame.earliest <= found.all_gas.earliest
+  if found.likely_gap is some(likely) {
+    expect found.worst_gap is some(worst) and worst.cold_days >= likely.cold_days > 0
+  }
+}
