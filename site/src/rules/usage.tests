@@ -1,6 +1,5 @@
 import ./fixtures { day, entry, log_of, spell }
 import ./kitchen
-import ./logbook { Logbook }
 import ./measure
 import ./spells { Spell }
 

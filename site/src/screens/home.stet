@@ -1,0 +1,11 @@
+// The screen that answers the two questions: when will the gas run out, and when should we book?
+import ../parts/flame_card { FlameCard }
+import ../rules/diary { Diary }
+import ../rules/outlook { Outlook }
+
+pub view Home(book: Diary, ahead: Outlook) {
+  <h1 class="sr-only">"Today"</h1>
+  <div class="answers">
+    <FlameCard ahead={ahead} size={book.settings.size}/>
+  </div>
+}

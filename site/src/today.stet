@@ -1,0 +1,18 @@
+// Today's date where the reader is. It moves on at midnight in a tab that's left open.
+import locale
+import ./rules/days { Day }
+
+pub var day: Day = read_clock()
+
+task follow_the_clock {
+  loop {
+    await sleep(1m)
+    @day = read_clock()
+  }
+}
+
+// A device whose clock was never set still gets a page.
+fn read_clock() -> Day {
+  date = locale.local_date(Clock.now()) else return days.first_day
+  date.day_number().clamp(days.first_day, days.last_day)
+}

@@ -1,0 +1,43 @@
+// How dates and amounts are written. The day comes before the month, as it does in India.
+import time
+import ./rules/days
+
+pub const weekdays: [Str; 7] = ["Mon", "Tue", "Wed", "Thu", "Fri", "Sat", "Sun"]
+
+// "9 Mar", with the year too if it's far enough from today to be in doubt.
+pub fn date(day: Int, today: Int) -> Text {
+  shown = days.to_date(day)
+  month = time.month_names[shown.month - 1].first_bytes(3)
+  if (day - today).abs() < 180 { "{shown.day} {month}" } else { "{shown.day} {month} {shown.year}" }
+}
+
+// "Tue 9 Mar"
+pub fn weekday_date(day: Int, today: Int) -> Text {
+  "{weekdays[days.to_date(day).weekday() - 1]} {date(day, today)}"
+}
+
+// "9 Mar – 2 Apr", or one date if they're the same.
+pub fn dates(first: Int, last: Int, today: Int) -> Text {
+  if first == last { date(first, today) } else { "{date(first, today)} – {date(last, today)}" }
+}
+
+pub fn day_count(count: Int) -> Text { count.with_noun("day", "days") }
+
+pub fn relative(day: Int, today: Int) -> Text {
+  match day - today {
+    0 => "today"
+    1 => "tomorrow"
+    -1 => "yesterday"
+    else => if day > today { "in {day - today} days" } else { "{today - day} days ago" }
+  }
+}
+
+pub fn kilograms(grams: Int) -> Text { "{(F64(grams) / 1000.0).to_fixed(1)} kg" }
+
+const monday = 20_878
+
+expect weekday_date(monday + 8, monday) == "Tue 9 Mar"
+expect dates(monday - 200, monday - 1, monday) == "13 Aug 2026 – 28 Feb"
+
+expect [-2, -1, 0, 1, 2].map(offset => relative(monday + offset, monday)).join(", ")
+  == "2 days ago, yesterday, today, tomorrow, in 2 days"
