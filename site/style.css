@@ -38,3 +38,10 @@ body { background: var(--paper) }
 
 .field-pair { display: grid; grid-template-columns: 1fr 1fr; gap: 0.4rem 0.75rem; align-items: end }
 .field-pair > small { grid-column: 1 / -1 }
+
+.panel {
+  padding: clamp(1.1rem, 2.5vw, 1.6rem);
+  border: 1px solid var(--border);
+  border-radius: 18px;
+  background: var(--card);
+}

@@ -17,3 +17,18 @@ pub fn log_of(events: [(Event, Int)]) -> Logbook {
   for (event, offset) in events { log.add(entry(event, offset)) }
   log
 }
+
+// Three cylinders have each lasted 30 days, so the range is 28.8 to 31.2. The fourth was connected
+// on day 0. The dealer has taken 2, 5 and 3 days.
+pub const history: List<(Event, Int)> = [
+  (:changed, -90),
+  (:booked, -63),
+  (:delivered, -61),
+  (:changed, -60),
+  (:booked, -37),
+  (:delivered, -32),
+  (:changed, -30),
+  (:booked, -5),
+  (:delivered, -2),
+  (:changed, 0),
+]

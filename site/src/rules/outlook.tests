@@ -1,21 +1,6 @@
-import ./fixtures { day, log_of, spell }
+import ./fixtures { day, history, log_of, spell }
 import ./logbook { Event }
 import ./spells { Spell, SpellKind }
-
-// Three cylinders have each lasted 30 days, so the range is 28.8 to 31.2. The fourth was connected
-// on day 0. The dealer has taken 2, 5 and 3 days.
-const history: List<(Event, Int)> = [
-  (:changed, -90),
-  (:booked, -63),
-  (:delivered, -61),
-  (:changed, -60),
-  (:booked, -37),
-  (:delivered, -32),
-  (:changed, -30),
-  (:booked, -5),
-  (:delivered, -2),
-  (:changed, 0),
-]
 
 fn outlook_on(
   today: Int,

@@ -1,4 +1,5 @@
 // The screen that answers the two questions: when will the gas run out, and when should we book?
+import ../parts/booking_card { BookingCard, GapWarning }
 import ../parts/flame_card { FlameCard }
 import ../rules/diary { Diary }
 import ../rules/outlook { Outlook }
@@ -7,5 +8,7 @@ pub view Home(book: Diary, ahead: Outlook) {
   <h1 class="sr-only">"Today"</h1>
   <div class="answers">
     <FlameCard ahead={ahead} size={book.settings.size}/>
+    <BookingCard book={book} ahead={ahead}/>
   </div>
+  <GapWarning ahead={ahead}/>
 }

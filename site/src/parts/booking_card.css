@@ -1,0 +1,26 @@
+.booking-card { display: flex; flex-direction: column; justify-content: center }
+.headline { font-size: clamp(1.5rem, 3vw, 2.3rem) }
+.urgent { color: var(--gap) }
+
+.reasons {
+  display: grid;
+  gap: 0.45rem;
+  margin: 0.9rem 0 0;
+  padding: 0.9rem 0 0;
+  border-top: 1px solid var(--border);
+  font-size: 0.9rem;
+  color: var(--muted-foreground);
+}
+
+.reasons li, .gap-warning { display: flex; gap: 0.6rem; margin: 0 }
+.reasons :global(svg), .gap-warning > :global(svg) { flex: none; margin-top: 0.15em }
+
+.gap-warning {
+  padding: 1rem 1.25rem;
+  border: 1px solid color-mix(in srgb, var(--gap) 45%, transparent);
+  border-radius: 14px;
+  background: color-mix(in srgb, var(--gap) 10%, var(--card));
+}
+
+.gap-warning strong, .gap-warning > :global(svg) { color: var(--gap) }
+.gap-warning p { margin: 0.15rem 0 0 }

@@ -1,0 +1,127 @@
+// When to book or when to expect the refill, why, and any days that may be left without gas.
+import icons { Icon }
+import ../rules/booking { Advice, Gap }
+import ../rules/dealer
+import ../rules/diary { Diary }
+import ../rules/outlook { Outlook, WaitingPeriod }
+import ../rules/settings { Settings }
+import ../today
+import ../words
+
+pub view BookingCard(book: Diary, ahead: Outlook) {
+  <section class="booking-card panel" aria-label="The next refill">
+    match ahead.step {
+      :book(advice) => <WhenToBook advice={advice}/>
+      :await_refill(booked) => <WhenToExpect booked={booked} ahead={ahead}/>
+    }
+    <ul class="reasons">
+      <li><Icon name={icons.flame}/><span>{about_the_gas(ahead)}</span></li>
+      <li><Icon name={icons.truck}/><span>{about_the_dealer(ahead)}</span></li>
+      if ahead.step is :book(_)
+          and ahead.waiting is some(waiting)
+          and book.settings.waiting_days > 0 {
+        <li><Icon name={icons.hourglass}/><span>{about_the_wait(waiting, book.settings)}</span></li>
+      }
+      if may_miss_the_refill(book, ahead) {
+        <li>
+          <Icon name={icons.luggage}/>
+          <span>"You may be away when it comes, so ask a neighbour to take it."</span>
+        </li>
+      }
+    </ul>
+  </section>
+}
+
+view WhenToBook(advice: Advice) {
+  is_today = advice.book_on == today.day
+
+  <h2 class="eyebrow">"Book the next refill"</h2>
+  <p class="headline" class.urgent={is_today}>
+    if is_today { "Today" } else { {words.weekday_date(advice.book_on, today.day)} }
+  </p>
+  <p class="detail">
+    if not is_today { "That's {words.relative(advice.book_on, today.day)}. " }
+    match advice.reason {
+      :in_good_time => "It leaves time for a slow delivery."
+      :before_a_trip => "It's early, so that the refill comes before your trip."
+      :waiting_period => "Sooner would be safer, but the waiting period rules it out."
+      :running_late => "Don't put it off."
+    }
+  </p>
+}
+
+view WhenToExpect(booked: Int, ahead: Outlook) {
+  arrival = ahead.arrival
+
+  <h2 class="eyebrow">"Your refill is due"</h2>
+  <p class="headline" class.urgent={arrival.is_overdue}>
+    if arrival.is_overdue {
+      "Overdue"
+    } else {
+      {words.dates(arrival.usual, arrival.latest, today.day)}
+    }
+  </p>
+  <p class="detail">
+    "You booked {words.relative(booked, today.day)}."
+    if arrival.is_overdue { " Ring the dealer, or log the delivery if it has come." }
+  </p>
+}
+
+fn about_the_gas(ahead: Outlook) -> Text {
+  spares = ahead.kitchen.full_count()
+  if spares == 0 and ahead.kitchen.connected_since() is none { return "You have no gas." }
+
+  first_day = words.date(ahead.all_gas.earliest, today.day)
+  if spares == 0 {
+    return "With no spare, you could be out as early as {first_day}."
+  }
+
+  "With {spares.with_noun("spare", "spares")}, you could be out as early as {first_day}."
+}
+
+fn about_the_dealer(ahead: Outlook) -> Text {
+  slowest = words.day_count(ahead.delays.slowest)
+  if ahead.delays.refills_used < dealer.refills_to_trust {
+    return "Until the dealer is better known, this allows {slowest} for delivery."
+  }
+
+  "The dealer usually takes {words.day_count(ahead.delays.usual)}, and has taken {slowest}."
+}
+
+fn about_the_wait(waiting: WaitingPeriod, chosen: Settings) -> Text {
+  verb = if waiting.opens > today.day { "opens" } else { "opened" }
+  start = "Booking {verb} on {words.date(waiting.opens, today.day)}, {words.day_count(chosen.waiting_days)} after"
+  from = words.date(waiting.from.day, today.day)
+  if waiting.from.is_logged { return "{start} your {chosen.waiting_from.name} on {from}." }
+  "{start} {from}. Log your last {chosen.waiting_from.name}, and it may be sooner."
+}
+
+fn may_miss_the_refill(book: Diary, ahead: Outlook) -> Bool {
+  first = max(today.day, outlook.ordered_on(ahead.step))
+  booking.is_away_during(book.spells, first, ahead.arrival.latest)
+}
+
+pub view GapWarning(ahead: Outlook) {
+  worst = ahead.worst_gap else return
+
+  <div class="gap-warning" role="status">
+    <Icon name={icons.triangle_alert}/>
+    <div>
+      <strong>"You could be without gas for {describe(worst)}."</strong>
+      <p>
+        if ahead.likely_gap is some(likely) {
+          "Even if things go as usual, expect {describe(likely)}. "
+          "Cook sparingly, and line up another way to cook."
+        } else {
+          "That's if the gas ends early and the dealer is slow. "
+          "If things go as usual, the refill will be in time."
+        }
+        if ahead.arrival.is_overdue { " The gap grows each day that the refill doesn't come." }
+      </p>
+    </div>
+  </div>
+}
+
+fn describe(gap: Gap) -> Text {
+  "{words.day_count(gap.cold_days)} ({words.dates(gap.first, gap.last, today.day)})"
+}

@@ -1,0 +1,28 @@
+// Opens the page with a diary already saved. Today is day 0 of the fixtures.
+import json
+import test_tabs { BrowserTab, css, open_tab }
+import ./rules/diary { Diary }
+import ./rules/fixtures { history, log_of }
+import ./rules/logbook { Event }
+import ./rules/settings { Settings }
+import ./rules/spells { Spell }
+
+// The fixtures' history, with its last changeover `age` days ago, and then `more`.
+pub fn household(
+  age: Int,
+  more: List<(Event, Int)> = [],
+  plans: List<Spell> = [],
+  chosen: Settings = Settings {},
+) -> Diary {
+  earlier = history.map(((event, offset)) => (event, offset - age))
+  Diary { settings: chosen, log: log_of(earlier + more), spells: plans }
+}
+
+pub fn open_with(book: Diary, address: Str = "/") -> BrowserTab {
+  tab = open_tab(address)
+  tab.store(:unsent, "gas-diary", json.fill(`{"diary": ?}`, book))
+  tab
+}
+
+// The texts of the elements that match, with a bar between them.
+pub fn text_of(tab: BrowserTab, selector: Str) -> Text { tab.texts(css(selector)).join(" | ") }
