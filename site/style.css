@@ -45,3 +45,22 @@ body { background: var(--paper) }
   border-radius: 18px;
   background: var(--card);
 }
+
+.tone-gas { --tone: var(--gas) }
+.tone-busy { --tone: var(--busy) }
+.tone-away { --tone: var(--away) }
+.tone-refill { --tone: var(--refill) }
+.tone-gap { --tone: var(--gap) }
+
+.topic-icon {
+  display: inline-grid;
+  flex: none;
+  place-items: center;
+  width: 2.25em;
+  height: 2.25em;
+  border-radius: 50%;
+  color: color-mix(in srgb, var(--tone) 80%, var(--foreground));
+  background: color-mix(in srgb, var(--tone) 16%, transparent);
+}
+
+.editor-title { display: flex; align-items: center; justify-content: start; flex-wrap: nowrap; gap: 0.8rem }

@@ -1,5 +1,7 @@
 // A diary that learns how long a cylinder of cooking gas lasts, and says when to book another.
 import icons { Icon }
+import widgets/toasts
+import ./parts/editor { Editor }
 import ./rules/diary { Diary }
 import ./rules/outlook
 import ./screens/home { Home }
@@ -9,6 +11,7 @@ import ./today
 
 view Page() {
   if store.current is some(book) { <OpenDiary book={book}/> } else { <Welcome/> }
+  <toasts.ToastList/>
 }
 
 view OpenDiary(book: Diary) {
@@ -18,4 +21,5 @@ view OpenDiary(book: Diary) {
     <header><span class="brand"><Icon name={icons.flame}/>"Gas Diary"</span></header>
     <main class="flow"><Home book={book} ahead={@ahead}/></main>
   </div>
+  <Editor book={book}/>
 }

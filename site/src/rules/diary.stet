@@ -1,9 +1,55 @@
-// All that's saved.
+// All that's saved, and the ways in which it can change.
 import json { Json }
-import ./logbook { Logbook }
+import ./days { Day }
+import ./kitchen
+import ./logbook { Entry, Logbook }
 import ./settings { Settings }
 import ./spells { Spell }
 
 pub data Diary { settings: Settings, log: Logbook, spells: List<Spell> }
 
 pub Diary is Json
+
+// Each takes out `before` and puts in `after`, so it can add, correct or delete.
+pub type Change = entry(before: Entry?, after: Entry?) | spell(before: Spell?, after: Spell?)
+
+pub type Refusal = in_the_future | already_logged | nothing_connected
+
+pub fn Change.reversed(self) -> Change {
+  match self {
+    :entry(before, after) => :entry(after, before)
+    :spell(before, after) => :spell(after, before)
+  }
+}
+
+pub fn Diary.apply(edit self, change: Change, today: Day) {
+  claim if fails { identical(self, old self) }
+
+  // An end date that's still to come would make a measurement of a cylinder that's in use.
+  claim if succeeds and change is :entry(_, some(entry)) { entry.day <= today }
+
+  match change {
+    :entry(before, after) => @log = with_entry(@log, before, after, today)
+    :spell(before, after) => @spells = with_spell(@spells, before, after)
+  }
+}
+
+fn with_entry(take log: Logbook, before: Entry?, after: Entry?, today: Day) -> Logbook {
+  if before is some(entry) { log.remove(entry) }
+  entry = after else return log
+  if entry.day > today { fail Refusal.in_the_future }
+  if not log.add(entry) { fail Refusal.already_logged }
+  if entry.event is :ran_out and kitchen.replay(log.up_to(entry)).connected_since() is none {
+    fail Refusal.nothing_connected
+  }
+
+  log
+}
+
+fn with_spell(take all: List<Spell>, before: Spell?, after: Spell?) -> List<Spell> {
+  all.retain(it => it != before)
+  spell = after else return all
+  if all.has(spell) { fail Refusal.already_logged }
+  all.push(spell)
+  all
+}

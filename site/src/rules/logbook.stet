@@ -43,3 +43,8 @@ pub fn Logbook.remove(edit self, entry: Entry) {
 
   @entries.retain(it => not it.is_same_as(entry))
 }
+
+// The logbook as it stood just before `entry`.
+pub fn Logbook.up_to(self, entry: Entry) -> Logbook {
+  Logbook { entries: @entries.filter(it => it.is_before(entry)) }
+}

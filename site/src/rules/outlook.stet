@@ -103,7 +103,7 @@ pub fn ordered_on(step: NextStep) -> Int {
   }
 }
 
-fn waiting_period(home: Kitchen, chosen: Settings) -> WaitingPeriod? {
+pub fn waiting_period(home: Kitchen, chosen: Settings) -> WaitingPeriod? {
   from = try match chosen.waiting_from {
     :booking => home.last_booking
     :delivery => home.last_delivery

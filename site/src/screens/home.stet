@@ -1,8 +1,10 @@
 // The screen that answers the two questions: when will the gas run out, and when should we book?
 import ../parts/booking_card { BookingCard, GapWarning }
 import ../parts/flame_card { FlameCard }
+import ../parts/log_buttons { LogButtons }
 import ../rules/diary { Diary }
 import ../rules/outlook { Outlook }
+import ../today
 
 pub view Home(book: Diary, ahead: Outlook) {
   <h1 class="sr-only">"Today"</h1>
@@ -11,4 +13,5 @@ pub view Home(book: Diary, ahead: Outlook) {
     <BookingCard book={book} ahead={ahead}/>
   </div>
   <GapWarning ahead={ahead}/>
+  <LogButtons day={today.day}/>
 }

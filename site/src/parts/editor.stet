@@ -1,0 +1,123 @@
+// The dialog in which an entry or a spell is added, corrected or deleted.
+import time
+import widgets/dialog
+import ../rules/days { Day }
+import ../rules/diary { Change, Diary, Refusal }
+import ../rules/logbook { Entry }
+import ../rules/spells { Spell }
+import ../store
+import ../today
+import ../words
+import ./fields { DateField, day_in }
+import ./hints
+import ./topics { Topic, TopicIcon }
+
+// What a form starts with. If `is_saved`, it's in the diary already and is being corrected.
+type Draft = entry(Entry, is_saved: Bool) | spell(Spell, is_saved: Bool)
+
+var draft: Draft? = none
+var problem: Text? = none
+
+fn show(next: Draft?) { (@draft, @problem) = (next, none) }
+
+pub fn add(topic: Topic, day: Day) {
+  show(match topic {
+    :event(event) => Draft.entry(Entry { day, event }, false)
+    :spell(kind) => Draft.spell(Spell { kind, first: day, last: day }, false)
+  })
+}
+
+fn submit(change: Change, announcement: Str) {
+  store.make(change, announcement) catch refusal {
+    @problem = explain(refusal)
+    return
+  }
+
+  show(none)
+}
+
+table explain(refusal: Refusal) -> Str {
+  :in_the_future     => "That day hasn't come yet."
+  :already_logged    => "That's in the diary already."
+  :nothing_connected => "No cylinder was connected then, so none could run out."
+}
+
+pub view Editor(book: Diary) {
+  match @draft {
+    some(:entry(entry, is_saved)) => <EntryForm book={book} start={entry} is_saved={is_saved}/>
+    some(:spell(spell, is_saved)) => <SpellForm start={spell} is_saved={is_saved}/>
+    none => {}
+  }
+}
+
+view EntryForm(book: Diary, start: Entry, is_saved: Bool) {
+  var date: time.Date? = days.to_date(start.day)
+  var note = start.note
+  live before: Entry? = if is_saved { start } else { none }
+  live after = day_in(@date).map(day => Entry { day, event: start.event, note: @note.trim() })
+
+  fn save() {
+    entry = @after else return
+    label = topics.label(:event(entry.event))
+    submit(:entry(@before, entry), "Saved: {label}, {words.date(entry.day, today.day)}")
+  }
+
+  <Frame topic={:event(start.event)} on.save={save()}>
+    <DateField label="Date" date={edit @date} latest={today.day}/>
+    if @after is some(entry) and hints.about(entry, @before, book, today.day) is some(hint) {
+      <p class="alert hint">{hint}</p>
+    }
+    <label>"Note (optional)" <input maxlength="120" value={edit @note}/></label>
+  </Frame>
+}
+
+view SpellForm(start: Spell, is_saved: Bool) {
+  var first: time.Date? = days.to_date(start.first)
+  var last: time.Date? = if start.last > start.first { days.to_date(start.last) } else { none }
+  var note = start.note
+
+  fn save() {
+    first_day = day_in(@first) else return
+    last_day = day_in(@last) else first_day
+    if last_day < first_day {
+      @problem = "The last day can't be before the first."
+      return
+    }
+
+    spell = Spell { kind: start.kind, first: first_day, last: last_day, note: @note.trim() }
+    dates = words.dates(first_day, last_day, today.day)
+    submit(
+      :spell(if is_saved { start } else { none }, spell),
+      "Saved: {topics.label(:spell(start.kind))}, {dates}",
+    )
+  }
+
+  <Frame topic={:spell(start.kind)} on.save={save()}>
+    <div class="field-pair">
+      <DateField label="First day" date={edit @first}/>
+      <DateField label="Last day" date={edit @last} is_required={false}/>
+      <small class="muted">
+        "For one day, leave the last blank. Days to come move the forecast too."
+      </small>
+    </div>
+    <label>"Note (optional)" <input maxlength="120" value={edit @note}/></label>
+  </Frame>
+}
+
+// A stray tap outside doesn't close it, since that would lose what was typed.
+view Frame(topic: Topic, children: view(), on.save) {
+  <dialog.AlertDialog role="dialog" aria-label={topics.label(topic)} on.close={show(none)}>
+    <form class="stack" on.submit={on.save()} on.input={@problem = none}>
+      <header class="editor-title">
+        <TopicIcon topic={topic}/>
+        <hgroup><h2>{topics.label(topic)}</h2><p>{topics.meaning(topic)}</p></hgroup>
+      </header>
+      children()
+      if @problem is some(message) { <p class="alert danger" role="alert">{message}</p> }
+      <footer>
+        <button type="button" on.click={show(none)}>"Cancel"</button>
+        <button class="primary">"Save"</button>
+      </footer>
+    </form>
+  </dialog.AlertDialog>
+}

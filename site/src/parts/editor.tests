@@ -1,0 +1,94 @@
+import test_tabs { BrowserTab, css, open_tab, role }
+import ../visits { household, open_with, text_of }
+
+with test_tabs
+
+fn log(tab: BrowserTab, button: Str, date: Str) {
+  tab.click(button)
+  tab.type("Date", date)
+  tab.click("Save")
+}
+
+test "a refill is booked, delivered and connected" {
+  tab = open_with(household(30))
+  log(tab, "Booked", "2027-02-26")
+  expect text_of(tab, ".booking-card .headline") == "1 Mar – 3 Mar"
+  log(tab, "Delivered", "2027-02-28")
+  expect tab.has_text(css(".reasons"), "With 1 spare")
+  log(tab, "Changed over", "2027-03-01")
+  tab.reload()
+  expect text_of(tab, ".flame-card .headline") == "29 Mar – 1 Apr"
+  expect text_of(tab, ".flame-card dd") == "100% · 14.2 kg | today | 4 cylinders"
+}
+
+test "a changeover that's logged twice is refused the second time" {
+  tab = open_with(household(30))
+  log(tab, "Changed over", "2027-03-01")
+  log(tab, "Changed over", "2027-03-01")
+  expect tab.texts(css("dialog [role=alert]")) == ["That's in the diary already."]
+  tab.click("Cancel")
+  expect tab.has_text(css(".flame-card"), "4 cylinders")
+}
+
+test "an entry with no date, or tomorrow's, isn't saved" {
+  tab = open_with(household(30))
+  log(tab, "Changed over", each("", "2027-03-02"))
+  expect tab.is_visible(role(:dialog, "Changed over"))
+  tab.press("escape")
+  expect tab.has_text(css(".flame-card"), "30 days ago")
+}
+
+test "Undo takes back a changeover, and what it taught" {
+  tab = open_with(household(10))
+  log(tab, "Changed over", "2027-03-01")
+  tab.click("Undo")
+  expect text_of(tab, ".flame-card .headline") == "19 Mar – 22 Mar"
+}
+
+test "guests who are still to come bring the flame-out forward" {
+  tab = open_with(household(10))
+  tab.click("Guests")
+  tab.type("First day", "2027-03-05")
+  tab.type("Last day", "2027-03-08")
+  tab.click("Save")
+  expect text_of(tab, ".flame-card .headline") == "17 Mar – 20 Mar"
+}
+
+test "a spell that ends before it starts is refused, and can be put right" {
+  tab = open_with(household(10))
+  tab.click("Away")
+  tab.type("Last day", "2027-02-20")
+  tab.click("Save")
+  expect tab.is_visible("The last day can't be before the first.")
+  tab.type("Last day", "")
+  tab.click("Save")
+  expect text_of(tab, ".flame-card .headline") == "20 Mar – 23 Mar"
+}
+
+test "a form that was left half filled starts afresh" {
+  tab = open_with(household(10))
+  tab.click("Booked")
+  tab.type("Note (optional)", "by phone")
+  tab.click("Cancel")
+  tab.click("Delivered")
+  expect tab.value("Note (optional)") == "" and tab.value("Date") == "2027-03-01"
+}
+
+test "a booking inside the waiting period is questioned" {
+  tab = open_with(household(19))
+  tab.click("Booked")
+  expect tab.count(css(".hint")) == 0
+  tab.type("Date", "2027-02-28")
+  expect tab.has_text(css(".hint"), "takes no booking until 1 Mar")
+}
+
+test "two tabs with forms open at once keep each other's entries" {
+  first = open_with(household(30))
+  second = open_tab("/")
+  first.click("Delivered")
+  second.click("Changed over")
+  first.click("Save")
+  second.click("Save")
+  expect first.has_text(css(".flame-card"), "4 cylinders")
+  expect second.has_text(css(".reasons"), "after your delivery on 1 Mar")
+}

@@ -1,0 +1,21 @@
+/* Twelve columns make a row of four events and a row of three spells. */
+.log-buttons { display: grid; grid-template-columns: repeat(12, 1fr); gap: 0.5rem }
+
+button {
+  grid-column: span 3;
+  flex-direction: column;
+  gap: 0.35rem;
+  height: auto;
+  padding: 0.65rem 0.15rem;
+  border-color: var(--border);
+  border-radius: 14px;
+  font-size: 0.8rem;
+  white-space: normal;
+}
+
+button:nth-child(n + 5) { grid-column: span 4 }
+
+@media (min-width: 48rem) {
+  .log-buttons { grid-template-columns: repeat(7, 1fr) }
+  button, button:nth-child(n + 5) { grid-column: auto; font-size: 0.92rem }
+}

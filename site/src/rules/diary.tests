@@ -1,0 +1,33 @@
+import ./fixtures { day, entry, log_of, spell }
+
+fn started() -> Diary {
+  Diary { settings: Settings {}, log: log_of([(:changed, -30), (:changed, -5)]), spells: [] }
+}
+
+test "a correction that's refused keeps the entry that it would have replaced" {
+  var book = started()
+  moved = Change.entry(entry(:changed, -5), entry(:changed, -30))
+  expect book.apply(moved, day(0)) fails Refusal.already_logged
+  expect book == started()
+}
+
+test "an entry can't be in the future, but a spell can" {
+  var book = started()
+  expect book.apply(:entry(none, entry(:changed, 1)), day(0)) fails Refusal.in_the_future
+  book.apply(:spell(none, spell(:away, 1, 5)), day(0))
+  expect book.spells == [spell(:away, 1, 5)]
+}
+
+test "the gas can't run out before a cylinder is connected" {
+  var book = started()
+  expect book.apply(:entry(none, entry(:ran_out, -30)), day(0)) fails Refusal.nothing_connected
+}
+
+test "a change is undone by its reverse" {
+  var book = started()
+  change = Change.entry(entry(:changed, -5), entry(:booked, -2))
+  book.apply(change, day(0))
+  expect book.log == log_of([(:changed, -30), (:booked, -2)])
+  book.apply(change.reversed(), day(0))
+  expect book == started()
+}
