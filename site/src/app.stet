@@ -19,7 +19,17 @@ view OpenDiary(book: Diary) {
 
   <div class="shell">
     <header><span class="brand"><Icon name={icons.flame}/>"Gas Diary"</span></header>
-    <main class="flow"><Home book={book} ahead={@ahead}/></main>
+    <main class="flow">
+      if store.is_example { <ExampleNotice/> }
+      <Home book={book} ahead={@ahead}/>
+    </main>
   </div>
   <Editor book={book}/>
+}
+
+view ExampleNotice() {
+  <aside class="example-notice">
+    "This is an example family. Try anything, as nothing is saved."
+    <button class="small" on.click={store.leave_example()}>"Start your own diary"</button>
+  </aside>
 }

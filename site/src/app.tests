@@ -29,3 +29,18 @@ test "a diary isn't started with a waiting period that makes no sense" {
   tab.click("Start the diary")
   expect tab.is_visible("Start your diary")
 }
+
+test "the example can be changed, but none of it reaches the family's own diary" {
+  tab = open_tab("/")
+  tab.click("Look round an example")
+  tab.click("Changed over")
+  tab.click("Save")
+  expect tab.has_text(css(".flame-card"), "100%")
+  expect tab.stored(:unsent, "gas-diary") is none
+
+  tab.click("Start your own diary")
+  tab.type(connected_label, "2027-03-01")
+  tab.click("Start the diary")
+  expect not tab.is_visible("Undo")
+  expect tab.texts(css(".flame-card dd")) == ["100% · 14.2 kg", "today", "your guess"]
+}

@@ -3,6 +3,7 @@ import json { Json }
 import storage
 import widgets/toasts
 import ./rules/diary { Change, Diary }
+import ./rules/example
 import ./today
 
 data Saved { diary: Diary? = none }
@@ -11,16 +12,27 @@ Saved is Json
 
 live saved = storage.slot("gas-diary", Saved {}, area: :unsent)
 
+// While the example is open, changes go to it and nothing is saved.
+var trial: Diary? = none
+pub live is_example = @trial is not none
+
 // There's none until the family has started one.
-pub live current: Diary? = @saved.value.diary
+pub live current: Diary? = if @is_example { @trial } else { @saved.value.diary }
 pub live is_unreadable = @saved.is_unreadable
 
-// Counts the times that the whole diary was replaced, so that Undo can't reach into another one.
-var edition = 0
-
 pub fn replace_with(next: Diary?) {
-  @edition += 1
+  leave_example()
   @saved.set(Saved { diary: next })
+}
+
+pub fn open_example() {
+  offer_undo.stop()
+  @trial = example.household(today.day)
+}
+
+pub fn leave_example() {
+  offer_undo.stop()
+  @trial = none
 }
 
 // Makes the change, or fails with a Refusal. It's announced with a button that undoes it.
@@ -31,14 +43,15 @@ pub fn make(change: Change, announcement: Str) {
 
 fn apply(change: Change) {
   day = today.day
+  if edit @trial is some(book) { return book.apply(change, day) }
   @saved.change(it => if edit it.diary is some(book) { book.apply(change, day) })
 }
 
+// It's stopped when another diary is opened, so that it can't reach into that one.
 action offer_undo(change: Change, announcement: Text) {
   restart if running
 
-  made_in = @edition
-  if await toasts.show_with_button(announcement, "Undo") and @edition == made_in {
+  if await toasts.show_with_button(announcement, "Undo") {
     apply(change.reversed()) catch _ {
       toasts.show("That can't be undone, as the diary has changed since.", kind: :error)
     }

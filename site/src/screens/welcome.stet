@@ -17,6 +17,7 @@ pub view Welcome() {
         "learns how long one lasts in your kitchen, guests and trips included. Then it tells you "
         "when to book."
       </p>
+      <button on.click={store.open_example()}>"Look round an example"</button>
       <small>"There's no account. Your diary stays in this browser."</small>
     </section>
     <SetupForm/>
