@@ -64,3 +64,5 @@ body { background: var(--paper) }
 }
 
 .editor-title { display: flex; align-items: center; justify-content: start; flex-wrap: nowrap; gap: 0.8rem }
+
+.panel > h2:not(.eyebrow) { margin: 0; font: 700 1.25rem var(--font-heading) }

@@ -7,12 +7,14 @@ button {
   gap: 0.35rem;
   height: auto;
   padding: 0.65rem 0.15rem;
-  border-color: var(--border);
+  border: 1px solid var(--border);
+  background: var(--card);
   border-radius: 14px;
   font-size: 0.8rem;
   white-space: normal;
 }
 
+button:hover { border-color: var(--muted-foreground) }
 button:nth-child(n + 5) { grid-column: span 4 }
 
 @media (min-width: 48rem) {

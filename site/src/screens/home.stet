@@ -2,6 +2,8 @@
 import ../parts/booking_card { BookingCard, GapWarning }
 import ../parts/flame_card { FlameCard }
 import ../parts/log_buttons { LogButtons }
+import ../parts/shelf { Shelf }
+import ../parts/timeline { Timeline }
 import ../rules/diary { Diary }
 import ../rules/outlook { Outlook }
 import ../today
@@ -14,4 +16,8 @@ pub view Home(book: Diary, ahead: Outlook) {
   </div>
   <GapWarning ahead={ahead}/>
   <LogButtons day={today.day}/>
+  <div class="pictures">
+    <Timeline book={book} ahead={ahead}/>
+    <Shelf ahead={ahead}/>
+  </div>
 }

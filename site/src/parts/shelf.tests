@@ -1,0 +1,19 @@
+import test_tabs
+import ../visits { household, open_with, text_of }
+
+with test_tabs
+
+test "each cylinder in the house is full, connected or empty" {
+  tab = open_with(household(40, more: [(:delivered, -20), (:delivered, -15), (:changed, -10)]))
+  expect text_of(tab, ".shelf li")
+    == "Empty No. 4 since 19 Feb | Connected No. 5 since 19 Feb | Full No. 6 since 14 Feb"
+}
+
+test "a delivery takes the empty cylinders away" {
+  tab = open_with(household(30, more: [(:ran_out, -1), (:booked, -1)]))
+  expect text_of(tab, ".shelf li")
+    == "Empty No. 3 since 30 Jan | Empty No. 4 since 28 Feb | On order since 28 Feb"
+  tab.click("Delivered")
+  tab.click("Save")
+  expect text_of(tab, ".shelf li") == "Full No. 5 since 1 Mar"
+}
