@@ -63,6 +63,4 @@ body { background: var(--paper) }
   background: color-mix(in srgb, var(--tone) 16%, transparent);
 }
 
-.editor-title { display: flex; align-items: center; justify-content: start; flex-wrap: nowrap; gap: 0.8rem }
-
 .panel > h2:not(.eyebrow) { margin: 0; font: 700 1.25rem var(--font-heading) }

@@ -1,27 +1,60 @@
 // A diary that learns how long a cylinder of cooking gas lasts, and says when to book another.
+import calls { CallError }
 import icons { Icon }
 import widgets/toasts
 import ./parts/editor { Editor }
 import ./rules/diary { Diary }
 import ./rules/outlook
 import ./screens/home { Home }
+import ./screens/journal { Journal }
 import ./screens/welcome { Welcome }
 import ./store
 import ./today
 
-view Page() {
-  if store.current is some(book) { <OpenDiary book={book}/> } else { <Welcome/> }
+table Screen | label: Str {
+  today      | "Today"
+  diary      | "Diary"
+}
+
+fn Screen.icon(self) -> icons.Drawing {
+  match self {
+    :today => icons.gauge
+    :diary => icons.notebook_pen
+  }
+}
+
+// The screen is in the query string, so that Back works on a host that only serves files.
+view App(screen: Screen = :today) at "/" {
+  if store.current is some(book) { <OpenDiary book={book} screen={screen}/> } else { <Welcome/> }
   <toasts.ToastList/>
 }
 
-view OpenDiary(book: Diary) {
+view NotFound(error: CallError) at else {
+  <main class="flow narrow"><h1>{error.message}</h1><a href="/">"Go to your diary"</a></main>
+}
+
+view OpenDiary(book: Diary, screen: Screen) {
   live ahead = outlook.outlook(book, today.day)
 
+  <title>"{screen.label} · Gas Diary"</title>
   <div class="shell">
-    <header><span class="brand"><Icon name={icons.flame}/>"Gas Diary"</span></header>
+    <header>
+      <a class="brand" href="/"><Icon name={icons.flame}/>"Gas Diary"</a>
+      <nav>
+        for other in Screen.all {
+          <a href="/?screen={other.name}" aria-current={if other == screen { "page" }}>
+            <Icon name={other.icon()}/>
+            {other.label}
+          </a>
+        }
+      </nav>
+    </header>
     <main class="flow">
       if store.is_example { <ExampleNotice/> }
-      <Home book={book} ahead={@ahead}/>
+      match screen {
+        :today => <Home book={book} ahead={@ahead}/>
+        :diary => <Journal book={book} ahead={@ahead}/>
+      }
     </main>
   </div>
   <Editor book={book}/>

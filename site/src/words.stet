@@ -7,8 +7,8 @@ pub const weekdays: [Str; 7] = ["Mon", "Tue", "Wed", "Thu", "Fri", "Sat", "Sun"]
 // "9 Mar", with the year too if it's far enough from today to be in doubt.
 pub fn date(day: Int, today: Int) -> Text {
   shown = days.to_date(day)
-  month = time.month_names[shown.month - 1].first_bytes(3)
-  if (day - today).abs() < 180 { "{shown.day} {month}" } else { "{shown.day} {month} {shown.year}" }
+  name = time.month_names[shown.month - 1].first_bytes(3)
+  if (day - today).abs() < 180 { "{shown.day} {name}" } else { "{shown.day} {name} {shown.year}" }
 }
 
 // "Tue 9 Mar"
@@ -20,6 +20,8 @@ pub fn weekday_date(day: Int, today: Int) -> Text {
 pub fn dates(first: Int, last: Int, today: Int) -> Text {
   if first == last { date(first, today) } else { "{date(first, today)} – {date(last, today)}" }
 }
+
+pub fn month(shown: time.YearMonth) -> Text { "{time.month_names[shown.month - 1]} {shown.year}" }
 
 pub fn day_count(count: Int) -> Text { count.with_noun("day", "days") }
 

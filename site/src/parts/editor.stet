@@ -27,6 +27,26 @@ pub fn add(topic: Topic, day: Day) {
   })
 }
 
+pub fn correct_entry(entry: Entry) { show(Draft.entry(entry, true)) }
+
+pub fn correct_spell(spell: Spell) { show(Draft.spell(spell, true)) }
+
+fn delete_draft() {
+  open = @draft else return
+  match open {
+    :entry(entry, _) => submit(:entry(entry, none), "Deleted: {describe_entry(entry)}")
+    :spell(spell, _) => submit(:spell(spell, none), "Deleted: {describe_spell(spell)}")
+  }
+}
+
+fn describe_entry(entry: Entry) -> Text {
+  "{topics.label(:event(entry.event))}, {words.date(entry.day, today.day)}"
+}
+
+fn describe_spell(spell: Spell) -> Text {
+  "{topics.label(:spell(spell.kind))}, {words.dates(spell.first, spell.last, today.day)}"
+}
+
 fn submit(change: Change, announcement: Str) {
   store.make(change, announcement) catch refusal {
     @problem = explain(refusal)
@@ -58,11 +78,10 @@ view EntryForm(book: Diary, start: Entry, is_saved: Bool) {
 
   fn save() {
     entry = @after else return
-    label = topics.label(:event(entry.event))
-    submit(:entry(@before, entry), "Saved: {label}, {words.date(entry.day, today.day)}")
+    submit(:entry(@before, entry), "Saved: {describe_entry(entry)}")
   }
 
-  <Frame topic={:event(start.event)} on.save={save()}>
+  <Frame topic={:event(start.event)} can_delete={is_saved} on.save={save()}>
     <DateField label="Date" date={edit @date} latest={today.day}/>
     if @after is some(entry) and hints.about(entry, @before, book, today.day) is some(hint) {
       <p class="alert hint">{hint}</p>
@@ -85,14 +104,10 @@ view SpellForm(start: Spell, is_saved: Bool) {
     }
 
     spell = Spell { kind: start.kind, first: first_day, last: last_day, note: @note.trim() }
-    dates = words.dates(first_day, last_day, today.day)
-    submit(
-      :spell(if is_saved { start } else { none }, spell),
-      "Saved: {topics.label(:spell(start.kind))}, {dates}",
-    )
+    submit(:spell(if is_saved { start } else { none }, spell), "Saved: {describe_spell(spell)}")
   }
 
-  <Frame topic={:spell(start.kind)} on.save={save()}>
+  <Frame topic={:spell(start.kind)} can_delete={is_saved} on.save={save()}>
     <div class="field-pair">
       <DateField label="First day" date={edit @first}/>
       <DateField label="Last day" date={edit @last} is_required={false}/>
@@ -105,7 +120,7 @@ view SpellForm(start: Spell, is_saved: Bool) {
 }
 
 // A stray tap outside doesn't close it, since that would lose what was typed.
-view Frame(topic: Topic, children: view(), on.save) {
+view Frame(topic: Topic, can_delete: Bool, children: view(), on.save) {
   <dialog.AlertDialog role="dialog" aria-label={topics.label(topic)} on.close={show(none)}>
     <form class="stack" on.submit={on.save()} on.input={@problem = none}>
       <header class="editor-title">
@@ -115,6 +130,11 @@ view Frame(topic: Topic, children: view(), on.save) {
       children()
       if @problem is some(message) { <p class="alert danger" role="alert">{message}</p> }
       <footer>
+        if can_delete {
+          <button type="button" class="ghost danger delete" on.click={delete_draft()}>
+            "Delete"
+          </button>
+        }
         <button type="button" on.click={show(none)}>"Cancel"</button>
         <button class="primary">"Save"</button>
       </footer>
