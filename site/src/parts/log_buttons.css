@@ -1,5 +1,7 @@
+.log-buttons { container-type: inline-size }
+
 /* Twelve columns make a row of four events and a row of three spells. */
-.log-buttons { display: grid; grid-template-columns: repeat(12, 1fr); gap: 0.5rem }
+.grid { display: grid; grid-template-columns: repeat(12, 1fr); gap: 0.5rem }
 
 button {
   grid-column: span 3;
@@ -17,7 +19,7 @@ button {
 button:hover { border-color: var(--muted-foreground) }
 button:nth-child(n + 5) { grid-column: span 4 }
 
-@media (min-width: 48rem) {
-  .log-buttons { grid-template-columns: repeat(7, 1fr) }
+@container (min-width: 46rem) {
+  .grid { grid-template-columns: repeat(7, 1fr) }
   button, button:nth-child(n + 5) { grid-column: auto; font-size: 0.92rem }
 }

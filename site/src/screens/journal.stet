@@ -1,9 +1,22 @@
-// The diary itself, to read back and to correct.
+// The diary itself, to read back, to fill in and to correct.
 import ../parts/entry_list { EntryList }
+import ../parts/log_buttons { LogButtons }
+import ../parts/month { Month }
 import ../rules/diary { Diary }
 import ../rules/outlook { Outlook }
+import ../today
+import ../words
 
 pub view Journal(book: Diary, ahead: Outlook) {
+  var chosen = today.day
+
   <h1 class="sr-only">"Diary"</h1>
-  <EntryList book={book} home={ahead.kitchen}/>
+  <div class="journal">
+    <section class="panel">
+      <Month book={book} ahead={ahead} chosen={edit @chosen}/>
+      <h3 class="eyebrow">"Add to {words.weekday_date(@chosen, today.day)}"</h3>
+      <LogButtons day={@chosen}/>
+    </section>
+    <EntryList book={book} home={ahead.kitchen}/>
+  </div>
 }
