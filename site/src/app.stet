@@ -5,6 +5,7 @@ import widgets/toasts
 import ./parts/editor { Editor }
 import ./rules/diary { Diary }
 import ./rules/outlook
+import ./screens/findings { Findings }
 import ./screens/home { Home }
 import ./screens/journal { Journal }
 import ./screens/welcome { Welcome }
@@ -14,12 +15,14 @@ import ./today
 table Screen | label: Str {
   today      | "Today"
   diary      | "Diary"
+  usage      | "Usage"
 }
 
 fn Screen.icon(self) -> icons.Drawing {
   match self {
     :today => icons.gauge
     :diary => icons.notebook_pen
+    :usage => icons.chart_column
   }
 }
 
@@ -54,6 +57,7 @@ view OpenDiary(book: Diary, screen: Screen) {
       match screen {
         :today => <Home book={book} ahead={@ahead}/>
         :diary => <Journal book={book} ahead={@ahead}/>
+        :usage => <Findings book={book} ahead={@ahead}/>
       }
     </main>
   </div>

@@ -13,15 +13,5 @@
   color: var(--muted-foreground);
 }
 
-.reasons li, .gap-warning { display: flex; gap: 0.6rem; margin: 0 }
-.reasons :global(svg), .gap-warning > :global(svg) { flex: none; margin-top: 0.15em }
-
-.gap-warning {
-  padding: 1rem 1.25rem;
-  border: 1px solid color-mix(in srgb, var(--gap) 45%, transparent);
-  border-radius: 14px;
-  background: color-mix(in srgb, var(--gap) 10%, var(--card));
-}
-
-.gap-warning strong, .gap-warning > :global(svg) { color: var(--gap) }
-.gap-warning p { margin: 0.15rem 0 0 }
+.reasons li { display: flex; gap: 0.6rem; margin: 0 }
+.reasons :global(svg) { flex: none; margin-top: 0.15em }

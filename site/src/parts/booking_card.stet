@@ -104,7 +104,7 @@ fn may_miss_the_refill(book: Diary, ahead: Outlook) -> Bool {
 pub view GapWarning(ahead: Outlook) {
   worst = ahead.worst_gap else return
 
-  <div class="gap-warning" role="status">
+  <div class="gap-warning callout tone-gap" role="status">
     <Icon name={icons.triangle_alert}/>
     <div>
       <strong>"You could be without gas for {describe(worst)}."</strong>

@@ -30,6 +30,9 @@ pub type BusyCost = Int where ordinary_cost <= it <= max_busy_cost
 pub const ordinary_cost = 100
 pub const max_busy_cost = 400
 
+// How many ordinary days this much gas would last, to the nearest day.
+pub fn in_ordinary_days(gas: Int) -> Int { (gas + ordinary_cost / 2) / ordinary_cost }
+
 pub fn Cooking.cost(self, busy_cost: BusyCost) -> Int {
   match self {
     :away => 0

@@ -2,9 +2,11 @@
 import ../parts/booking_card { BookingCard, GapWarning }
 import ../parts/flame_card { FlameCard }
 import ../parts/log_buttons { LogButtons }
+import ../parts/odd_cylinder { OddCylinder }
 import ../parts/shelf { Shelf }
 import ../parts/timeline { Timeline }
 import ../rules/diary { Diary }
+import ../rules/history
 import ../rules/outlook { Outlook }
 import ../today
 
@@ -15,6 +17,10 @@ pub view Home(book: Diary, ahead: Outlook) {
     <BookingCard book={book} ahead={ahead}/>
   </div>
   <GapWarning ahead={ahead}/>
+  if history.lives(book, ahead, today.day).last_where(life => life.until is not none)
+      is some(last) {
+    <OddCylinder life={last} typical={ahead.usage.capacity.typical}/>
+  }
   <LogButtons day={today.day}/>
   <div class="pictures">
     <Timeline book={book} ahead={ahead}/>
