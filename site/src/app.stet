@@ -1,6 +1,7 @@
 // A diary that learns how long a cylinder of cooking gas lasts, and says when to book another.
 import calls { CallError }
 import icons { Icon }
+import widgets/dialog
 import widgets/toasts
 import ./parts/editor { Editor }
 import ./rules/diary { Diary }
@@ -8,6 +9,7 @@ import ./rules/outlook
 import ./screens/findings { Findings }
 import ./screens/home { Home }
 import ./screens/journal { Journal }
+import ./screens/preferences { Preferences }
 import ./screens/welcome { Welcome }
 import ./store
 import ./today
@@ -16,6 +18,7 @@ table Screen | label: Str {
   today      | "Today"
   diary      | "Diary"
   usage      | "Usage"
+  settings   | "Settings"
 }
 
 fn Screen.icon(self) -> icons.Drawing {
@@ -23,12 +26,14 @@ fn Screen.icon(self) -> icons.Drawing {
     :today => icons.gauge
     :diary => icons.notebook_pen
     :usage => icons.chart_column
+    :settings => icons.settings
   }
 }
 
 // The screen is in the query string, so that Back works on a host that only serves files.
 view App(screen: Screen = :today) at "/" {
   if store.current is some(book) { <OpenDiary book={book} screen={screen}/> } else { <Welcome/> }
+  <dialog.ConfirmDialog/>
   <toasts.ToastList/>
 }
 
@@ -58,6 +63,7 @@ view OpenDiary(book: Diary, screen: Screen) {
         :today => <Home book={book} ahead={@ahead}/>
         :diary => <Journal book={book} ahead={@ahead}/>
         :usage => <Findings book={book} ahead={@ahead}/>
+        :settings => <Preferences book={book}/>
       }
     </main>
   </div>

@@ -4,6 +4,7 @@ import storage
 import widgets/toasts
 import ./rules/diary { Change, Diary }
 import ./rules/example
+import ./rules/settings { Settings }
 import ./today
 
 data Saved { diary: Diary? = none }
@@ -18,6 +19,7 @@ pub live is_example = @trial is not none
 
 // There's none until the family has started one.
 pub live current: Diary? = if @is_example { @trial } else { @saved.value.diary }
+pub live has_own_diary = @saved.value.diary is not none
 pub live is_unreadable = @saved.is_unreadable
 
 pub fn replace_with(next: Diary?) {
@@ -33,6 +35,14 @@ pub fn open_example() {
 pub fn leave_example() {
   offer_undo.stop()
   @trial = none
+}
+
+pub fn set_settings(chosen: Settings) {
+  if edit @trial is some(book) {
+    book.settings = chosen
+  } else {
+    @saved.change(it => if edit it.diary is some(book) { book.settings = chosen })
+  }
 }
 
 // Makes the change, or fails with a Refusal. It's announced with a button that undoes it.

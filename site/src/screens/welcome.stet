@@ -1,5 +1,7 @@
 // The first screen, which asks just enough to make a forecast.
+import router
 import time
+import ../parts/backup { RestoreButton }
 import ../parts/cylinder { Cylinder, Level }
 import ../parts/fields { DateField, WaitingFields, day_in }
 import ../rules/settings { Settings }
@@ -40,6 +42,7 @@ view SetupForm() {
     }
 
     store.replace_with(setup.first_diary(answers))
+    router.replace("/")
   }
 
   <form class="stack" on.submit={start()}>
@@ -70,6 +73,6 @@ view SetupForm() {
       is_required={false}
     />
     <WaitingFields length={edit @chosen.waiting_days} from={edit @chosen.waiting_from}/>
-    <button class="primary">"Start the diary"</button>
+    <div class="row"><button class="primary">"Start the diary"</button><RestoreButton/></div>
   </form>
 }

@@ -1,0 +1,87 @@
+// The family's settings, and its backups.
+import widgets/dialog
+import widgets/toasts
+import ../parts/backup { RestoreButton }
+import ../parts/fields { WaitingFields }
+import ../rules/diary { Diary }
+import ../rules/settings { CylinderSize, Settings }
+import ../store
+
+pub view Preferences(book: Diary) {
+  <h1 class="sr-only">"Settings"</h1>
+  <div class="preferences">
+    // The key starts the form over when another tab or a backup changes the settings.
+    <SettingsForm key={book.settings} saved={book.settings}/>
+    if not store.is_example { <Safekeeping book={book}/> }
+  </div>
+}
+
+view SettingsForm(saved: Settings) {
+  var chosen = saved
+
+  fn save() {
+    store.set_settings(@chosen)
+    toasts.show("Your settings are saved.", kind: :success)
+  }
+
+  <form class="panel stack" on.submit={save()}>
+    <h2>"Booking"</h2>
+    <WaitingFields length={edit @chosen.waiting_days} from={edit @chosen.waiting_from}/>
+    <div class="field-pair">
+      <label>
+        "Days to spare" <input inputmode="numeric" required value={edit @chosen.margin_days}/>
+      </label>
+      <label>
+        "Days a delivery takes"
+        <input inputmode="numeric" required value={edit @chosen.guessed_delay}/>
+      </label>
+      <small class="muted">
+        "The refill is planned to come with this many days to spare. Your guess at the delivery "
+        "counts until three have been timed."
+      </small>
+    </div>
+    <h2>"Cylinders"</h2>
+    <div class="field-pair">
+      <label>
+        "Days one lasts" <input inputmode="numeric" required value={edit @chosen.guessed_life}/>
+      </label>
+      <label>
+        "Size"
+        <select value={edit @chosen.size}>
+          for size in CylinderSize.all { <option value={size.name}>{size.label}</option> }
+        </select>
+      </label>
+      <small class="muted">
+        "Your guess counts until a cylinder is finished. The size only turns days into grams."
+      </small>
+    </div>
+    <button class="primary">"Save settings"</button>
+  </form>
+}
+
+view Safekeeping(book: Diary) {
+  action erase() {
+    skip if running
+
+    is_sure = await dialog.confirm(
+      "Erase your diary?",
+      detail: "Only a backup can bring it back.",
+      accept: "Erase",
+      is_destructive: true,
+    )
+    if is_sure { store.replace_with(none) }
+  }
+
+  <section class="panel stack">
+    <h2>"Keeping it safe"</h2>
+    <p>
+      "Your diary is only in this browser, and clearing the browser's data erases it. "
+      "A backup is a small file, which can also move the diary to another phone."
+    </p>
+    <div class="row">
+      <button on.click={backup.download(book)}>"Download a backup"</button>
+      <RestoreButton/>
+    </div>
+    <div><button class="danger" on.click={erase()}>"Erase the diary"</button></div>
+  </section>
+}

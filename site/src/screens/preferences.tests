@@ -1,0 +1,89 @@
+import json
+import test_tabs { css, open_tab }
+import ../rules/fixtures { spell }
+import ../visits { household, open_with, text_of }
+
+with test_tabs
+
+const address = "/?screen=settings"
+const file_field = "input[type=file]"
+
+test "a new waiting period moves the booking date, and is kept" {
+  tab = open_with(household(10), address)
+  tab.type("Waiting period in days", "30")
+  tab.type("Counted from", "the last booking")
+  tab.click("Save settings")
+  tab.reload()
+  tab.click("Today")
+  expect text_of(tab, ".booking-card .headline") == "Tue 16 Mar"
+  expect tab.has_text(css(".reasons"), "30 days after your booking on 14 Feb.")
+}
+
+test "the margin moves the booking date, and the size changes only the weight" {
+  tab = open_with(household(10), address)
+  tab.type("Days to spare", "0")
+  tab.type("Size", "5 kg")
+  tab.click("Save settings")
+  tab.click("Today")
+  expect text_of(tab, ".headline") == "19 Mar – 22 Mar | Sun 14 Mar"
+  expect tab.has_text(css(".flame-card"), "66% · 3.3 kg")
+}
+
+test "settings that are wrong, or are never saved, change nothing" {
+  tab = open_with(household(10), address)
+  tab.type("Days to spare", "0")
+  tab.type("Waiting period in days", "121")
+  tab.click("Save settings")
+  tab.reload()
+  expect tab.value("Days to spare") == "2" and tab.value("Waiting period in days") == "21"
+}
+
+test "a backup moves the diary to another phone" {
+  tab = open_with(household(10, plans: [spell(:away, 1, 2)]), address)
+  tab.click("Download a backup")
+  file = tab.downloads()[0]
+  expect file.name == "gas-diary-2027-03-01.json"
+
+  phone = open_tab("/", browser: "phone")
+  phone.add_file(file.name, "application/json", file.body)
+  phone.type(css(file_field), file.name)
+  expect text_of(phone, ".flame-card .headline") == "21 Mar – 24 Mar"
+}
+
+test "a backup replaces a diary only after a yes" {
+  tab = open_with(household(10), address)
+  tab.add_file("old.json", "application/json", json.encode(household(20)).bytes)
+  tab.type(css(file_field), "old.json")
+  answer = each("Replace", "Cancel")
+  tab.click(answer)
+  tab.click("Today")
+  expect tab.has_text(
+    css(".flame-card"),
+    if answer == "Replace" { "20 days ago" } else { "10 days ago" },
+  )
+}
+
+test "a file that isn't a backup changes nothing" {
+  tab = open_with(household(10), address)
+  tab.add_file("other.json", "application/json", each("", `{}`, "[1]").bytes)
+  tab.type(css(file_field), "other.json")
+  expect tab.is_visible("That file isn't a Gas Diary backup, so nothing was changed.")
+  tab.click("Today")
+  expect tab.has_text(css(".flame-card"), "10 days ago")
+}
+
+test "erasing asks first" {
+  tab = open_with(household(10), address)
+  tab.click("Erase the diary")
+  tab.click("Cancel")
+  tab.click("Erase the diary")
+  tab.click("Erase")
+  tab.reload()
+  expect tab.is_visible("Start your diary")
+}
+
+test "a saved diary that can't be read is reported" {
+  tab = open_tab("/")
+  tab.store(:unsent, "gas-diary", `{"diary": 3}`)
+  expect tab.is_visible("The diary that's saved in this browser can't be read.")
+}
