@@ -39,12 +39,18 @@ body { background: var(--paper) }
 .field-pair { display: grid; grid-template-columns: 1fr 1fr; gap: 0.4rem 0.75rem; align-items: end }
 .field-pair > small { grid-column: 1 / -1 }
 
+@media (max-width: 26rem) {
+  .field-pair { grid-template-columns: 1fr }
+}
+
 .panel {
   padding: clamp(1.1rem, 2.5vw, 1.6rem);
   border: 1px solid var(--border);
   border-radius: 18px;
   background: var(--card);
 }
+
+main > section.panel { margin-block: 0 }
 
 .tone-gas { --tone: var(--gas) }
 .tone-busy { --tone: var(--busy) }
@@ -75,4 +81,4 @@ body { background: var(--paper) }
 }
 
 .callout > svg { flex: none; margin-top: 0.15em; color: var(--tone) }
-.callout p { margin: 0.15rem 0 0 }
+.callout p { max-width: none; margin: 0.15rem 0 0 }

@@ -44,3 +44,14 @@ test "the example can be changed, but none of it reaches the family's own diary"
   expect not tab.is_visible("Undo")
   expect tab.texts(css(".flame-card dd")) == ["100% · 14.2 kg", "today", "your guess"]
 }
+
+test "every screen fits a small phone" {
+  tab = open_tab("/")
+  tab.resize(340, 700)
+  expect not tab.overflows_horizontally(css("html"))
+  tab.click("Look round an example")
+  for screen in ["Today", "Diary", "Usage", "Settings"] {
+    tab.click(css("nav a", text: screen))
+    expect not tab.overflows_horizontally(css("html"))
+  }
+}

@@ -4,11 +4,19 @@ import ./rules/days
 
 pub const weekdays: [Str; 7] = ["Mon", "Tue", "Wed", "Thu", "Fri", "Sat", "Sun"]
 
-// "9 Mar", with the year too if it's far enough from today to be in doubt.
-pub fn date(day: Int, today: Int) -> Text {
+fn day_and_month(day: Int) -> Text {
   shown = days.to_date(day)
-  name = time.month_names[shown.month - 1].first_bytes(3)
-  if (day - today).abs() < 180 { "{shown.day} {name}" } else { "{shown.day} {name} {shown.year}" }
+  "{shown.day} {time.month_names[shown.month - 1].first_bytes(3)}"
+}
+
+fn with_year(day: Int) -> Text { "{day_and_month(day)} {days.to_date(day).year}" }
+
+// The year is only written where it could be in doubt.
+fn needs_year(day: Int, today: Int) -> Bool { (day - today).abs() >= 180 }
+
+// "9 Mar"
+pub fn date(day: Int, today: Int) -> Text {
+  if needs_year(day, today) { with_year(day) } else { day_and_month(day) }
 }
 
 // "Tue 9 Mar"
@@ -18,7 +26,13 @@ pub fn weekday_date(day: Int, today: Int) -> Text {
 
 // "9 Mar – 2 Apr", or one date if they're the same.
 pub fn dates(first: Int, last: Int, today: Int) -> Text {
-  if first == last { date(first, today) } else { "{date(first, today)} – {date(last, today)}" }
+  if first == last { return date(first, today) }
+  if not needs_year(first, today) and not needs_year(last, today) {
+    return "{day_and_month(first)} – {day_and_month(last)}"
+  }
+
+  is_one_year = days.to_date(first).year == days.to_date(last).year
+  "{if is_one_year { day_and_month(first) } else { with_year(first) }} – {with_year(last)}"
 }
 
 pub fn month(shown: time.YearMonth) -> Text { "{time.month_names[shown.month - 1]} {shown.year}" }
@@ -39,7 +53,8 @@ pub fn kilograms(grams: Int) -> Text { "{(F64(grams) / 1000.0).to_fixed(1)} kg" 
 const monday = 20_878
 
 expect weekday_date(monday + 8, monday) == "Tue 9 Mar"
-expect dates(monday - 200, monday - 1, monday) == "13 Aug 2026 – 28 Feb"
+expect dates(monday - 200, monday - 1, monday) == "13 Aug 2026 – 28 Feb 2027"
+expect dates(monday - 200, monday - 100, monday) == "13 Aug – 21 Nov 2026"
 
 expect [-2, -1, 0, 1, 2].map(offset => relative(monday + offset, monday)).join(", ")
   == "2 days ago, yesterday, today, tomorrow, in 2 days"

@@ -85,7 +85,7 @@ fn about_the_dealer(ahead: Outlook) -> Text {
     return "Until the dealer is better known, this allows {slowest} for delivery."
   }
 
-  "The dealer usually takes {words.day_count(ahead.delays.usual)}, and has taken {slowest}."
+  "The dealer usually takes {words.day_count(ahead.delays.usual)}, and {ahead.delays.slowest} at the slowest."
 }
 
 fn about_the_wait(waiting: WaitingPeriod, chosen: Settings) -> Text {

@@ -26,9 +26,8 @@ pub view FlameCard(ahead: Outlook, size: CylinderSize) {
       aria-hidden="true"
     />
     <div>
-      if @since is some(connected) {
+      if @since is not none {
         <Forecast ahead={ahead}/>
-        <Facts ahead={ahead} since={connected} size={size}/>
       } else {
         <h2 class="eyebrow">"Nothing is connected"</h2>
         <p class="headline">"The stove is cold"</p>
@@ -41,6 +40,7 @@ pub view FlameCard(ahead: Outlook, size: CylinderSize) {
         </p>
       }
     </div>
+    if @since is some(connected) { <Facts ahead={ahead} since={connected} size={size}/> }
   </section>
 }
 
@@ -68,7 +68,14 @@ view Facts(ahead: Outlook, since: Day, size: CylinderSize) {
 
   <dl>
     <div>
-      <dt>"Left, roughly"</dt><dd>"{percent}% · {words.kilograms(size.grams * percent / 100)}"</dd>
+      <dt>"Left, roughly"</dt>
+      <dd>
+        if percent == 0 {
+          "very little"
+        } else {
+          "{percent}% · {words.kilograms(size.grams * percent / 100)}"
+        }
+      </dd>
     </div>
     <div><dt>"Connected"</dt><dd>{words.relative(since, today.day)}</dd></div>
     <div>

@@ -1,7 +1,7 @@
 .life-chart { position: relative; display: flex; gap: clamp(0.25rem, 1.5vw, 1rem); height: 12rem; margin: 2.25rem 0 2rem; box-shadow: 0 1px var(--border) }
 .column { position: relative; display: flex; flex: 0 1 4.5rem; flex-direction: column; justify-content: end; min-width: 0; text-align: center }
 .column > * { flex: none }
-.column b { align-self: center; padding-inline: 0.15rem; font-size: 0.9rem; background: var(--card) }
+.column b { align-self: center; margin-bottom: 0.4rem; line-height: 1; padding-inline: 0.15rem; font-size: 0.9rem; background: var(--card) }
 .column small { position: absolute; inset: 100% 0 auto; padding-top: 0.2rem; color: var(--muted-foreground); white-space: nowrap }
 
 .ordinary { background: var(--gas) }

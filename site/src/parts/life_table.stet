@@ -45,7 +45,7 @@ fn line_for(life: Life) -> Line {
 
 pub view LifeTable(lives: List<Life>) {
   live columns = [
-    data_table.column("number", "No."),
+    data_table.column("number", "Cylinder"),
     data_table.column("dates", "In use", sortable: false),
     data_table.column("ordinary", "Ordinary", numeric: true),
     data_table.column("busy", "Busy", numeric: true),
@@ -64,7 +64,17 @@ pub view LifeTable(lives: List<Life>) {
     table={@table}
     label="Cylinders"
     empty="No cylinder has been connected yet."
-    cards={false}
-  />
+    class="lives"
+  >
+    view cell(line, field) {
+      match field {
+        "verdict" => <span class="badge" class.danger={line.verdict == describe(some(:short))}>
+          {line.verdict}
+        </span>
+        "number" => "No. {line.number}"
+        else => "{@table.cell_text(line, field)}"
+      }
+    }
+  </data_table.Table>
   if @table.page_count > 1 { <data_table.Footer table={@table}/> }
 }

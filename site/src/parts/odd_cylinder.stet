@@ -5,7 +5,7 @@ import ../today
 import ../words
 
 // Points out a cylinder that was short-lived or too long-lived, and draws nothing for any other.
-pub view OddCylinder(life: Life, typical: Int) {
+pub view OddCylinder(life: Life, typical: Int, is_latest: Bool = false) {
   until = life.until else return
 
   if life.verdict is not some(:short | :long) { return }
@@ -25,6 +25,7 @@ pub view OddCylinder(life: Life, typical: Int) {
         if is_short {
           "Were there guests that you didn't log? If not, have the hose and regulator checked for "
           "leaks, and ask for the next refill to be weighed at the door."
+          if is_latest { " The forecast allows for the next being as short." }
         } else {
           "A trip or a changeover may be missing from the diary, so the forecast leaves it out."
         }

@@ -5,6 +5,8 @@ p { display: grid; min-width: 0; margin: 0; padding: 0.3rem 0.6rem 0.3rem 0; lin
 b { overflow: hidden; font-size: 0.9rem; font-weight: 600; text-overflow: ellipsis; white-space: nowrap }
 small { font-size: 0.8rem; color: var(--muted-foreground) }
 
+.key { display: block; margin-top: 0.75rem }
+
 .axis { display: flex; margin: 0.5rem 0 0 var(--titles); font-size: 0.75rem; color: var(--muted-foreground) }
 .axis span { flex: 1; min-width: 0; padding: 0 0 0.3rem 0.3rem; background: var(--rule) }
 .track { position: relative; background: var(--rule) 0 0 / calc(100% / var(--columns)) }

@@ -120,6 +120,9 @@ pub view Timeline(book: Diary, ahead: Outlook) {
     <ul>
       for i, bar in @bars key i { <Row bar={bar} scale={@scale}/> }
     </ul>
+    <small class="key">
+      "Stripes cover the days on which it might happen, and a ring marks the likeliest."
+    </small>
   </section>
 }
 

@@ -41,7 +41,7 @@ view Figures(learned: Usage, grams: Int) {
 
   <dl class="figures">
     <Figure title="A cylinder lasts" figure={words.day_count(in_ordinary_days(holds.typical))}>
-      "of ordinary cooking. The forecast allows for {in_ordinary_days(holds.low)} to {in_ordinary_days(holds.high)}."
+      "of ordinary cooking, in a range of {in_ordinary_days(holds.low)} to {in_ordinary_days(holds.high)}."
     </Figure>
     <Figure title="An ordinary day burns" figure="{grams * ordinary_cost / holds.typical} g">
       if learned.cylinders_used == 0 {

@@ -20,7 +20,7 @@ test "the figures say what an ordinary day and a busy day burn" {
   // The usual life is (4000 + 3940 + 4000) / 3 = 3980, so a day burns 14,200 / 39.8 g.
   expect text_of(tab, ".figures .headline") == "40 days | 356 g | 692 g"
   expect tab.texts(css(".figures .muted")) == [
-    "of ordinary cooking. The forecast allows for 38 to 42.",
+    "of ordinary cooking, in a range of 38 to 42.",
     "going by 3 finished cylinders.",
     "or 1.9 ordinary days.",
   ]
@@ -29,11 +29,11 @@ test "the figures say what an ordinary day and a busy day burn" {
 test "the table has every cylinder, and no measurement for the one in use" {
   tab = open_with(varied(), address)
   expect tab.texts(css("tbody tr")) == [
-    "5 since 19 Feb 10 0 0 Still in use",
-    "4 5 Jan – 19 Feb 40 0 5 40 Counted",
-    "3 16 Dec – 5 Jan 20 0 0 20 Short-lived",
-    "2 16 Nov – 16 Dec 20 10 0 39 Counted",
-    "1 7 Oct – 16 Nov 40 0 0 40 Counted",
+    "No. 5 since 19 Feb 10 0 0 Still in use",
+    "No. 4 5 Jan – 19 Feb 40 0 5 40 Counted",
+    "No. 3 16 Dec – 5 Jan 20 0 0 20 Short-lived",
+    "No. 2 16 Nov – 16 Dec 20 10 0 39 Counted",
+    "No. 1 7 Oct – 16 Nov 40 0 0 40 Counted",
   ]
 }
 

@@ -19,7 +19,7 @@ pub view Home(book: Diary, ahead: Outlook) {
   <GapWarning ahead={ahead}/>
   if history.lives(book, ahead, today.day).last_where(life => life.until is not none)
       is some(last) {
-    <OddCylinder life={last} typical={ahead.usage.capacity.typical}/>
+    <OddCylinder life={last} typical={ahead.usage.capacity.typical} is_latest={true}/>
   }
   <LogButtons day={today.day}/>
   <div class="pictures">

@@ -12,7 +12,7 @@ test "the forecast and the booking date come from past cylinders and past delays
   expect text_of(tab, ".booking-card .headline") == "Fri 12 Mar"
   expect tab.texts(css(".reasons li")) == [
     "With no spare, you could be out as early as 19 Mar.",
-    "The dealer usually takes 3 days, and has taken 5 days.",
+    "The dealer usually takes 3 days, and 5 at the slowest.",
     "Booking opens on 10 Mar, 21 days after your delivery on 17 Feb.",
   ]
   expect tab.count(css(".gap-warning")) == 0
@@ -66,7 +66,7 @@ test "a refill that has to come during a trip is pointed out" {
 test "a cylinder that outlasts its range isn't called empty" {
   tab = open_with(household(50))
   expect text_of(tab, ".flame-card .headline") == "Any day now"
-  expect text_of(tab, ".flame-card dd") == "0% · 0.0 kg | 50 days ago | 3 cylinders"
+  expect text_of(tab, ".flame-card dd") == "very little | 50 days ago | 3 cylinders"
 }
 
 test "with nothing connected there's no forecast, and the gap has begun" {

@@ -1,0 +1,1 @@
+.lives { --background: var(--card); margin-top: 0.75rem }
