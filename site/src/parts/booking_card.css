@@ -1,5 +1,6 @@
 .booking-card { display: flex; flex-direction: column; justify-content: center }
 .headline { font-size: clamp(1.5rem, 3vw, 2.3rem) }
+.date { display: flex; flex-wrap: wrap; align-items: center; justify-content: space-between; column-gap: 0.75rem }
 .detail { margin: 0 }
 .urgent { color: var(--gap) }
 

@@ -7,6 +7,7 @@ import ../rules/outlook { Outlook, WaitingPeriod }
 import ../rules/settings { Settings }
 import ../today
 import ../words
+import ./reminder { ReminderButton }
 
 pub view BookingCard(book: Diary, ahead: Outlook) {
   <section class="booking-card panel" aria-label="The next refill">
@@ -36,9 +37,12 @@ view WhenToBook(advice: Advice) {
   is_today = advice.book_on == today.day
 
   <h2 class="eyebrow">"Book the next refill"</h2>
-  <p class="headline" class.urgent={is_today}>
-    if is_today { "Today" } else { {words.weekday_date(advice.book_on, today.day)} }
-  </p>
+  <div class="date">
+    <p class="headline" class.urgent={is_today}>
+      if is_today { "Today" } else { {words.weekday_date(advice.book_on, today.day)} }
+    </p>
+    if not is_today { <ReminderButton day={advice.book_on}/> }
+  </div>
   <p class="detail">
     if not is_today { "That's {words.relative(advice.book_on, today.day)}. " }
     match advice.reason {

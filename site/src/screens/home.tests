@@ -90,3 +90,11 @@ test "a page that's left open overnight moves on to the next day" {
   wait(16h)
   expect text_of(tab, ".booking-card .headline") == "Today"
 }
+
+test "the booking date can be put in the phone's calendar" {
+  tab = open_with(household(10))
+  tab.click("Add to calendar")
+  text = tab.downloads()[0].text()
+  expect text.contains("\r\nDTSTART;VALUE=DATE:20270312\r\n")
+  expect text.contains("\r\nDTSTAMP:20270301T0900") and text.ends_with("END:VCALENDAR\r\n")
+}
