@@ -1,4 +1,7 @@
-import test_tabs { css, open_tab }
+import test_tabs { css, open_blank_tab, open_tab, wait }
+import ./rules/example
+import ./rules/fixtures { day }
+import ./visits { open_with }
 
 with test_tabs
 
@@ -54,4 +57,30 @@ test "every screen fits a small phone" {
     tab.click(css("nav a", text: screen))
     expect not tab.overflows_horizontally(css("html"))
   }
+}
+
+test "a family with a spare and an open booking sees both" {
+  tab = open_tab("/")
+  tab.type(connected_label, "2027-02-01")
+  tab.click("We have a full spare")
+  tab.type("When did the spare arrive?", "2027-02-05")
+  tab.type("When did you last book? (optional)", "2027-02-28")
+  tab.click("Start the diary")
+  expect tab.texts(css(".shelf b")) == ["Connected", "Full", "On order"]
+}
+
+test "today is the reader's own date, and not Greenwich's" {
+  tab = open_blank_tab()
+  tab.set_time_zone("Asia/Kolkata")
+  wait(10h)
+  tab.visit("/")
+  tab.click("Look round an example")
+  tab.click("Booked")
+  expect tab.value("Date") == "2027-03-02"
+}
+
+test "nothing that a person does at random breaks the page" {
+  set_time_limit(120s)
+  tab = open_with(example.household(day(0)), each("/", "/?screen=diary"))
+  tab.run_random_steps(50)
 }

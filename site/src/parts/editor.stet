@@ -63,6 +63,9 @@ table explain(refusal: Refusal) -> Str {
 }
 
 pub view Editor(book: Diary) {
+  // Another tab may have erased the last diary while a form was open.
+  task start_closed { show(none) }
+
   match @draft {
     some(:entry(entry, is_saved)) => <EntryForm book={book} start={entry} is_saved={is_saved}/>
     some(:spell(spell, is_saved)) => <SpellForm start={spell} is_saved={is_saved}/>

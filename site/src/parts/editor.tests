@@ -92,3 +92,19 @@ test "two tabs with forms open at once keep each other's entries" {
   expect first.has_text(css(".flame-card"), "4 cylinders")
   expect second.has_text(css(".reasons"), "after your delivery on 1 Mar")
 }
+
+test "a form that was open when the diary was erased doesn't come back in the next one" {
+  tab = open_with(household(10))
+  tab.click("Booked")
+  tab.store(:unsent, "gas-diary", none)
+  tab.click("Look round an example")
+  expect tab.count(css("dialog")) == 0
+}
+
+test "only the latest change can be undone" {
+  tab = open_with(household(30))
+  log(tab, "Delivered", "2027-03-01")
+  log(tab, "Changed over", "2027-03-01")
+  tab.click("Undo")
+  expect tab.has_text(css(".reasons"), "With 1 spare") and not tab.is_visible("Undo")
+}
