@@ -108,8 +108,8 @@ fn Kitchen.apply(edit self, entry: Entry) {
 
 // A new booking replaces one that's still open, which the dealer must have dropped.
 fn Kitchen.book(edit self, day: Day) {
-  if @last_booking == (Latest { day, is_logged: false }) and @was_delivery_logged_on(day) {
-    // Today's delivery had no booking, so this is it: the dealer came the same day.
+  if @had_unbooked_delivery_on(day) {
+    // This is that delivery's booking, so the dealer came the same day.
     @refills.push(Refill { booked: day, delivered: day })
   } else {
     @open_booking = day
@@ -118,8 +118,9 @@ fn Kitchen.book(edit self, day: Day) {
   @last_booking = Latest { day, is_logged: true }
 }
 
-fn Kitchen.was_delivery_logged_on(self, day: Day) -> Bool {
+pub fn Kitchen.had_unbooked_delivery_on(self, day: Day) -> Bool {
   @last_delivery == Latest { day, is_logged: true }
+    and @last_booking == Latest { day, is_logged: false }
 }
 
 fn Kitchen.receive(edit self, day: Day) {

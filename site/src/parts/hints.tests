@@ -1,0 +1,31 @@
+import ../rules/fixtures { day, entry, log_of }
+import ../rules/logbook { Event }
+
+// The hint for logging `event` today, after `events`.
+fn hint(event: Event, events: [(Event, Int)], replacing: Entry? = none) -> Text {
+  book = Diary { settings: Settings {}, log: log_of(events), spells: [] }
+  about(entry(event, 0), replacing, book, day(0)) else ""
+}
+
+test "the usual order of things needs no hint" {
+  expect hint(:booked, [(:delivered, -21)]) == ""
+  expect hint(:delivered, [(:booked, -2)]) == ""
+  expect hint(:changed, [(:delivered, -2)]) == ""
+  expect hint(:ran_out, [(:changed, -30)]) == ""
+}
+
+test "a step that's missing is explained" {
+  expect hint(:delivered, []).starts_with("No booking is open")
+  expect hint(:changed, []).starts_with("No full cylinder")
+  expect hint(:changed, [(:booked, -2)]).contains("will count as delivered")
+  expect hint(:ran_out, [(:changed, -30), (:delivered, -2)]).starts_with("You have a full cylinder")
+}
+
+test "a booking for a same-day delivery isn't said to break the waiting period" {
+  expect hint(:booked, [(:delivered, 0)]).contains("came the same day")
+}
+
+test "a booking replaces an open one, but not itself" {
+  expect hint(:booked, [(:booked, -2)]).contains("replaces the booking of 27 Feb")
+  expect hint(:booked, [(:booked, -2)], replacing: entry(:booked, -2)) == ""
+}
