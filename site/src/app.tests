@@ -1,6 +1,9 @@
 import test_tabs { css, open_blank_tab, open_tab, wait }
 import ./rules/example
-import ./rules/fixtures { day }
+import ./rules/fixtures { day, log_of, spell }
+import ./rules/logbook { Event }
+import ./rules/settings { Settings }
+import ./rules/spells { Spell }
 import ./visits { open_with }
 
 with test_tabs
@@ -83,4 +86,20 @@ test "nothing that a person does at random breaks the page" {
   set_time_limit(120s)
   tab = open_with(example.household(day(0)), each("/", "/?screen=diary"))
   tab.run_random_steps(50)
+}
+
+test "a diary of twenty years opens on every screen" {
+  var events = List<(Event, Int)>(), plans = List<Spell>()
+  for month in 1..=240 {
+    start = 20 - 30 * month
+    events += [(:booked, start - 6), (:delivered, start - 3), (:changed, start)]
+    plans.push(spell(:guests, start + 2, start + 5))
+  }
+
+  tab = open_with(Diary { settings: Settings {}, log: log_of(events), spells: plans })
+  expect tab.texts(css(".flame-card .detail")) == ["Most likely Sun 21 Mar, in 20 days."]
+  tab.click("Diary")
+  expect tab.count(css(".entry")) == 960
+  tab.click("Usage")
+  expect tab.texts(css(".column small")).last() == "240"
 }

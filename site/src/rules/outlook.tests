@@ -69,3 +69,54 @@ test "any diary has an outlook, even one that runs past today" (
     expect found.worst_gap is some(worst) and worst.cold_days >= likely.cold_days > 0
   }
 }
+
+// A kitchen whose gas is known exactly, and whose family does as the diary says.
+data Household { book: Diary, gas: Int, spares: Int = 0, refill_due: Int? = none }
+
+fn Household.note(edit self, event: Event, today: Day) {
+  @book.apply(:entry(none, Entry { day: today, event }), today) catch _ { panic("it was refused") }
+}
+
+test "a family that follows the advice never has a cold stove, and its habits are learned" {
+  (life, busy_cost) = (each(32, 40), each(120, 180, 220))
+  plans = [
+    spell(:guests, 50, 57),
+    spell(:away, 100, 109),
+    spell(:festival, 150, 153),
+    spell(:guests, 200, 211),
+    spell(:festival, 270, 275),
+  ]
+  book = Diary {
+    settings: Settings { waiting_days: 15 },
+    log: log_of([(:changed, 0)]),
+    spells: plans,
+  }
+
+  var house = Household { book, gas: life * 100 }
+
+  for today in day(0)..day(330) {
+    if outlook(house.book, today).step is :book(advice) and advice.book_on == today {
+      house.note(:booked, today)
+      house.refill_due = today + 1 + today % 4
+    }
+
+    if house.refill_due == today {
+      house.note(:delivered, today)
+      house.spares += 1
+    }
+
+    needed = spells.cooking_on(plans, today).cost(busy_cost)
+    if needed > house.gas {
+      expect house.spares > 0
+      house.note(:changed, today)
+      (house.spares, house.gas) = (house.spares - 1, life * 100)
+    }
+
+    house.gas -= needed
+  }
+
+  learned = outlook(house.book, day(330)).usage
+  expect learned.capacity.low <= life * 100 <= learned.capacity.high
+  expect (learned.busy_cost - busy_cost).abs() <= 10
+  expect learned.verdicts.all(verdict => verdict is :usual | :too_old)
+}
