@@ -22,7 +22,7 @@ pub live current: Diary? = if @is_example { @trial } else { @saved.value.diary }
 pub live has_own_diary = @saved.value.diary is not none
 pub live is_unreadable = @saved.is_unreadable
 
-pub fn replace_with(next: Diary?) {
+pub fn replace_with(take next: Diary?) {
   leave_example()
   @saved.set(Saved { diary: next })
 }

@@ -22,7 +22,7 @@ fn read_backup(file: File) -> Diary? {
   json.try_decode<Diary>(text)
 }
 
-fn restore(book: Diary) {
+fn restore(take book: Diary) {
   store.replace_with(book)
   toasts.show("Your diary is restored.", kind: :success)
 }

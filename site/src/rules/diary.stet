@@ -28,9 +28,10 @@ pub fn Diary.apply(edit self, change: Change, today: Day) {
   // An end date that's still to come would make a measurement of a cylinder that's in use.
   claim if succeeds and change is :entry(_, some(entry)) { entry.day <= today }
 
+  // The work is done on a copy, so that a refusal leaves the diary as it was.
   match change {
-    :entry(before, after) => @log = with_entry(@log, before, after, today)
-    :spell(before, after) => @spells = with_spell(@spells, before, after)
+    :entry(before, after) => @log = with_entry(copy @log, before, after, today)
+    :spell(before, after) => @spells = with_spell(copy @spells, before, after)
   }
 }
 
