@@ -103,3 +103,10 @@ test "a diary of twenty years opens on every screen" {
   tab.click("Usage")
   expect tab.texts(css(".column small")).last() == "240"
 }
+
+test "Restore a backup doesn't send the form that it's in" {
+  tab = open_tab("/")
+  tab.type(connected_label, "2027-02-19")
+  tab.click("Restore a backup")
+  expect tab.is_visible("Start your diary")
+}

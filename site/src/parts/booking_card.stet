@@ -57,7 +57,9 @@ view WhenToBook(advice: Advice) {
 view WhenToExpect(booked: Int, ahead: Outlook) {
   arrival = ahead.arrival
 
-  <h2 class="eyebrow">"Your refill is due"</h2>
+  <h2 class="eyebrow">
+    if arrival.is_overdue { "Your refill is" } else { "Your refill is due" }
+  </h2>
   <p class="headline" class.urgent={arrival.is_overdue}>
     if arrival.is_overdue {
       "Overdue"
@@ -113,14 +115,15 @@ pub view GapWarning(ahead: Outlook) {
     <div>
       <strong>"You could be without gas for {describe(worst)}."</strong>
       <p>
-        if ahead.likely_gap is some(likely) {
+        if ahead.arrival.is_overdue {
+          "That's if the refill comes tomorrow, and the gap grows with each day that it doesn't."
+        } else if ahead.likely_gap is some(likely) {
           "Even if things go as usual, expect {describe(likely)}. "
-          "Cook sparingly, and line up another way to cook."
+          "Go easy on the gas, and line up another way to cook."
         } else {
           "That's if the gas ends early and the dealer is slow. "
           "If things go as usual, the refill will be in time."
         }
-        if ahead.arrival.is_overdue { " The gap grows each day that the refill doesn't come." }
       </p>
     </div>
   </div>

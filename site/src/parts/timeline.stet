@@ -89,9 +89,11 @@ fn spell_bars(book: Diary, until: Int) -> List<Bar> {
 // The scale starts today, and has room for a label every `step` days.
 data Scale { length: Int, step: Int }
 
+const shortest_scale = 12
+
 fn scale_to(last: Int) -> Scale {
-  needed = last - today.day + 1
-  step = if needed <= 12 { 3 } else { 7 * needed.ceil_div(35) }
+  needed = max(shortest_scale, last - today.day + 1)
+  step = if needed == shortest_scale { 3 } else { 7 * needed.ceil_div(35) }
   Scale { length: step * needed.ceil_div(step), step }
 }
 

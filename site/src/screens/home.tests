@@ -98,3 +98,9 @@ test "the booking date can be put in the phone's calendar" {
   expect text.contains("\r\nDTSTART;VALUE=DATE:20270312\r\n")
   expect text.contains("\r\nDTSTAMP:20270301T0900") and text.ends_with("END:VCALENDAR\r\n")
 }
+
+test "an overdue refill isn't counted on for today" {
+  tab = open_with(household(30, more: [(:ran_out, -1), (:booked, -7)]))
+  expect text_of(tab, ".gap-warning strong") == "You could be without gas for 1 day (1 Mar)."
+  expect tab.has_text(css(".gap-warning p"), "the gap grows")
+}

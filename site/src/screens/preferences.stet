@@ -82,6 +82,6 @@ view Safekeeping(book: Diary) {
       <button on.click={backup.download(book)}>"Download a backup"</button>
       <RestoreButton/>
     </div>
-    <div><button class="danger" on.click={erase()}>"Erase the diary"</button></div>
+    <div><button class="link danger" on.click={erase()}>"Erase the diary"</button></div>
   </section>
 }

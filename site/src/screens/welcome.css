@@ -16,5 +16,5 @@
 h1 { font-size: clamp(2rem, 4vw, 2.9rem); line-height: 1.08 }
 .pitch p { font-size: 1.08rem; color: var(--stove-soft) }
 .pitch small { color: var(--stove-soft) }
-h2 { font-size: 1.6rem }
+h2 { font: 700 1.75rem var(--font-heading) }
 .pitch button { border: 0; color: #171c33; background: #fff; font-weight: 600 }
