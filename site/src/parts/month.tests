@@ -40,3 +40,8 @@ test "a form starts from the day that's chosen, and only a spell can be planned"
   tab.click("Save")
   expect marked(tab, "busy") == "8"
 }
+
+test "with a spare, it's still this cylinder's end that's marked" {
+  tab = open_with(household(10, more: [(:delivered, 0)]), address)
+  expect marked(tab, "flame") == "19 20 21 22"
+}

@@ -1,4 +1,4 @@
-import test_tabs
+import test_tabs { css }
 import ../visits { household, open_with, text_of }
 
 with test_tabs
@@ -16,4 +16,10 @@ test "a delivery takes the empty cylinders away" {
   tab.click("Delivered")
   tab.click("Save")
   expect text_of(tab, ".shelf li") == "Full No. 5 since 1 Mar"
+}
+
+test "each cylinder is drawn with the gas that's in it" {
+  tab = open_with(household(10, more: [(:delivered, 0)]))
+  expect tab.attribute(css(".shelf li:nth-child(1) .typical"), "height") == "85"
+  expect tab.attribute(css(".shelf li:nth-child(2) .typical"), "height") == "130"
 }

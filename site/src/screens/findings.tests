@@ -62,6 +62,9 @@ test "a short-lived cylinder is pointed out, and on the first screen while it's 
 test "the dealer's delays are listed, newest first" {
   tab = open_with(household(10), address)
   expect text_of(tab, ".deliveries li") == "14 Feb 3 days | 13 Jan 5 days | 18 Dec 2 days"
+  bars = tab.bounding_boxes(css(".deliveries span"))
+  track = tab.bounding_boxes(css(".deliveries li div"))[0]
+  expect bars.map(bar => (bar.width * 5.0 / track.width).round()) == [3.0, 5.0, 2.0]
 }
 
 test "with nothing logged, the figures are called guesses" {
@@ -69,4 +72,13 @@ test "with nothing logged, the figures are called guesses" {
   expect text_of(tab, ".figures .headline") == "35 days | 405 g | 608 g"
   expect tab.has_text(css(".figures"), "your guess") and tab.has_text(css(".figures"), "assumed")
   expect tab.is_visible("No cylinder has been connected yet.")
+}
+
+test "a cylinder that hides a changeover is pointed out, and stands above the usual line" {
+  log = log_of([-130, -100, -40, -10].map(offset => (:changed, offset)))
+  tab = open_with(Diary { ..household(0), log }, address)
+  expect text_of(tab, ".odd-cylinder strong") == "No. 2 (21 Nov – 20 Jan) lasted surprisingly long."
+  chart = tab.bounding_box(css(".life-chart"))
+  line = tab.bounding_box(css(".life-chart .usual"))
+  expect ((line.y + line.height - chart.y) * 60.0 / chart.height).round() == 30.0
 }

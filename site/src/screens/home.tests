@@ -104,3 +104,18 @@ test "an overdue refill isn't counted on for today" {
   expect text_of(tab, ".gap-warning strong") == "You could be without gas for 1 day (1 Mar)."
   expect tab.has_text(css(".gap-warning p"), "the gap grows")
 }
+
+test "a spare puts off the booking, but not the end of this cylinder" {
+  tab = open_with(household(10, more: [(:delivered, 0)]))
+  expect text_of(tab, ".headline") == "19 Mar – 22 Mar | Sat 10 Apr"
+  expect tab.texts(css(".reasons li"))[0] == "With 1 spare, you could be out as early as 17 Apr."
+}
+
+test "days away in a gap aren't counted as days without gas" {
+  tab = open_with(household(10, plans: [spell(:away, 19, 20)], chosen: Settings {
+    waiting_days: 30,
+  }))
+
+  expect text_of(tab, ".gap-warning strong")
+    == "You could be without gas for 3 days (19 Mar – 23 Mar)."
+}

@@ -1,6 +1,6 @@
 import json
 import test_tabs { css, open_tab }
-import ../rules/fixtures { spell }
+import ../rules/fixtures { log_of, spell }
 import ../visits { household, open_with, text_of }
 
 with test_tabs
@@ -27,6 +27,16 @@ test "the margin moves the booking date, and the size changes only the weight" {
   tab.click("Today")
   expect text_of(tab, ".headline") == "19 Mar – 22 Mar | Sun 14 Mar"
   expect tab.has_text(css(".flame-card"), "66% · 3.3 kg")
+}
+
+test "the family's guesses set the forecast until there's something better" {
+  tab = open_with(Diary { ..household(0), log: log_of([(:changed, 0)]) }, address)
+  tab.type("Days one lasts", "60")
+  tab.type("Days a delivery takes", "10")
+  tab.click("Save settings")
+  tab.click("Today")
+  expect text_of(tab, ".headline") == "15 Apr – 15 May | Sat 3 Apr"
+  expect tab.has_text(css(".reasons"), "this allows 10 days for delivery")
 }
 
 test "settings that are wrong, or are never saved, change nothing" {
