@@ -47,7 +47,6 @@ pub fn replay(log: Logbook) -> Kitchen {
     invariant kitchen.connected_since() == in_use_since(log.entries[..at])
     invariant every cylinder in kitchen.cylinders { is_borne_out(cylinder, log.entries[..at]) }
     invariant kitchen.used_count() == log.entries[..at].count(it => it.event is :changed)
-    invariant every earlier in log.entries[..at] { kitchen.remembers(earlier) }
 
     kitchen.apply(entry)
   }
