@@ -94,8 +94,11 @@ test "only the last eight cylinders count" {
 
 type FewDays = Int where 0 <= it <= 60
 
+// A longer history could run past 2099, where the diary takes no entries.
+type History = List<(FewDays, FewDays, FewDays)> where it.size <= 100
+
 test "any history gives a range that's drawn from the cylinders that are called usual" (
-  cylinders: List<(FewDays, FewDays, FewDays)>,
+  cylinders: History,
 ) {
   usage = learned_from(cylinders.map(((a, b, c)) => (Int(a), Int(b), Int(c))))
   expect usage.cylinders_used == usage.verdicts.count(verdict => verdict is :usual)
