@@ -76,6 +76,9 @@ The brief leaves these open.
 - **Missing entries.** A changeover with no full cylinder logged means that one came, and closes any
   open booking. If the waiting period starts from something that wasn't logged, it's counted from
   the latest day that could have been, and the page says so. A second booking replaces an open one.
+- **Entries dated after today** can't be typed in, but a backup or a clock that's put back can bring
+  them. They're kept and pointed out, and count from their day. Only the waiting period counts from
+  such a booking or delivery at once, since it may be the device's clock that's wrong.
 - **Limits.** Each event can be logged once a day, so two cylinders that come together need two
   dates. All cylinders are taken to be one size, and to be empty when they're taken off.
 

@@ -9,3 +9,5 @@
   font-size: 0.9rem;
   background: color-mix(in srgb, var(--busy) 18%, var(--card));
 }
+
+.future-entries { max-width: none }

@@ -59,6 +59,7 @@ view OpenDiary(book: Diary, screen: Screen) {
     </header>
     <main class="flow">
       if store.is_example { <ExampleNotice/> }
+      <FutureEntries count={book.log.entries.count(it => it.day > today.day)}/>
       match screen {
         :today => <Home book={book} ahead={@ahead}/>
         :diary => <Journal book={book} ahead={@ahead}/>
@@ -75,4 +76,14 @@ view ExampleNotice() {
     "This is an example family. Try anything, as nothing is saved."
     <button class="small" on.click={store.leave_example()}>"Start your own diary"</button>
   </aside>
+}
+
+view FutureEntries(count: Int) {
+  if count == 0 { return }
+
+  <p class="future-entries alert warning" role="status">
+    "{count.with_noun("entry is", "entries are")} dated after today, "
+    "so the forecast leaves {if count == 1 { "it" } else { "them" }} out. "
+    "Check this device's date, or correct the diary."
+  </p>
 }

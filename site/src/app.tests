@@ -4,7 +4,7 @@ import ./rules/fixtures { day, log_of, spell }
 import ./rules/logbook { Event }
 import ./rules/settings { Settings }
 import ./rules/spells { Spell }
-import ./visits { open_with }
+import ./visits { open_with, text_of }
 
 with test_tabs
 
@@ -80,6 +80,30 @@ test "today is the reader's own date, and not Greenwich's" {
   tab.click("Look round an example")
   tab.click("Booked")
   expect tab.value("Date") == "2027-03-02"
+}
+
+// At 16:30 in India, it's already tomorrow in Kiritimati.
+test "an entry that was logged further east waits for its day" {
+  wait(2h)
+  east = open_blank_tab()
+  east.set_time_zone("Pacific/Kiritimati")
+  east.visit("/")
+  east.type(connected_label, "2027-01-30")
+  east.click("Start the diary")
+  east.click("Changed over")
+  east.click("Save")
+  expect text_of(east, ".flame-card dd") == "100% · 14.2 kg | today | 1 cylinder"
+
+  east.close()
+  tab = open_blank_tab()
+  tab.set_time_zone("Asia/Kolkata")
+  tab.visit("/")
+  expect text_of(tab, ".flame-card dd") == "14% · 2.0 kg | 30 days ago | your guess"
+  expect tab.count(css(".future-entries")) == 1
+
+  wait(8h)
+  expect text_of(tab, ".flame-card dd") == "100% · 14.2 kg | today | 1 cylinder"
+  expect tab.count(css(".future-entries")) == 0
 }
 
 test "nothing that a person does at random breaks the page" {

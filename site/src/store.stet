@@ -62,8 +62,14 @@ action offer_undo(change: Change, announcement: Text) {
   restart if running
 
   if await toasts.show_with_button(announcement, "Undo") {
-    apply(change.reversed()) catch _ {
-      toasts.show("That can't be undone, as the diary has changed since.", kind: :error)
+    apply(change.reversed()) catch refusal {
+      why = if refusal is :in_the_future {
+        "that day hasn't come yet"
+      } else {
+        "the diary has changed since"
+      }
+
+      toasts.show("That can't be undone, as {why}.", kind: :error)
     }
   }
 }

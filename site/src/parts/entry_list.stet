@@ -6,6 +6,7 @@ import ../rules/diary { Diary }
 import ../rules/kitchen { Kitchen }
 import ../rules/logbook { Entry }
 import ../rules/spells { Spell }
+import ../today
 import ../words
 import ./editor
 import ./topics { Topic, TopicIcon }
@@ -39,6 +40,8 @@ fn ending_on(day: Int, home: Kitchen) -> Text? {
 }
 
 fn outcome(entry: Entry, book: Diary, home: Kitchen) -> Text {
+  if entry.day > today.day { return "That day hasn't come yet." }
+
   match entry.event {
     :booked => if home.open_booking == entry.day { "Not delivered yet." } else { "" }
     :delivered => {

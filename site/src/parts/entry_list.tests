@@ -64,3 +64,23 @@ test "every screen still shows once the last entry is deleted" {
   tab.back()
   expect tab.is_visible("Entries")
 }
+
+test "an entry that's dated after today is marked, and can be corrected or deleted" {
+  tab = open_with(household(10, more: [(:delivered, 4), (:changed, 5)]), address)
+  expect tab.texts(css(".entry"))[..2] == [
+    "Changed over That day hasn't come yet. Sat 6 Mar",
+    "Delivered That day hasn't come yet. Fri 5 Mar",
+  ]
+  expect tab.has_text(css(".future-entries"), "2 entries are dated after today")
+
+  tab.click(css(".entry", showing: "Fri 5 Mar"))
+  tab.type("Date", "2027-02-28")
+  tab.click("Save")
+  tab.click(css(".entry", showing: "Sat 6 Mar"))
+  tab.click("Delete")
+  expect tab.texts(css(".entry"))[0] == "Delivered Sun 28 Feb"
+  expect tab.count(css(".future-entries")) == 0
+
+  tab.click("Undo")
+  expect tab.is_visible("That can't be undone, as that day hasn't come yet.")
+}

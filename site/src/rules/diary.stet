@@ -25,7 +25,7 @@ pub fn Change.reversed(self) -> Change {
 pub fn Diary.apply(edit self, change: Change, today: Day) {
   claim if fails { identical(self, old self) }
 
-  // An end date that's still to come would make a measurement of a cylinder that's in use.
+  // What hasn't happened yet can't be logged.
   claim if succeeds and change is :entry(_, some(entry)) { entry.day <= today }
 
   // The work is done on a copy, so that a refusal leaves the diary as it was.

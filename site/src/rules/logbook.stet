@@ -48,3 +48,11 @@ pub fn Logbook.remove(edit self, entry: Entry) {
 pub fn Logbook.up_to(self, entry: Entry) -> Logbook {
   Logbook { entries: @entries.filter(it => it.is_before(entry)) }
 }
+
+// The logbook without any entries that are dated after `today`. Those can't be typed in, but a
+// backup can bring them, and so can a clock that's put back.
+pub fn Logbook.as_of(self, today: Day) -> Logbook {
+  claim result.entries == @entries.filter(it => it.day <= today)
+
+  Logbook { entries: @entries.filter(it => it.day <= today) }
+}

@@ -8,7 +8,7 @@ import ./forecast { Range, Supply }
 import ./kitchen { Kitchen, Latest }
 import ./measure { Measurement }
 import ./settings { Settings }
-import ./logbook { Entry }
+import ./logbook { Entry, Event }
 import ./usage { Usage }
 
 pub type NextStep = book(Advice) | await_refill(booked: Day)
@@ -34,8 +34,10 @@ pub data Outlook {
 }
 
 pub fn outlook(diary: Diary, today: Day) -> Outlook {
+  spec so_far = diary.log.entries.filter(it => it.day <= today)
+
   // The booking date keeps the family's waiting period after every booking or delivery that they
-  // logged, whichever it's counted from.
+  // logged, whichever it's counted from, and even if it's dated after today.
   claim if result.step is :book(advice) {
     advice.book_on >= today and every entry in diary.log.entries {
       if starts_the_wait(entry, diary.settings) {
@@ -56,12 +58,16 @@ pub fn outlook(diary: Diary, today: Day) -> Outlook {
 
   // A cylinder counts only once the family has logged its end, so the one in use never does.
   claim every measured in result.measurements {
-    kitchen.is_borne_out(:empty(measured.since, measured.until), diary.log.entries)
+    kitchen.is_borne_out(:empty(measured.since, measured.until), so_far)
   }
+
+  // Nothing that's still to come has finished a cylinder, or connected one.
+  claim every measured in result.measurements { measured.until <= today }
+  claim if result.kitchen.connected_since() is some(since) { since <= today }
 
   claim result.usage == usage.learn(result.measurements, diary.settings.guessed_life)
 
-  home = kitchen.replay(diary.log)
+  home = kitchen.replay(diary.log.as_of(today))
   measurements = measure.measure(home, diary.spells)
   learned = usage.learn(measurements, diary.settings.guessed_life)
   delays = dealer.learn(home.refills, diary.settings.guessed_delay)
@@ -70,7 +76,7 @@ pub fn outlook(diary: Diary, today: Day) -> Outlook {
   gas_in_house = gas_in_connected.with_spares(home.full_count(), learned.capacity)
   all_gas = forecast.range(gas_in_house, diary.spells, learned.busy_cost, today)
 
-  waiting = waiting_period(home, diary.settings)
+  waiting = waiting_to_come(diary, today) else waiting_period(home, diary.settings)
   opens = waiting?.opens else today
   margin = diary.settings.margin_days
   step: NextStep = match home.open_booking {
@@ -110,6 +116,21 @@ pub fn waiting_period(home: Kitchen, chosen: Settings) -> WaitingPeriod? {
   }
 
   WaitingPeriod { from, opens: from.day + chosen.waiting_days }
+}
+
+// A booking or a delivery that's dated after today brings no gas yet. But it may be this device's
+// clock that's wrong, and the dealer would then still count from it.
+fn waiting_to_come(diary: Diary, today: Day) -> WaitingPeriod? {
+  event: Event = match diary.settings.waiting_from {
+    :booking => :booked
+    :delivery => :delivered
+  }
+
+  last = try diary.log.entries.last_where(it => it.event == event and it.day > today)
+  WaitingPeriod {
+    from: Latest { day: last.day, is_logged: true },
+    opens: last.day + diary.settings.waiting_days,
+  }
 }
 
 spec fn starts_the_wait(entry: Entry, chosen: Settings) -> Bool {

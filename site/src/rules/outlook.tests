@@ -53,6 +53,19 @@ test "however long the connected cylinder burns, it teaches nothing" {
   expect outlook_on(45).measurements.size == 3
 }
 
+test "an entry that's dated after today changes nothing until its day" {
+  event = each(Event.changed, Event.ran_out, Event.booked)
+  expect outlook_on(14, more: [(event, 15)]) == outlook_on(14)
+  expect outlook_on(15, more: [(event, 15)]).kitchen != outlook_on(15).kitchen
+}
+
+test "a delivery that's dated after today is no spare, but the waiting period counts from it" {
+  found = outlook_on(10, more: [(:delivered, 11)])
+  expect found.kitchen == outlook_on(10).kitchen and found.all_gas.earliest == day(28)
+  expect found.step == :book(Advice { book_on: day(32), reason: :waiting_period })
+  expect found.worst_gap == Gap { first: day(28), last: day(36), cold_days: 9 }
+}
+
 type Offset = Int where -60 <= it <= 60
 type Length = Int where 0 <= it <= 40
 

@@ -97,3 +97,19 @@ test "a saved diary that can't be read is reported" {
   tab.store(:unsent, "gas-diary", `{"diary": 3}`)
   expect tab.is_visible("The diary that's saved in this browser can't be read.")
 }
+
+// The file is well formed, and could come from a phone whose clock is ahead.
+test "a backup's changeover that's still to come doesn't finish the cylinder in use" {
+  log = log_of([-100, -70, -40, -10, 5].map(offset => (:changed, offset)))
+  tab = open_tab("/")
+  tab.add_file("ahead.json", "application/json", json.encode(Diary { ..household(0), log }).bytes)
+  tab.type(css(file_field), "ahead.json")
+  expect text_of(tab, ".headline") == "19 Mar – 22 Mar | Sat 13 Mar"
+  expect text_of(tab, ".future-entries")
+    == "1 entry is dated after today, so the forecast leaves it out. Check this device's date, or correct the diary."
+
+  tab.click("Usage")
+  expect tab.texts(css("tbody tr"))[..2]
+    == ["No. 4 since 19 Feb 10 0 0 Still in use", "No. 3 20 Jan – 19 Feb 30 0 0 30 Counted"]
+  expect tab.count(css(".odd-cylinder")) == 0
+}
