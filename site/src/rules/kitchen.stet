@@ -2,6 +2,7 @@
 // out afresh, so that an entry can be added late, corrected or deleted.
 import ./days { Day }
 import ./logbook { Entry, Logbook }
+import ./reading { changeovers, in_use_since, is_borne_out }
 
 // A cylinder holds one of these, so it's always exactly one of full, connected or empty. Only an
 // empty one has an end date, so only an empty one can be measured.
@@ -37,7 +38,7 @@ pub fn replay(log: Logbook) -> Kitchen {
   // The cylinders that have been used are just those that the changeovers and flame-outs describe.
   claim result.connected_since() == in_use_since(log.entries)
   claim every cylinder in result.cylinders { is_borne_out(cylinder, log.entries) }
-  claim result.used_count() == log.entries.count(entry => entry.event is :changed)
+  claim result.has_one_for_each(changeovers(log.entries))
 
   // No booking or delivery is overlooked when the waiting period is counted.
   claim every entry in log.entries { result.remembers(entry) }
@@ -46,7 +47,7 @@ pub fn replay(log: Logbook) -> Kitchen {
   for at, entry in log.entries {
     invariant kitchen.connected_since() == in_use_since(log.entries[..at])
     invariant every cylinder in kitchen.cylinders { is_borne_out(cylinder, log.entries[..at]) }
-    invariant kitchen.used_count() == log.entries[..at].count(it => it.event is :changed)
+    invariant kitchen.has_one_for_each(changeovers(log.entries[..at]))
 
     kitchen.apply(entry)
   }
@@ -54,29 +55,12 @@ pub fn replay(log: Logbook) -> Kitchen {
   kitchen
 }
 
-// The day of the last changeover, unless the gas has run out since.
-pub spec fn in_use_since(entries: [Entry]) -> Day? {
-  last = entries.last() else return none
-  match last.event {
-    :changed => last.day
-    :ran_out => none
-    :booked | :delivered => in_use_since(entries[..entries.size - 1])
-  }
-}
-
-// A cylinder is empty only if the family logged both its start and, on a later day, its end.
-pub spec fn is_borne_out(cylinder: Cylinder, entries: [Entry]) -> Bool {
-  match cylinder {
-    :full(_) => true
-    :connected(since) => any entry in entries { entry.event is :changed and entry.day == since }
-    :empty(since, until) => since < until
-      and (any entry in entries { entry.event is :changed and entry.day == since })
-      and (any entry in entries { entry.event is :changed | :ran_out and entry.day == until })
-  }
-}
-
-pub spec fn Kitchen.used_count(self) -> Int {
-  @empty_count + if @connected_since() is none { 0 } else { 1 }
+// The connected and empty cylinders began on just these days, in this order.
+pub spec fn Kitchen.has_one_for_each(self, starts: [Entry]) -> Bool {
+  starts.size == @empty_count + (if @connected_since() is none { 0 } else { 1 })
+    and every i, start in starts {
+      @cylinders[i] is :connected(since) | :empty(since, _) and since == start.day
+    }
 }
 
 pub spec fn Kitchen.remembers(self, entry: Entry) -> Bool {

@@ -14,7 +14,7 @@ pub fn measure(kitchen: Kitchen, diary_spells: [Spell]) -> List<Measurement> {
   }
 
   claim every measured in result {
-    measured.days == spells.tally(diary_spells, measured.since, measured.until)
+    measured.days.counts(diary_spells, measured.since, measured.until)
   }
 
   var measurements = List<Measurement>()

@@ -9,6 +9,7 @@ import ./kitchen { Kitchen, Latest }
 import ./measure { Measurement }
 import ./settings { Settings }
 import ./logbook { Entry, Event }
+import ./reading { changeovers, in_use_since, is_borne_out }
 import ./usage { Usage }
 
 pub type NextStep = book(Advice) | await_refill(booked: Day)
@@ -58,8 +59,26 @@ pub fn outlook(diary: Diary, today: Day) -> Outlook {
 
   // A cylinder counts only once the family has logged its end, so the one in use never does.
   claim every measured in result.measurements {
-    kitchen.is_borne_out(:empty(measured.since, measured.until), so_far)
+    is_borne_out(:empty(measured.since, measured.until), so_far)
   }
+
+  // Every cylinder that was connected is measured once, apart from the one in use.
+  claim result.measurements.size
+    == changeovers(so_far).size - if in_use_since(so_far) is none { 0 } else { 1 }
+  claim every i, measured in result.measurements { measured.since == changeovers(so_far)[i].day }
+  claim if in_use_since(so_far) is some(since) {
+    every measured in result.measurements { measured.until <= since }
+  }
+
+  // Each of its days is counted once, as what the diary's spells make it.
+  claim every measured in result.measurements {
+    measured.days.counts(diary.spells, measured.since, measured.until)
+  }
+
+  // The cylinders that are shown are the logbook's.
+  claim result.kitchen.connected_since() == in_use_since(so_far)
+  claim result.kitchen.has_one_for_each(changeovers(so_far))
+  claim every cylinder in result.kitchen.cylinders { is_borne_out(cylinder, so_far) }
 
   // Nothing that's still to come has finished a cylinder, or connected one.
   claim every measured in result.measurements { measured.until <= today }

@@ -71,3 +71,9 @@ pub fn tally(spells: [Spell], since: Int, until: Int) -> Tally {
 pub spec fn count_days(spells: [Spell], since: Int, until: Int, cooking: Cooking) -> Int {
   range_list(since, until).count(day => cooking_on(spells, day) == cooking)
 }
+
+pub spec fn Tally.counts(self, spells: [Spell], since: Int, until: Int) -> Bool {
+  @ordinary == count_days(spells, since, until, :ordinary)
+    and @busy == count_days(spells, since, until, :busy)
+    and @away == count_days(spells, since, until, :away)
+}
