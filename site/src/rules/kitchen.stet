@@ -2,7 +2,7 @@
 // out afresh, so that an entry can be added late, corrected or deleted.
 import ./days { Day }
 import ./logbook { Entry, Logbook }
-import ./reading { changeovers, in_use_since, is_borne_out }
+import ./reading { changeovers, in_use_since, is_borne_out, spares }
 
 // A cylinder holds one of these, so it's always exactly one of full, connected or empty. Only an
 // empty one has an end date, so only an empty one can be measured.
@@ -40,6 +40,10 @@ pub fn replay(log: Logbook) -> Kitchen {
   claim every cylinder in result.cylinders { is_borne_out(cylinder, log.entries) }
   claim result.has_one_for_each(changeovers(log.entries))
 
+  // The rest are full.
+  claim result.full_count() == spares(log.entries)
+  claim result.cylinders.size == changeovers(log.entries).size + spares(log.entries)
+
   // No booking or delivery is overlooked when the waiting period is counted.
   claim every entry in log.entries { result.remembers(entry) }
 
@@ -48,6 +52,8 @@ pub fn replay(log: Logbook) -> Kitchen {
     invariant kitchen.connected_since() == in_use_since(log.entries[..at])
     invariant every cylinder in kitchen.cylinders { is_borne_out(cylinder, log.entries[..at]) }
     invariant kitchen.has_one_for_each(changeovers(log.entries[..at]))
+    invariant kitchen.cylinders.size
+      == changeovers(log.entries[..at]).size + spares(log.entries[..at])
 
     kitchen.apply(entry)
   }

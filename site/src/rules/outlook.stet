@@ -9,7 +9,7 @@ import ./kitchen { Kitchen, Latest }
 import ./measure { Measurement }
 import ./settings { Settings }
 import ./logbook { Entry, Event }
-import ./reading { changeovers, in_use_since, is_borne_out }
+import ./reading { changeovers, in_use_since, is_borne_out, spares }
 import ./usage { Usage }
 
 pub type NextStep = book(Advice) | await_refill(booked: Day)
@@ -78,6 +78,8 @@ pub fn outlook(diary: Diary, today: Day) -> Outlook {
   // The cylinders that are shown are the logbook's.
   claim result.kitchen.connected_since() == in_use_since(so_far)
   claim result.kitchen.has_one_for_each(changeovers(so_far))
+  claim result.kitchen.full_count() == spares(so_far)
+  claim result.kitchen.cylinders.size == changeovers(so_far).size + spares(so_far)
   claim every cylinder in result.kitchen.cylinders { is_borne_out(cylinder, so_far) }
 
   // Nothing that's still to come has finished a cylinder, or connected one.
