@@ -4,7 +4,7 @@ import ./days { Day }
 import ./diary { Diary }
 import ./logbook { Entry }
 import ./outlook { outlook }
-import ./reading { spares }
+import ./reading { last_booking, last_delivery, open_booking, spares }
 
 // One spare too many would put the booking off by a whole cylinder, and hide the gap. However
 // little was logged at first, the deliveries and changeovers since some point account for them all.
@@ -34,4 +34,36 @@ proof fn spares_are_a_surplus(entries: [Entry]) {
       surplus(entries[from..]) == surplus(earlier[from..]) + surplus(entries[earlier.size..])
     }
   }
+}
+
+// A family that logs nothing but changeovers and flame-outs always has a booking date, and is never
+// sent to the dealer within the waiting period of a changeover, whichever day it counts from.
+pub proof fn changeovers_alone_keep_the_wait(book: Diary, today: Day) {
+  require every entry in book.log.entries { entry.event is :changed | :ran_out }
+  claim if outlook(book, today) returns ahead {
+    ahead.step is :book(advice) and every entry in book.log.entries {
+      if entry.event is :changed and entry.day <= today {
+        advice.book_on >= entry.day + book.settings.waiting_days
+      }
+    }
+  }
+
+  each_changeover_brings_one(book.log.entries.filter(it => it.day <= today))
+}
+
+proof fn each_changeover_brings_one(entries: [Entry]) {
+  require every entry in entries { entry.event is :changed | :ran_out }
+  require every later in 0..entries.size {
+    every earlier in 0..later { entries[earlier].day <= entries[later].day }
+  }
+
+  claim spares(entries) == 0 and open_booking(entries) is none
+  claim last_booking(entries) == last_delivery(entries)
+  claim every entry in entries {
+    if entry.event is :changed {
+      last_delivery(entries) is some(last) and entry.day <= last.day
+    }
+  }
+
+  if entries.size > 0 { each_changeover_brings_one(entries[..entries.size - 1]) }
 }

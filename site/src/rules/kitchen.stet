@@ -46,6 +46,9 @@ pub fn replay(log: Logbook) -> Kitchen {
 
   // No booking or delivery is overlooked when the waiting period is counted.
   claim every entry in log.entries { result.remembers(entry) }
+  claim result.last_delivery == reading.last_delivery(log.entries)
+  claim result.last_booking == reading.last_booking(log.entries)
+  claim result.open_booking == reading.open_booking(log.entries)
 
   var kitchen = Kitchen {}
   for at, entry in log.entries {
@@ -54,6 +57,9 @@ pub fn replay(log: Logbook) -> Kitchen {
     invariant kitchen.has_one_for_each(changeovers(log.entries[..at]))
     invariant kitchen.cylinders.size
       == changeovers(log.entries[..at]).size + spares(log.entries[..at])
+    invariant kitchen.last_delivery == reading.last_delivery(log.entries[..at])
+    invariant kitchen.last_booking == reading.last_booking(log.entries[..at])
+    invariant kitchen.open_booking == reading.open_booking(log.entries[..at])
 
     kitchen.apply(entry)
   }

@@ -47,6 +47,30 @@ pub fn outlook(diary: Diary, today: Day) -> Outlook {
     }
   }
 
+  // It keeps it after one that wasn't logged too, counting from the latest day that could have
+  // been.
+  claim if result.step is :book(advice)
+      and last_to_wait_from(so_far, diary.settings) is some(last) {
+    advice.book_on >= last.day + diary.settings.waiting_days
+  }
+
+  // Booking opens no later than it has to.
+  claim if result.waiting is some(waiting) {
+    waiting.opens == waiting.from.day + diary.settings.waiting_days
+      and (waiting.from == last_to_wait_from(so_far, diary.settings)
+        or any entry in diary.log.entries {
+          starts_the_wait(entry, diary.settings)
+            and entry.day == waiting.from.day
+            and entry.day > today
+        })
+  }
+
+  // There's a booking date unless a refill is on its way.
+  claim match result.step {
+    :book(_) => reading.open_booking(so_far) is none
+    :await_refill(booked) => reading.open_booking(so_far) == booked
+  }
+
   // No day between the earliest end of the gas and the slowest delivery goes without a warning.
   claim every day in result.all_gas.earliest..ordered_on(result.step) + result.delays.slowest {
     result.worst_gap is some(gap) and gap.first <= day <= gap.last
@@ -157,4 +181,12 @@ fn waiting_to_come(diary: Diary, today: Day) -> WaitingPeriod? {
 spec fn starts_the_wait(entry: Entry, chosen: Settings) -> Bool {
   (entry.event is :booked and chosen.waiting_from is :booking)
     or (entry.event is :delivered and chosen.waiting_from is :delivery)
+}
+
+spec fn last_to_wait_from(entries: [Entry], chosen: Settings) -> Latest? {
+  if chosen.waiting_from is :booking {
+    reading.last_booking(entries)
+  } else {
+    reading.last_delivery(entries)
+  }
 }

@@ -1,7 +1,7 @@
 // What a logbook says, put as plainly as it can be. The claims are stated in these terms. None of
 // this is built, and none of it calls the code that it judges, so that a slip can't change both.
 import ./days { Day }
-import ./kitchen { Cylinder }
+import ./kitchen { Cylinder, Latest }
 import ./logbook { Entry }
 
 // The day of the last changeover, unless the gas has run out since.
@@ -47,3 +47,49 @@ pub spec fn is_borne_out(cylinder: Cylinder, entries: [Entry]) -> Bool {
 }
 
 pub spec fn is_an_end(entry: Entry) -> Bool { entry.event is :changed | :ran_out }
+
+// Whether `entry` says that a cylinder came, or is a changeover that can only mean that one did.
+pub spec fn brings_a_cylinder(earlier: [Entry], entry: Entry) -> Bool {
+  entry.event is :delivered or (entry.event is :changed and spares(earlier) == 0)
+}
+
+pub spec fn last_delivery(entries: [Entry]) -> Latest? {
+  claim if result is some(latest) {
+    any entry in entries { entry.day == latest.day }
+  }
+
+  last = entries.last() else return none
+  earlier = entries[..entries.size - 1]
+  if not brings_a_cylinder(earlier, last) { return last_delivery(earlier) }
+  Latest { day: last.day, is_logged: last.event is :delivered }
+}
+
+// A cylinder that came with no booking open must have been booked by that day.
+pub spec fn last_booking(entries: [Entry]) -> Latest? {
+  claim if result is some(latest) {
+    any entry in entries { entry.day == latest.day }
+  }
+
+  last = entries.last() else return none
+  earlier = entries[..entries.size - 1]
+  if last.event is :booked { return Latest { day: last.day, is_logged: true } }
+  if brings_a_cylinder(earlier, last) and open_booking(earlier) is none {
+    return Latest { day: last.day, is_logged: false }
+  }
+
+  last_booking(earlier)
+}
+
+// The latest booking, unless a cylinder has answered it.
+pub spec fn open_booking(entries: [Entry]) -> Day? {
+  last = entries.last() else return none
+  earlier = entries[..entries.size - 1]
+  if last.event is :booked and not came_unbooked(earlier, last.day) { return last.day }
+  if brings_a_cylinder(earlier, last) { none } else { open_booking(earlier) }
+}
+
+// A day's booking is listed after its delivery, so this is how a same-day refill looks.
+pub spec fn came_unbooked(entries: [Entry], day: Day) -> Bool {
+  last_delivery(entries) == Latest { day, is_logged: true }
+    and last_booking(entries) == Latest { day, is_logged: false }
+}
