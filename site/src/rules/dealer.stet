@@ -20,6 +20,8 @@ pub fn learn(refills: [Refill], guess: FewDays) -> Delays {
     refills[i].delivered - refills[i].booked <= result.slowest
   }
 
+  claim result.are_learned_from(refills.map(it => it.delivered - it.booked), guess)
+
   delays = recent(refills).map(delay_of)
   slowest = delays.max() else return Delays { usual: guess, slowest: guess, refills_used: 0 }
   Delays {
@@ -27,4 +29,15 @@ pub fn learn(refills: [Refill], guess: FewDays) -> Delays {
     slowest: if delays.size < refills_to_trust { max(slowest, guess) } else { slowest },
     refills_used: delays.size,
   }
+}
+
+// The slowest is the longest of the last six, and of the guess too until there are three. The usual
+// is the middle one, or the longer of two.
+pub spec fn Delays.are_learned_from(self, all: [Int], guess: Int) -> Bool {
+  timed = all[max(0, all.size - 6)..]
+  counted = if timed.size < 3 { timed + [guess] } else { timed }
+  @refills_used == timed.size
+    and counted.has(@slowest)
+    and (every delay in counted { delay <= @slowest })
+    and @usual == if timed.is_empty() { guess } else { timed.sorted()[timed.size / 2] }
 }

@@ -50,6 +50,9 @@ pub fn replay(log: Logbook) -> Kitchen {
   claim result.last_booking == reading.last_booking(log.entries)
   claim result.open_booking == reading.open_booking(log.entries)
 
+  // Nor when the dealer is timed.
+  claim result.refills.map(it => it.delivered - it.booked) == reading.dealer_delays(log.entries)
+
   var kitchen = Kitchen {}
   for at, entry in log.entries {
     invariant kitchen.connected_since() == in_use_since(log.entries[..at])
@@ -60,6 +63,8 @@ pub fn replay(log: Logbook) -> Kitchen {
     invariant kitchen.last_delivery == reading.last_delivery(log.entries[..at])
     invariant kitchen.last_booking == reading.last_booking(log.entries[..at])
     invariant kitchen.open_booking == reading.open_booking(log.entries[..at])
+    invariant kitchen.refills.map(it => it.delivered - it.booked)
+      == reading.dealer_delays(log.entries[..at])
 
     kitchen.apply(entry)
   }

@@ -71,6 +71,9 @@ pub fn outlook(diary: Diary, today: Day) -> Outlook {
     :await_refill(booked) => reading.open_booking(so_far) == booked
   }
 
+  // The dealer's delays are the logbook's.
+  claim result.delays.are_learned_from(reading.dealer_delays(so_far), diary.settings.guessed_delay)
+
   // No day between the earliest end of the gas and the slowest delivery goes without a warning.
   claim every day in result.all_gas.earliest..ordered_on(result.step) + result.delays.slowest {
     result.worst_gap is some(gap) and gap.first <= day <= gap.last

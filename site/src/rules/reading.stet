@@ -93,3 +93,18 @@ pub spec fn came_unbooked(entries: [Entry], day: Day) -> Bool {
   last_delivery(entries) == Latest { day, is_logged: true }
     and last_booking(entries) == Latest { day, is_logged: false }
 }
+
+// The days from each booking to the delivery that answered it, where both were logged.
+pub spec fn dealer_delays(entries: [Entry]) -> [Int] {
+  last = entries.last() else return []
+  earlier = entries[..entries.size - 1]
+  if last.event is :delivered and open_booking(earlier) is some(booked) {
+    return dealer_delays(earlier) + [last.day - booked]
+  }
+
+  if last.event is :booked and came_unbooked(earlier, last.day) {
+    return dealer_delays(earlier) + [0]
+  }
+
+  dealer_delays(earlier)
+}
