@@ -55,6 +55,7 @@ pub data Arrival { usual: Int, latest: Int, is_overdue: Bool }
 pub fn arrival(booked: Int, delays: Delays, today: Day) -> Arrival {
   claim result.latest >= booked + delays.slowest and today <= result.usual <= result.latest
   claim if not result.is_overdue { result.latest == booked + delays.slowest }
+  claim result.is_due_for(booked, delays, today)
 
   due = booked + delays.slowest
   if due < today {
@@ -64,18 +65,27 @@ pub fn arrival(booked: Int, delays: Delays, today: Day) -> Arrival {
   Arrival { usual: max(today, booked + delays.usual), latest: due, is_overdue: false }
 }
 
+pub spec fn Arrival.is_due_for(self, booked: Int, delays: Delays, today: Day) -> Bool {
+  @is_overdue == (booked + delays.slowest < today)
+    and @latest == (if @is_overdue { today + 1 } else { booked + delays.slowest })
+    and @usual == (if @is_overdue { today + 1 } else { max(today, booked + delays.usual) })
+}
+
 // A stretch with no gas in the house. `cold_days` leaves out any on which the family is away.
 pub data Gap { first: Int, last: Int, cold_days: Size }
 
 pub fn gap(runs_out: Int, arrives: Int, plans: [Spell]) -> Gap? {
-  claim (result is none) == (arrives <= runs_out)
-  claim if result is some(found) {
-    found.first == runs_out
-      and found.last + 1 == arrives
-      and found.cold_days == arrives - runs_out - spells.count_days(plans, runs_out, arrives, :away)
-  }
+  claim is_the_gap(result, runs_out, arrives, plans)
 
   if arrives <= runs_out { return none }
   days = spells.tally(plans, runs_out, arrives)
   Gap { first: runs_out, last: arrives - 1, cold_days: days.days_at_home() }
+}
+
+pub spec fn is_the_gap(shown: Gap?, runs_out: Int, arrives: Int, plans: [Spell]) -> Bool {
+  found = shown else return arrives <= runs_out
+  runs_out < arrives
+    and found.first == runs_out
+    and found.last + 1 == arrives
+    and found.cold_days == arrives - runs_out - spells.count_days(plans, runs_out, arrives, :away)
 }

@@ -1,7 +1,7 @@
 // Says when the gas will run out, given the guests and trips that are planned.
 import ./days { Day }
 import ./kitchen { Kitchen }
-import ./spells { BusyCost, Spell, cooking_on }
+import ./spells { BusyCost, Spell, cooking_on, count_days }
 import ./usage { Capacity, Usage }
 
 // The days on which a flame may die.
@@ -21,7 +21,10 @@ pub fn left_after(capacity: Capacity, burned: Int) -> Supply {
 
 // What's in the connected cylinder at the start of today, which is nothing if there isn't one.
 pub fn left_in_connected(home: Kitchen, plans: [Spell], learned: Usage, today: Day) -> Supply {
+  claim result.is_what_remains(learned, home.connected_since(), plans, today)
+
   since = home.connected_since() else return Supply {}
+  proof counting_days_gives_the_gas(plans, learned.busy_cost, since, today)
   left_after(learned.capacity, spells.tally(plans, since, today).gas(learned.busy_cost))
 }
 
@@ -66,6 +69,36 @@ fn day_gas_ends(gas: Int, plans: [Spell], busy_cost: BusyCost, today: Day) -> In
   }
 }
 
+// Each amount is a cylinder's, less what every day since it was connected has burned.
+pub spec fn Supply.is_what_remains(
+  self,
+  learned: Usage,
+  connected: Day?,
+  plans: [Spell],
+  today: Day,
+) -> Bool {
+  since = connected else return @low == 0 and @typical == 0 and @high == 0
+  gone = burned(plans, learned.busy_cost, since, today)
+  @low == max(0, learned.capacity.low - gone)
+    and @typical == max(0, learned.capacity.typical - gone)
+    and @high == max(0, learned.capacity.high - gone)
+}
+
+// These are the days on which `left` runs out, with this many full cylinders to follow it.
+pub spec fn Range.is_the_end_of(
+  self,
+  left: Supply,
+  spares: Int,
+  learned: Usage,
+  plans: [Spell],
+  today: Day,
+) -> Bool {
+  (holds, cost) = (learned.capacity, learned.busy_cost)
+  runs_out_on(@earliest, left.low + spares * holds.low, plans, cost, today)
+    and runs_out_on(@likely, left.typical + spares * holds.typical, plans, cost, today)
+    and runs_out_on(@latest, left.high + spares * holds.high, plans, cost, today)
+}
+
 // There's enough gas for every day before `day`, but not for that one too.
 pub spec fn runs_out_on(
   day: Int,
@@ -87,5 +120,16 @@ pub spec fn burned_on(plans: [Spell], busy_cost: BusyCost, day: Int) -> Int {
     :away => 0
     :ordinary => 100
     :busy => busy_cost
+  }
+}
+
+proof fn counting_days_gives_the_gas(plans: [Spell], busy_cost: BusyCost, since: Int, until: Int) {
+  claim burned(plans, busy_cost, since, until)
+    == count_days(plans, since, until, :ordinary) * 100
+      + count_days(plans, since, until, :busy) * busy_cost
+  decreases max(0, until - since)
+
+  if since < until {
+    counting_days_gives_the_gas(plans, busy_cost, since, until - 1)
   }
 }

@@ -2,9 +2,11 @@
 // so that a rule that's wrong in both the code and reading.stet is still noticed.
 import ./days { Day }
 import ./diary { Diary }
+import ./forecast { burned }
 import ./logbook { Entry }
-import ./outlook { outlook }
-import ./reading { last_booking, last_delivery, open_booking, spares }
+import ./outlook { ordered_on, outlook }
+import ./reading { dealer_delays, in_use_since, last_booking, last_delivery, open_booking, spares }
+import ./spells { BusyCost, Spell }
 
 // One spare too many would put the booking off by a whole cylinder, and hide the gap. However
 // little was logged at first, the deliveries and changeovers since some point account for them all.
@@ -66,4 +68,67 @@ proof fn each_changeover_brings_one(entries: [Entry]) {
   }
 
   if entries.size > 0 { each_changeover_brings_one(entries[..entries.size - 1]) }
+}
+
+// The stove never goes cold without a warning, so long as no cylinder holds less than the low end
+// of the range, and the dealer is no slower than on one of the last six deliveries.
+pub proof fn no_cold_day_is_a_surprise(book: Diary, today: Day, holds: Int, delay: Int, day: Int) {
+  spec so_far = book.log.entries.filter(it => it.day <= today)
+  spec delays = dealer_delays(so_far)
+
+  require any i in max(0, delays.size - 6)..delays.size { delay <= delays[i] }
+
+  claim if outlook(book, today) returns ahead and holds >= ahead.usage.capacity.low {
+    if today <= day < ordered_on(ahead.step) + delay
+        and is_out_of_gas(so_far, book.spells, holds, ahead.usage.busy_cost, today, day) {
+      ahead.worst_gap is some(gap) and gap.first <= day <= gap.last
+    }
+  }
+
+  if outlook(book, today) returns ahead and holds >= ahead.usage.capacity.low {
+    prove delay <= ahead.delays.slowest
+    prove spares(so_far) * holds >= spares(so_far) * ahead.usage.capacity.low
+    if day < ahead.all_gas.earliest {
+      more_days_burn_more(
+        book.spells,
+        ahead.usage.busy_cost,
+        today,
+        day + 1,
+        ahead.all_gas.earliest,
+      )
+    }
+  }
+}
+
+proof fn more_days_burn_more(
+  plans: [Spell],
+  busy_cost: BusyCost,
+  since: Int,
+  sooner: Int,
+  later: Int,
+) {
+  require sooner <= later
+  claim burned(plans, busy_cost, since, sooner) <= burned(plans, busy_cost, since, later)
+  decreases later - sooner
+
+  if sooner < later {
+    more_days_burn_more(plans, busy_cost, since, sooner, later - 1)
+  }
+}
+
+// Whether the cylinders in the house, at `holds` each, are too little to cook through `day`.
+spec fn is_out_of_gas(
+  entries: [Entry],
+  plans: [Spell],
+  holds: Int,
+  busy_cost: BusyCost,
+  today: Day,
+  day: Int,
+) -> Bool {
+  in_connected = match in_use_since(entries) {
+    some(since) => max(0, holds - burned(plans, busy_cost, since, today))
+    none => 0
+  }
+
+  burned(plans, busy_cost, today, day + 1) > in_connected + spares(entries) * holds
 }

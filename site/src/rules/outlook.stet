@@ -1,6 +1,6 @@
 // Puts the rules together: everything that the page says is worked out here, from the diary and
 // today's date.
-import ./booking { Advice, Arrival, Gap }
+import ./booking { Advice, Arrival, Gap, is_the_gap }
 import ./days { Day }
 import ./dealer { Delays }
 import ./diary { Diary }
@@ -73,6 +73,34 @@ pub fn outlook(diary: Diary, today: Day) -> Outlook {
 
   // The dealer's delays are the logbook's.
   claim result.delays.are_learned_from(reading.dealer_delays(so_far), diary.settings.guessed_delay)
+
+  // The forecasts start from the cylinder in use and the spares, and follow the diary's spells.
+  claim result.gas_in_connected.is_what_remains(
+    result.usage,
+    in_use_since(so_far),
+    diary.spells,
+    today,
+  )
+  claim result.flame.is_the_end_of(result.gas_in_connected, 0, result.usage, diary.spells, today)
+  claim result.all_gas.is_the_end_of(
+    result.gas_in_connected,
+    spares(so_far),
+    result.usage,
+    diary.spells,
+    today,
+  )
+
+  // The gaps run from those days to the refill, so none is shown that isn't there.
+  claim result.arrival.is_due_for(ordered_on(result.step), result.delays, today)
+  claim is_the_gap(result.worst_gap, result.all_gas.earliest, result.arrival.latest, diary.spells)
+  claim is_the_gap(result.likely_gap, result.all_gas.likely, result.arrival.usual, diary.spells)
+
+  // The booking leaves the family's days to spare, unless it's as early as it can be.
+  claim if result.step is :book(advice) {
+    advice.book_on + result.delays.slowest + diary.settings.margin_days <= result.all_gas.earliest
+      or advice.book_on == today
+      or advice.book_on == result.waiting?.opens
+  }
 
   // No day between the earliest end of the gas and the slowest delivery goes without a warning.
   claim every day in result.all_gas.earliest..ordered_on(result.step) + result.delays.slowest {
@@ -151,6 +179,9 @@ pub fn outlook(diary: Diary, today: Day) -> Outlook {
 }
 
 pub fn ordered_on(step: NextStep) -> Int {
+  claim if step is :book(advice) { result == advice.book_on }
+  claim if step is :await_refill(booked) { result == booked }
+
   match step {
     :book(advice) => advice.book_on
     :await_refill(booked) => booked
