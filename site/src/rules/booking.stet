@@ -22,6 +22,9 @@ pub fn advise(
   // It's never later than it has to be for the slowest delivery to come with the margin to spare.
   claim result.book_on + delays.slowest + margin <= needed_by or result.book_on == max(opens, today)
 
+  // It's earlier only so that somebody is in for the refill, and the reason that's given is true.
+  claim result.is_true_to(needed_by - margin - delays.slowest, opens, delays, plans, today)
+
   first = max(opens, today)
   ideal = needed_by - margin - delays.slowest
   if ideal < first {
@@ -42,6 +45,34 @@ pub fn advise(
   }
 
   Advice { book_on: ideal, reason: :in_good_time }
+}
+
+// `ideal` is the last day that leaves the margin to spare.
+pub spec fn Advice.is_true_to(
+  self,
+  ideal: Int,
+  opens: Int,
+  delays: Delays,
+  plans: [Spell],
+  today: Day,
+) -> Bool {
+  match @reason {
+    :in_good_time => @book_on == ideal and every day in max(opens, today)..ideal {
+      is_home_for(plans, ideal, delays) or not is_home_for(plans, day, delays)
+    }
+    :before_a_trip => @book_on < ideal
+      and is_home_for(plans, @book_on, delays)
+      and every day in @book_on + 1..=ideal { not is_home_for(plans, day, delays) }
+    :waiting_period => @book_on == opens and ideal < opens and today < opens
+    :running_late => @book_on == today and ideal < today
+  }
+}
+
+// Nobody is away from the day of a booking until its slowest delivery.
+pub spec fn is_home_for(plans: [Spell], booked: Int, delays: Delays) -> Bool {
+  every spell in plans {
+    spell.kind is not :away or spell.last < booked or booked + delays.slowest < spell.first
+  }
 }
 
 pub fn is_away_during(plans: [Spell], first: Int, last: Int) -> Bool {

@@ -102,6 +102,17 @@ pub fn outlook(diary: Diary, today: Day) -> Outlook {
       or advice.book_on == result.waiting?.opens
   }
 
+  // And it's no earlier than that, except to have somebody in for the refill.
+  claim if result.step is :book(advice) {
+    advice.is_true_to(
+      result.all_gas.earliest - result.delays.slowest - diary.settings.margin_days,
+      result.waiting?.opens else today,
+      result.delays,
+      diary.spells,
+      today,
+    )
+  }
+
   // No day between the earliest end of the gas and the slowest delivery goes without a warning.
   claim every day in result.all_gas.earliest..ordered_on(result.step) + result.delays.slowest {
     result.worst_gap is some(gap) and gap.first <= day <= gap.last
