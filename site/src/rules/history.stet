@@ -9,6 +9,31 @@ import ./usage { Verdict }
 pub data Life { number: Int, since: Day, until: Day?, days: Tally, gas: Int, verdict: Verdict? }
 
 pub fn lives(book: Diary, ahead: Outlook, today: Day) -> List<Life> {
+  // Only a measured cylinder has an end and a verdict, and each has its own.
+  claim result.size
+    == ahead.measurements.size + if ahead.kitchen.connected_since() is none { 0 } else { 1 }
+  claim every i, measured in ahead.measurements {
+    life = result[i]
+    life.number == i + 1
+      and life.since == measured.since
+      and life.until == measured.until
+      and life.days == measured.days
+      and life.verdict == ahead.usage.verdicts.get(i)
+  }
+
+  claim if ahead.kitchen.connected_since() is some(since) {
+    life = result[ahead.measurements.size]
+    life.number == result.size
+      and life.since == since
+      and life.until is none
+      and life.verdict is none
+      and life.days.counts(book.spells, since, today)
+  }
+
+  claim every life in result {
+    life.gas == usage.gas_given(life.days, ahead.usage.busy_cost)
+  }
+
   busy_cost = ahead.usage.busy_cost
   var all = List<Life>()
   for i, measured in ahead.measurements {

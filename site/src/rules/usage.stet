@@ -43,6 +43,35 @@ pub fn learn(measurements: [Measurement], guessed_life: GuessedLife) -> Usage {
     result.capacity.low <= last.days.gas(result.busy_cost)
   }
 
+  // Until a cylinder is finished, it's the family's guess give or take a quarter.
+  claim if measurements.is_empty() {
+    result.capacity.low == guessed_life * 75
+      and result.capacity.typical == guessed_life * 100
+      and result.capacity.high == guessed_life * 125
+  }
+
+  // Each of the last eight is judged against the middle one of those that were lit.
+  claim every i, verdict in result.verdicts {
+    if i < measurements.size - 8 {
+      verdict is :too_old
+    } else {
+      is_deserved(
+        verdict,
+        gas_given(measurements[i].days, result.busy_cost),
+        recent_lives(measurements, result.busy_cost),
+      )
+    }
+  }
+
+  // The range covers every cylinder that's counted.
+  claim every i, verdict in result.verdicts {
+    if verdict is :usual {
+      result.capacity.low
+        <= gas_given(measurements[i].days, result.busy_cost)
+        <= result.capacity.high
+    }
+  }
+
   oldest = max(0, measurements.size - cylinders_remembered)
   recent = measurements[oldest..].map(it => it.days).filter(days => days.days_at_home() > 0)
 
@@ -50,6 +79,13 @@ pub fn learn(measurements: [Measurement], guessed_life: GuessedLife) -> Usage {
   busy_cost = fit_busy_cost(trusted)
   kept = usual_ones(recent, busy_cost).map(days => days.gas(busy_cost))
   lives = recent.map(days => days.gas(busy_cost))
+
+  prove every i in oldest..measurements.size {
+    days = measurements[i].days
+    if judge(days.gas(busy_cost), lives) is :usual { kept.has(days.gas(busy_cost)) }
+  } by {
+    prove if measurements[i].days.days_at_home() > 0 { recent.has(measurements[i].days) }
+  }
 
   // A short-lived cylinder is left out, but if it's the last one, its leak may still be there.
   var capacity = capacity_of(kept) else guessed_capacity(guessed_life)
@@ -65,6 +101,30 @@ pub fn learn(measurements: [Measurement], guessed_life: GuessedLife) -> Usage {
     verdicts: List.filled_by(measurements.size, i => {
       if i < oldest { :too_old } else { judge(measurements[i].days.gas(busy_cost), lives) }
     }),
+  }
+}
+
+pub spec fn gas_given(days: Tally, busy_cost: BusyCost) -> Int {
+  days.ordinary * 100 + days.busy * busy_cost
+}
+
+pub spec fn recent_lives(measurements: [Measurement], busy_cost: BusyCost) -> [Int] {
+  measurements[max(0, measurements.size - 8)..]
+    .map(it => it.days)
+    .filter(days => days.ordinary + days.busy > 0)
+    .map(days => gas_given(days, busy_cost))
+}
+
+pub spec fn is_deserved(verdict: Verdict, life: Int, lives: [Int]) -> Bool {
+  if life == 0 { return verdict is :never_lit }
+  if lives.size < 3 { return verdict is :usual }
+
+  middle = lives.sorted()[(lives.size - 1) / 2]
+  match verdict {
+    :short => 5 * life < 4 * middle
+    :long => 2 * life > 3 * middle
+    :usual => 4 * middle <= 5 * life and 2 * life <= 3 * middle
+    :never_lit | :too_old => false
   }
 }
 
