@@ -108,3 +108,19 @@ test "only the latest change can be undone" {
   tab.click("Undo")
   expect tab.has_text(css(".reasons"), "With 1 spare") and not tab.is_visible("Undo")
 }
+
+test "the gas can't run out twice in one cylinder" {
+  tab = open_with(household(30, more: [(:ran_out, -1)]))
+  log(tab, "Ran out", "2027-03-01")
+  expect tab.is_visible("No cylinder was connected then, so none could run out.")
+}
+
+test "Undo is refused if another tab has since logged the same thing" {
+  first = open_with(household(10), "/?screen=diary")
+  first.click(css(".entry", showing: "Fri 19 Feb"))
+  first.click("Delete")
+  log(open_tab("/"), "Changed over", "2027-02-19")
+  first.click("Undo")
+  expect first.is_visible("That can't be undone, as the diary has changed since.")
+  expect first.count(css(".entry")) == 10
+}

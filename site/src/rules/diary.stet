@@ -3,6 +3,7 @@ import json { Json }
 import ./days { Day }
 import ./kitchen
 import ./logbook { Entry, Logbook }
+import ./reading { in_use_since }
 import ./settings { Settings }
 import ./spells { Spell }
 
@@ -28,6 +29,25 @@ pub fn Diary.apply(edit self, change: Change, today: Day) {
   // What hasn't happened yet can't be logged.
   claim if succeeds and change is :entry(_, some(entry)) { entry.day <= today }
 
+  // A change is refused only for cause, and otherwise does just what it says.
+  claim @settings == old @settings
+  claim if change is :entry(before, after) {
+    others = without(old @log.entries, before)
+    @spells == old @spells and match after {
+      some(entry) => succeeds == may_log(entry, others, today)
+        and (fails or is_permutation(@log.entries, others + [entry]))
+      none => succeeds and @log.entries == others
+    }
+  }
+
+  claim if change is :spell(before, after) {
+    others = old @spells.filter(it => it != before)
+    @log == old @log and match after {
+      some(spell) => succeeds == not others.has(spell) and (fails or @spells == others + [spell])
+      none => succeeds and @spells == others
+    }
+  }
+
   // The work is done on a copy, so that a refusal leaves the diary as it was.
   match change {
     :entry(before, after) => @log = with_entry(copy @log, before, after, today)
@@ -35,11 +55,36 @@ pub fn Diary.apply(edit self, change: Change, today: Day) {
   }
 }
 
+spec fn without(entries: [Entry], removed: Entry?) -> [Entry] {
+  gone = removed else return entries
+  entries.filter(it => it.day != gone.day or it.event != gone.event)
+}
+
+// The gas can only run out in a cylinder that was connected on an earlier day.
+spec fn may_log(entry: Entry, others: [Entry], today: Day) -> Bool {
+  entry.day <= today
+    and (every other in others { other.day != entry.day or other.event != entry.event })
+    and (entry.event is not :ran_out
+      or in_use_since(others.filter(it => it.day < entry.day)) is not none)
+}
+
 fn with_entry(take log: Logbook, before: Entry?, after: Entry?, today: Day) -> Logbook {
+  spec others = without(old log.entries, before)
+  claim match after {
+    some(entry) => succeeds == may_log(entry, others, today)
+      and (fails or is_permutation(result.entries, others + [entry]))
+    none => succeeds and result.entries == others
+  }
+
   if before is some(entry) { log.remove(entry) }
+  prove log.entries == others
   entry = after else return log
   if entry.day > today { fail Refusal.in_the_future }
   if not log.add(entry) { fail Refusal.already_logged }
+  prove if entry.event is :ran_out {
+    log.entries.filter(it => it.is_before(entry)) == others.filter(it => it.day < entry.day)
+  }
+
   if entry.event is :ran_out and kitchen.replay(log.up_to(entry)).connected_since() is none {
     fail Refusal.nothing_connected
   }

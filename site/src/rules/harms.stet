@@ -3,10 +3,19 @@
 import ./days { Day }
 import ./diary { Diary }
 import ./forecast { burned }
-import ./logbook { Entry }
+import ./logbook { Entry, Logbook }
 import ./outlook { ordered_on, outlook }
 import ./reading { dealer_delays, in_use_since, last_booking, last_delivery, open_booking, spares }
 import ./spells { BusyCost, Spell }
+
+// A button that's pressed twice can't use up a cylinder, and the entries are never out of order.
+pub proof fn nothing_is_logged_twice(log: Logbook) {
+  claim every j, later in log.entries {
+    every earlier in log.entries[..j] {
+      earlier.day < later.day or (earlier.day == later.day and earlier.event != later.event)
+    }
+  }
+}
 
 // One spare too many would put the booking off by a whole cylinder, and hide the gap. However
 // little was logged at first, the deliveries and changeovers since some point account for them all.

@@ -30,6 +30,7 @@ pub fn Logbook.has(self, entry: Entry) -> Bool { @entries.any(it => it.is_same_a
 pub fn Logbook.add(edit self, entry: Entry) -> ignorable Bool {
   claim result == not old @has(entry)
   claim if result { is_permutation(@entries, old @entries + [entry]) }
+  claim @entries.filter(it => it.is_before(entry)) == old @entries.filter(it => it.is_before(entry))
   claim if not result { identical(self, old self) }
 
   if @has(entry) { return false }
