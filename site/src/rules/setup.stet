@@ -14,8 +14,10 @@ pub fn first_diary(answers: Answers) -> Diary {
     log.add(Entry { day, event: :delivered })
 
     // The changeover would use up a spare that came before it, so it needs a delivery of its own.
-    if day <= answers.connected and Day.of(day - 1) is some(day_before) {
-      log.add(Entry { day: day_before, event: :delivered, note: "Already in the house" })
+    // That goes before the last booking too, or it would be timed as the answer to it.
+    if day <= answers.connected {
+      before = max(days.first_day, min(day, answers.last_booked else day) - 1)
+      log.add(Entry { day: before, event: :delivered, note: "Already in the house" })
     }
   }
 

@@ -1,9 +1,28 @@
 import ./fixtures { day }
-import ./kitchen
+import ./kitchen { Latest, Refill }
 
 test "a spare stays a spare, whether it came before the changeover, with it or after" {
   spare_arrived = day(each(-3, 0, 3))
   answers = Answers { connected: day(0), spare_arrived, last_booked: none, settings: Settings {} }
   home = kitchen.replay(first_diary(answers).log)
   expect home.cylinders == [:connected(day(0)), :full(spare_arrived)]
+}
+
+test "the spare's booking is timed against the spare" {
+  spare_arrived = day(each(-3, 0, 3))
+  booked = spare_arrived - each(0, 1, 2)
+  answers = Answers { connected: day(0), spare_arrived, last_booked: booked, settings: Settings {} }
+  home = kitchen.replay(first_diary(answers).log)
+  expect home.refills == [Refill { booked, delivered: spare_arrived }]
+  expect home.last_booking == Latest { day: booked, is_logged: true }
+}
+
+test "whatever the order of the dates, the diary has just the cylinders that the family named" {
+  (has_spare, has_booked) = (each(false, true), each(false, true))
+  spare_arrived: Day? = if has_spare { day(each(-2..=2)) } else { none }
+  last_booked: Day? = if has_booked { day(each(-4..=3)) } else { none }
+  answers = Answers { connected: day(0), spare_arrived, last_booked, settings: Settings {} }
+  home = kitchen.replay(first_diary(answers).log)
+  expect home.connected_since() == day(0) and home.empty_count == 0
+  expect home.full_count() == if has_spare { 1 } else { 0 }
 }
