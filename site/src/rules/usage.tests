@@ -104,3 +104,40 @@ test "any history gives a range that's drawn from the cylinders that are called 
   expect usage.cylinders_used == usage.verdicts.count(verdict => verdict is :usual)
   if usage.verdicts.any(verdict => verdict is :short | :long) { expect usage.cylinders_used > 0 }
 }
+
+test "the range is the counted cylinders', with the margins that the README gives" (
+  cylinders: History,
+) {
+  usage = learned_from(cylinders.map(((a, b, c)) => (Int(a), Int(b), Int(c))))
+  var counted = List<Int>(), last = 0
+  for i, (ordinary, busy, _) in cylinders.filter(((a, b, c)) => a + b + c > 0) {
+    last = ordinary * 100 + busy * usage.busy_cost
+    if usage.verdicts[i] is :usual { counted.push(last) }
+  }
+
+  lives = counted.sorted()
+  typical = if lives.is_empty() { 4000 } else { lives.sum() / lives.size }
+  margin = typical * [25, 15, 8, 4][min(lives.size, 3)] / 100
+  low = max(0, (lives.first() else typical) - margin)
+  expect usage.capacity.typical == typical
+  expect usage.capacity.high == (lives.last() else typical) + margin
+  expect usage.capacity.low == if last > 0 { min(low, last) } else { low }
+}
+
+type Sample = List<(FewDays, FewDays)> where it.size <= 8
+
+// This tries every cost, where the code solves for it. That's rounded down, so it may be one less.
+test "no cost of a busy day makes the cylinders agree better than the fitted one" (sample: Sample) {
+  cylinders = sample.map(((ordinary, busy)) => Tally { ordinary, busy })
+  best = List.filled_by(301, i => 100 + i).min_by(cost => disagreement(cylinders, cost))
+  fitted = fit_busy_cost(cylinders)
+  expect best == fitted or best == fitted + 1
+}
+
+// The squares of how far each cylinder is from their mean, and of how far the cost is from the
+// guess.
+fn disagreement(cylinders: [Tally], cost: Int) -> Int {
+  count = max(1, cylinders.size)
+  lives = cylinders.map(days => days.ordinary * 100 + days.busy * cost)
+  lives.sum(life => (count * life - lives.sum()).pow(2)) + count * count * 8 * (cost - 150).pow(2)
+}

@@ -1,0 +1,86 @@
+// No claim says what a view draws, so these compare the screens with the outlook, which is proved.
+import test_tabs { css, open_tab }
+import ./rules/days
+import ./rules/diary { Diary }
+import ./rules/fixtures { day, spell }
+import ./rules/logbook { Event }
+import ./rules/outlook { outlook }
+import ./rules/settings { Settings, WaitingFrom }
+import ./rules/spells { SpellKind }
+import ./visits { household, open_with, text_of }
+import ./words
+
+with test_tabs
+
+// These are near today, and on both sides of it, so that the gas and the refill often just miss.
+type Offset = Int where -12 <= it <= 6
+type Age = Int where 0 <= it <= 35
+type Events = List<(Event, Offset)> where it.size <= 4
+type Plans = List<(SpellKind, Offset)> where it.size <= 2
+
+data Family { age: Age, events: Events, plans: Plans, waiting_days: Age, waiting_from: WaitingFrom }
+
+fn Family.diary(self) -> Diary {
+  household(
+    @age,
+    more: @events.map(((event, offset)) => (event, Int(offset))),
+    plans: @plans.map(((kind, first)) => spell(kind, first, first + 4)),
+    chosen: Settings { waiting_days: @waiting_days, waiting_from: @waiting_from },
+  )
+}
+
+fn expect_the_outlook_on_screen(book: Diary) {
+  today = day(0)
+  ahead = outlook(book, today)
+  tab = open_with(book)
+
+  expect text_of(tab, ".booking-card .headline") == match ahead.step {
+    :book(advice) if advice.book_on == today => "Today"
+    :book(advice) => words.weekday_date(advice.book_on, today)
+    :await_refill(_) if ahead.arrival.is_overdue => "Overdue"
+    :await_refill(_) => words.dates(ahead.arrival.usual, ahead.arrival.latest, today)
+  }
+
+  expect text_of(tab, ".gap-warning strong") == match ahead.worst_gap {
+    some(gap) => "You could be without gas for {words.day_count(gap.cold_days)} ({words.dates(gap.first, gap.last, today)})."
+    none => ""
+  }
+
+  is_lit = ahead.kitchen.connected_since() is not none
+  states = tab.texts(css(".shelf b"))
+  expect states.count(state => state == "Full") == ahead.kitchen.full_count()
+  expect states.count(state => state == "Connected") == if is_lit { 1 } else { 0 }
+
+  // Usage lists the newest cylinder first.
+  tab.click("Usage")
+  in_use = tab.texts(css("tbody .badge")).map(verdict => verdict == "Still in use")
+  finished = List.filled(ahead.measurements.size, false)
+  expect in_use == if is_lit { [true] + finished } else { finished }
+}
+
+test "any family sees its booking date, its gap and its cylinders" (family: Family) {
+  set_time_limit(120s)
+  expect_the_outlook_on_screen(family.diary())
+}
+
+test "a gap is shown even with a spare in the house, or a refill on its way" {
+  book = each(
+    household(10, more: [(:delivered, 0)], chosen: Settings { waiting_days: 50 }),
+    household(26, more: [(:booked, 0)]),
+  )
+
+  expect outlook(book, day(0)).worst_gap is not none
+  expect_the_outlook_on_screen(book)
+}
+
+test "entries from the calendar's last day leave a page that can be used to delete them" {
+  last = days.last_day - day(0)
+  book = household(10, more: [(each(Event.delivered, Event.changed), last)])
+  expect_the_outlook_on_screen(book)
+
+  tab = open_tab("/?screen=diary")
+  tab.click(css(".entry", showing: "Thu 31 Dec"))
+  tab.click("Delete")
+  tab.click("Today")
+  expect text_of(tab, ".headline") == "19 Mar – 22 Mar | Fri 12 Mar"
+}
