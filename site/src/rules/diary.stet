@@ -77,13 +77,9 @@ fn with_entry(take log: Logbook, before: Entry?, after: Entry?, today: Day) -> L
   }
 
   if before is some(entry) { log.remove(entry) }
-  prove log.entries == others
   entry = after else return log
   if entry.day > today { fail Refusal.in_the_future }
   if not log.add(entry) { fail Refusal.already_logged }
-  prove if entry.event is :ran_out {
-    log.entries.filter(it => it.is_before(entry)) == others.filter(it => it.day < entry.day)
-  }
 
   if entry.event is :ran_out and kitchen.replay(log.up_to(entry)).connected_since() is none {
     fail Refusal.nothing_connected

@@ -36,15 +36,7 @@ spec fn surplus(entries: [Entry]) -> Int {
 proof fn spares_are_a_surplus(entries: [Entry]) {
   claim any from in 0..=entries.size { spares(entries) == surplus(entries[from..]) }
 
-  if spares(entries) == 0 {
-    prove surplus(entries[entries.size..]) == 0
-  } else {
-    earlier = entries[..entries.size - 1]
-    spares_are_a_surplus(earlier)
-    prove every from in 0..=earlier.size {
-      surplus(entries[from..]) == surplus(earlier[from..]) + surplus(entries[earlier.size..])
-    }
-  }
+  if spares(entries) > 0 { spares_are_a_surplus(entries[..entries.size - 1]) }
 }
 
 // A family that logs nothing but changeovers and flame-outs always has a booking date, and is never
@@ -95,34 +87,19 @@ pub proof fn no_cold_day_is_a_surprise(book: Diary, today: Day, holds: Int, dela
   }
 
   if outlook(book, today) returns ahead and holds >= ahead.usage.capacity.low {
-    prove delay <= ahead.delays.slowest
     prove spares(so_far) * holds >= spares(so_far) * ahead.usage.capacity.low
     if day < ahead.all_gas.earliest {
-      more_days_burn_more(
-        book.spells,
-        ahead.usage.busy_cost,
-        today,
-        day + 1,
-        ahead.all_gas.earliest,
-      )
+      more_days_burn_more(book.spells, ahead.usage.busy_cost, today, day, ahead.all_gas.earliest)
     }
   }
 }
 
-proof fn more_days_burn_more(
-  plans: [Spell],
-  busy_cost: BusyCost,
-  since: Int,
-  sooner: Int,
-  later: Int,
-) {
-  require sooner <= later
-  claim burned(plans, busy_cost, since, sooner) <= burned(plans, busy_cost, since, later)
-  decreases later - sooner
+proof fn more_days_burn_more(plans: [Spell], cost: BusyCost, since: Int, day: Int, later: Int) {
+  require day < later
+  claim burned(plans, cost, since, day + 1) <= burned(plans, cost, since, later)
+  decreases later - day
 
-  if sooner < later {
-    more_days_burn_more(plans, busy_cost, since, sooner, later - 1)
-  }
+  if day + 1 < later { more_days_burn_more(plans, cost, since, day, later - 1) }
 }
 
 // Whether the cylinders in the house, at `holds` each, are too little to cook through `day`.

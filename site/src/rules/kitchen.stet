@@ -55,6 +55,7 @@ pub fn replay(log: Logbook) -> Kitchen {
 
   var kitchen = Kitchen {}
   for at, entry in log.entries {
+    // Each claim above holds of the entries so far.
     invariant kitchen.connected_since() == in_use_since(log.entries[..at])
     invariant every cylinder in kitchen.cylinders { is_borne_out(cylinder, log.entries[..at]) }
     invariant kitchen.has_one_for_each(changeovers(log.entries[..at]))
