@@ -72,6 +72,28 @@ test "a family with a spare and an open booking sees both" {
   expect tab.texts(css(".shelf b")) == ["Connected", "Full", "On order"]
 }
 
+test "the waiting period that's entered on the first screen sets the booking date" {
+  tab = open_tab("/")
+  tab.type(connected_label, "2027-02-19")
+  tab.type("When did you last book? (optional)", "2027-02-15")
+  tab.type("Waiting period in days", "45")
+  tab.type("Counted from", "the last booking")
+  tab.click("Start the diary")
+  expect text_of(tab, ".booking-card .headline") == "Thu 1 Apr"
+  expect text_of(tab, ".gap-warning strong")
+    == "You could be without gas for 19 days (17 Mar – 4 Apr)."
+}
+
+test "a spare that's ticked and then unticked isn't counted on" {
+  tab = open_tab("/")
+  tab.type(connected_label, "2027-02-01")
+  tab.click("We have a full spare")
+  tab.type("When did the spare arrive?", "2027-02-05")
+  tab.click("We have a full spare")
+  tab.click("Start the diary")
+  expect tab.texts(css(".shelf b")) == ["Connected", "No spare"]
+}
+
 test "today is the reader's own date, and not Greenwich's" {
   tab = open_blank_tab()
   tab.set_time_zone("Asia/Kolkata")

@@ -55,6 +55,7 @@ test "a trip moves the flame-out later, and the booking to before it" {
   tab = open_with(household(10, plans: [spell(:away, 16, 25)]))
   expect text_of(tab, ".flame-card .headline") == "29 Mar – 1 Apr"
   expect text_of(tab, ".booking-card .headline") == "Thu 11 Mar"
+  expect tab.has_text(css(".booking-card .detail"), "so that the refill comes before your trip")
   expect not tab.has_text(css(".reasons"), "neighbour")
 }
 

@@ -1,6 +1,7 @@
 import json
 import test_tabs { css, open_tab }
-import ../rules/fixtures { log_of, spell }
+import ../rules/fixtures { day, log_of, spell }
+import ../rules/logbook { Entry, Event }
 import ../visits { household, open_with, text_of }
 
 with test_tabs
@@ -58,6 +59,24 @@ test "a backup moves the diary to another phone" {
   phone.add_file(file.name, "application/json", file.body)
   phone.type(css(file_field), file.name)
   expect text_of(phone, ".flame-card .headline") == "21 Mar – 24 Mar"
+}
+
+test "a backup of twenty years comes back whole" {
+  var book = household(0, plans: [spell(:away, 1, 2)])
+  book.settings.waiting_days = 30
+  for month in 4..=240 {
+    for event in [Event.booked, Event.delivered, Event.changed] {
+      book.log.add(Entry { day: day(-30 * month), event, note: "Ravi's van, दिवाली" })
+    }
+  }
+
+  tab = open_tab("/")
+  tab.add_file("long.json", "application/json", json.encode(book).bytes)
+  tab.type(css(file_field), "long.json")
+  tab.reload()
+  tab.click("Settings")
+  tab.click("Download a backup")
+  expect json.try_decode<Diary>(tab.downloads()[0].text()) == book
 }
 
 test "a backup replaces a diary only after a yes" {
