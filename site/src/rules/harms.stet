@@ -88,18 +88,18 @@ pub proof fn no_cold_day_is_a_surprise(book: Diary, today: Day, holds: Int, dela
 
   if outlook(book, today) returns ahead and holds >= ahead.usage.capacity.low {
     prove spares(so_far) * holds >= spares(so_far) * ahead.usage.capacity.low
-    if day < ahead.all_gas.earliest {
-      more_days_burn_more(book.spells, ahead.usage.busy_cost, today, day, ahead.all_gas.earliest)
-    }
+    more_days_burn_more(book.spells, ahead.usage.busy_cost, today, ahead.all_gas.earliest)
   }
 }
 
-proof fn more_days_burn_more(plans: [Spell], cost: BusyCost, since: Int, day: Int, later: Int) {
-  require day < later
-  claim burned(plans, cost, since, day + 1) <= burned(plans, cost, since, later)
-  decreases later - day
+proof fn more_days_burn_more(plans: [Spell], cost: BusyCost, since: Int, until: Int) {
+  claim every day in since..until {
+    burned(plans, cost, since, day + 1) <= burned(plans, cost, since, until)
+  }
 
-  if day + 1 < later { more_days_burn_more(plans, cost, since, day, later - 1) }
+  decreases max(0, until - since)
+
+  if since < until { more_days_burn_more(plans, cost, since, until - 1) }
 }
 
 // Whether the cylinders in the house, at `holds` each, are too little to cook through `day`.

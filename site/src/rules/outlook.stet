@@ -34,8 +34,60 @@ pub data Outlook {
   likely_gap: Gap?,
 }
 
+// The claims go from the logbook to the gap, and each rests only on the diary and those above it.
 pub fn outlook(diary: Diary, today: Day) -> Outlook {
   spec so_far = diary.log.entries.filter(it => it.day <= today)
+
+  // The cylinders that are shown are the logbook's.
+  claim result.kitchen.connected_since() == in_use_since(so_far)
+  claim result.kitchen.has_one_for_each(changeovers(so_far))
+  claim result.kitchen.full_count() == spares(so_far)
+  claim result.kitchen.cylinders.size == changeovers(so_far).size + spares(so_far)
+  claim every cylinder in result.kitchen.cylinders { is_borne_out(cylinder, so_far) }
+
+  // A cylinder counts only once the family has logged its end, so the one in use never does.
+  claim every measured in result.measurements {
+    is_borne_out(:empty(measured.since, measured.until), so_far)
+  }
+
+  // Every cylinder that was connected is measured once, apart from the one in use.
+  claim result.measurements.size
+    == changeovers(so_far).size - if in_use_since(so_far) is none { 0 } else { 1 }
+  claim every i, measured in result.measurements { measured.since == changeovers(so_far)[i].day }
+  claim if in_use_since(so_far) is some(since) {
+    every measured in result.measurements { measured.until <= since }
+  }
+
+  // Each of its days is counted once, as what the diary's spells make it.
+  claim every measured in result.measurements {
+    measured.days.counts(diary.spells, measured.since, measured.until)
+  }
+
+  // Nothing that's still to come has finished a cylinder, or connected one.
+  claim every measured in result.measurements { measured.until <= today }
+  claim if result.kitchen.connected_since() is some(since) { since <= today }
+
+  // Nothing else is learned from.
+  claim result.usage == usage.learn(result.measurements, diary.settings.guessed_life)
+
+  // The dealer's delays are the logbook's.
+  claim result.delays.are_learned_from(reading.dealer_delays(so_far), diary.settings.guessed_delay)
+
+  // The forecasts start from the cylinder in use and the spares, and follow the diary's spells.
+  claim result.gas_in_connected.is_what_remains(
+    result.usage,
+    in_use_since(so_far),
+    diary.spells,
+    today,
+  )
+  claim result.flame.is_the_end_of(result.gas_in_connected, 0, result.usage, diary.spells, today)
+  claim result.all_gas.is_the_end_of(
+    result.gas_in_connected,
+    spares(so_far),
+    result.usage,
+    diary.spells,
+    today,
+  )
 
   // The booking date keeps the family's waiting period after every booking or delivery that they
   // logged, whichever it's counted from, and even if it's dated after today.
@@ -71,30 +123,6 @@ pub fn outlook(diary: Diary, today: Day) -> Outlook {
     :await_refill(booked) => reading.open_booking(so_far) == booked
   }
 
-  // The dealer's delays are the logbook's.
-  claim result.delays.are_learned_from(reading.dealer_delays(so_far), diary.settings.guessed_delay)
-
-  // The forecasts start from the cylinder in use and the spares, and follow the diary's spells.
-  claim result.gas_in_connected.is_what_remains(
-    result.usage,
-    in_use_since(so_far),
-    diary.spells,
-    today,
-  )
-  claim result.flame.is_the_end_of(result.gas_in_connected, 0, result.usage, diary.spells, today)
-  claim result.all_gas.is_the_end_of(
-    result.gas_in_connected,
-    spares(so_far),
-    result.usage,
-    diary.spells,
-    today,
-  )
-
-  // The gaps run from those days to the refill, so none is shown that isn't there.
-  claim result.arrival.is_due_for(ordered_on(result.step), result.delays, today)
-  claim is_the_gap(result.worst_gap, result.all_gas.earliest, result.arrival.latest, diary.spells)
-  claim is_the_gap(result.likely_gap, result.all_gas.likely, result.arrival.usual, diary.spells)
-
   // The booking leaves the family's days to spare, unless it's as early as it can be.
   claim if result.step is :book(advice) {
     advice.book_on + result.delays.slowest + diary.settings.margin_days <= result.all_gas.earliest
@@ -113,6 +141,11 @@ pub fn outlook(diary: Diary, today: Day) -> Outlook {
     )
   }
 
+  // The gaps run from those days to the refill, so none is shown that isn't there.
+  claim result.arrival.is_due_for(ordered_on(result.step), result.delays, today)
+  claim is_the_gap(result.worst_gap, result.all_gas.earliest, result.arrival.latest, diary.spells)
+  claim is_the_gap(result.likely_gap, result.all_gas.likely, result.arrival.usual, diary.spells)
+
   // No day between the earliest end of the gas and the slowest delivery goes without a warning.
   claim every day in result.all_gas.earliest..ordered_on(result.step) + result.delays.slowest {
     result.worst_gap is some(gap) and gap.first <= day <= gap.last
@@ -122,37 +155,6 @@ pub fn outlook(diary: Diary, today: Day) -> Outlook {
   claim if result.step is :book(advice) and result.worst_gap is not none {
     advice.book_on == today or advice.book_on == result.waiting?.opens
   }
-
-  // A cylinder counts only once the family has logged its end, so the one in use never does.
-  claim every measured in result.measurements {
-    is_borne_out(:empty(measured.since, measured.until), so_far)
-  }
-
-  // Every cylinder that was connected is measured once, apart from the one in use.
-  claim result.measurements.size
-    == changeovers(so_far).size - if in_use_since(so_far) is none { 0 } else { 1 }
-  claim every i, measured in result.measurements { measured.since == changeovers(so_far)[i].day }
-  claim if in_use_since(so_far) is some(since) {
-    every measured in result.measurements { measured.until <= since }
-  }
-
-  // Each of its days is counted once, as what the diary's spells make it.
-  claim every measured in result.measurements {
-    measured.days.counts(diary.spells, measured.since, measured.until)
-  }
-
-  // The cylinders that are shown are the logbook's.
-  claim result.kitchen.connected_since() == in_use_since(so_far)
-  claim result.kitchen.has_one_for_each(changeovers(so_far))
-  claim result.kitchen.full_count() == spares(so_far)
-  claim result.kitchen.cylinders.size == changeovers(so_far).size + spares(so_far)
-  claim every cylinder in result.kitchen.cylinders { is_borne_out(cylinder, so_far) }
-
-  // Nothing that's still to come has finished a cylinder, or connected one.
-  claim every measured in result.measurements { measured.until <= today }
-  claim if result.kitchen.connected_since() is some(since) { since <= today }
-
-  claim result.usage == usage.learn(result.measurements, diary.settings.guessed_life)
 
   home = kitchen.replay(diary.log.as_of(today))
   measurements = measure.measure(home, diary.spells)
