@@ -25,37 +25,60 @@ Say when you connected the cylinder that's in use, or look round the example fam
 
 ## The rules that it keeps
 
-The rules are in site/src/rules, which has no vars or views. Each proof is for calls that return.
+The rules are in site/src/rules, which has no vars or views. The page draws the result of `outlook`,
+whose claims tie it to the diary, for any diary on any day. reading.stet says what a logbook means,
+apart from the code, and harms.stet says what must never happen. Each proof is for calls that return,
+so none rules out a panic. An entry counts once its day has come, except where this says otherwise.
 
 **Every cylinder is exactly one of full, connected or empty.** Its type allows nothing else. It's
 proved that at most one is connected, that this is the one from the last changeover unless the gas
 has run out since, and that each changeover accounts for just one connected or empty cylinder. The
-number of full ones is only tested.
+number of full ones is proved too: each delivery adds one, and each changeover takes one if it can.
 
-**The booking date respects the waiting period.** It's proved that the date is never in the past,
-and is at least the waiting period after every logged booking or delivery, whichever the family
-counts from. Counting from one that wasn't logged is only tested.
+**The booking date respects the waiting period.** It's proved that there's a date unless a booking is
+open, and that it's never in the past. It's at least the waiting period after every logged booking or
+delivery, whichever the family counts from, even one that's dated after today. It also waits after
+the last one that went unlogged, so a family that logs changeovers alone waits after every changeover.
 
-**Any gap is shown.** It's proved that the gap covers every day from the earliest forecast end of the
-gas until the slowest delivery, and that if the advised date leaves a gap, it's today or the day that
-booking opens. The forecast that this starts from, and the warning on the screen, are only tested.
+**Any gap is shown.** It's proved that the gap is just the days from the earliest end of the gas until
+the slowest delivery. That end is proved from the cylinder in use, the spares, and the guests and
+trips, and the slowest delivery from the last six whose booking and delivery were both logged. If the
+advised date leaves a gap, it's today or the day that booking opens. The proof stops at the estimates:
+a day without gas can still come unwarned if a cylinder holds less than the low end of the range, a
+busy day costs more than was fitted, or the dealer is slower than that.
 
 **A cylinder in use is never a finished measurement.** It's proved that there's one measurement for
-each empty cylinder and no other, that each has a logged start and a later logged end, and that the
-usage is learned from just those and the family's first guess.
+each empty cylinder and no other. Each runs from a changeover to the very next changeover or
+flame-out, which is no later than today, and its ordinary, busy and away days are counted rightly. The
+usage is learned from just those and the family's first guess. In the rows that Usage is drawn from,
+the cylinder in use has no end and no verdict.
 
 These are proved too:
 
-- For a given amount of gas, the forecast day is the first that it can't cover. That's never in the
-  past, nor during a trip.
-- The range's early end never counts on a cylinder giving more than the last one did, if that was lit.
-- The slowest delivery that's allowed for is no quicker than any of the last six.
-- The logbook stays in order, with no event twice on a day, and a refused change alters nothing.
+- Given what a cylinder holds and a busy day costs, each forecast day is the first that the gas that's
+  left can't cover. That's never in the past, nor during a trip.
+- The range covers every cylinder that's counted. Its early end never counts on a cylinder giving more
+  than the last one did, if that was lit.
+- Given what a busy day costs, a cylinder is called short-lived or too long just as "Odd cylinders" says.
+- The booking date leaves the days to spare, unless it's as early as it can be. It's earlier than that
+  needs only so that somebody is home for the refill.
+- The logbook stays in order, with no event twice on a day. A change to an entry or a spell does just
+  what it says, or is refused and alters nothing. It's refused only if it's there already, is an entry
+  for a day that's still to come, or is a flame-out with nothing connected.
 
-These are only tested: fitting the cost of a busy day, judging a cylinder short-lived, the width of
-the range, the gas that's left, booking ahead of a trip, saving, backups, and all that's drawn. One
-test has a made-up family follow the advice for eleven months. Nothing has been compared with a real
-kitchen, so the range is an estimate and not a promise.
+These are checked as the page runs: that a saved diary or a backup is in order, with its dates and
+settings within their limits. One that isn't is refused whole.
+
+These are only tested:
+
+- The cost of a busy day, the usual life of a cylinder and the width of the range, against plain models
+  and worked examples. One test has a made-up family follow the advice for eleven months.
+- All that's drawn, including the gap's warning. For generated diaries, the booking date, the warning
+  and the cylinders on the screen are compared with the outlook.
+- Reading today's date, turning the first screen's answers into a diary, the forms and their hints,
+  Undo, saving and backups.
+
+Nothing has been compared with a real kitchen, so the range is an estimate and not a promise.
 
 ## How it decides
 
