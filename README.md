@@ -41,11 +41,12 @@ delivery, whichever the family counts from, even one that's dated after today. I
 the last one that went unlogged, so a family that logs changeovers alone waits after every changeover.
 
 **Any gap is shown.** It's proved that the gap is just the days from the earliest end of the gas until
-the slowest delivery. That end is proved from the cylinder in use, the spares, and the guests and
-trips, and the slowest delivery from the last six whose booking and delivery were both logged. If the
-advised date leaves a gap, it's today or the day that booking opens. The proof stops at the estimates:
-a day without gas can still come unwarned if a cylinder holds less than the low end of the range, a
-busy day costs more than was fitted, or the dealer is slower than that.
+the slowest delivery, or until tomorrow if the refill is overdue. That end is proved from the cylinder
+in use, the spares, and the guests and trips. The slowest delivery is proved from the last six that were
+logged with their bookings, and the family's guess until there are three. If the advised date leaves a
+gap, it's today or the day that booking opens. The proof stops at the diary and the estimates. A day
+without gas can still come unwarned if the diary is wrong, a cylinder holds less than the low end of
+the range, a busy day costs more than was fitted, or the dealer is slower than was allowed for.
 
 **A cylinder in use is never a finished measurement.** It's proved that there's one measurement for
 each empty cylinder and no other. Each runs from a changeover to the very next changeover or
