@@ -124,3 +124,19 @@ test "Undo is refused if another tab has since logged the same thing" {
   expect first.is_visible("That can't be undone, as the diary has changed since.")
   expect first.count(css(".entry")) == 10
 }
+
+test "correcting a delivery that another tab has moved doesn't add a second one" {
+  first = open_with(household(10, more: [(:delivered, -1)]), "/?screen=diary")
+  second = open_tab("/?screen=diary")
+  for tab in [first, second] { tab.click(css(".entry", showing: "Sun 28 Feb")) }
+  second.type("Date", "2027-02-27")
+  second.click("Save")
+  first.type("Note (optional)", "Ravi's van")
+  first.click("Save")
+
+  second.click("Today")
+  expect text_of(second, ".shelf b") == "Connected | Full"
+  expect text_of(first, "dialog [role=alert]")
+    == "Another tab has changed or deleted this. Cancel, and look at it again."
+  expect first.value("Note (optional)") == "Ravi's van"
+}
