@@ -29,6 +29,13 @@ pub fn Diary.apply(edit self, change: Change, today: Day) {
   // What hasn't happened yet can't be logged.
   claim if succeeds and change is :entry(_, some(entry)) { entry.day <= today }
 
+  // Only what the family was looking at is taken out, so a correction can't invent a cylinder, or
+  // write over another tab's.
+  claim if succeeds and change is :entry(some(seen), _) { old @log.entries.has(seen) }
+  claim if succeeds and change is :spell(some(seen), _) { old @spells.has(seen) }
+  claim if change is :entry(some(_), _) { @log.entries.size <= old @log.entries.size }
+  claim if change is :spell(some(_), _) { @spells.size <= old @spells.size }
+
   // A change is refused only for cause, and otherwise does just what it says.
   claim @settings == old @settings
   claim if change is :entry(before, after) {
