@@ -60,6 +60,7 @@ table explain(refusal: Refusal) -> Str {
   :in_the_future     => "That day hasn't come yet."
   :already_logged    => "That's in the diary already."
   :nothing_connected => "No cylinder was connected then, so none could run out."
+  :changed_since     => "Another tab has changed or deleted this. Cancel, and look at it again."
 }
 
 pub view Editor(book: Diary) {

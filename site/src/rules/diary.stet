@@ -14,7 +14,7 @@ pub Diary is Json
 // Each takes out `before` and puts in `after`, so it can add, correct or delete.
 pub type Change = entry(before: Entry?, after: Entry?) | spell(before: Spell?, after: Spell?)
 
-pub type Refusal = in_the_future | already_logged | nothing_connected
+pub type Refusal = in_the_future | already_logged | nothing_connected | changed_since
 
 pub fn Change.reversed(self) -> Change {
   match self {
@@ -40,19 +40,29 @@ pub fn Diary.apply(edit self, change: Change, today: Day) {
   claim @settings == old @settings
   claim if change is :entry(before, after) {
     others = without(old @log.entries, before)
+    is_current = if before is some(seen) { old @log.entries.has(seen) } else { true }
     @spells == old @spells and match after {
-      some(entry) => succeeds == may_log(entry, others, today)
+      some(entry) => succeeds == (is_current and may_log(entry, others, today))
         and (fails or is_permutation(@log.entries, others + [entry]))
-      none => succeeds and @log.entries == others
+      none => succeeds == is_current and (fails or @log.entries == others)
     }
   }
 
   claim if change is :spell(before, after) {
     others = old @spells.filter(it => it != before)
+    is_current = if before is some(seen) { old @spells.has(seen) } else { true }
     @log == old @log and match after {
-      some(spell) => succeeds == not others.has(spell) and (fails or @spells == others + [spell])
-      none => succeeds and @spells == others
+      some(spell) => succeeds == (is_current and not others.has(spell))
+        and (fails or @spells == others + [spell])
+      none => succeeds == is_current and (fails or @spells == others)
     }
+  }
+
+  // Another tab may have got there while the form was open.
+  match change {
+    :entry(some(seen), _) if not @log.entries.has(seen) => fail Refusal.changed_since
+    :spell(some(seen), _) if not @spells.has(seen) => fail Refusal.changed_since
+    else => {}
   }
 
   // The work is done on a copy, so that a refusal leaves the diary as it was.

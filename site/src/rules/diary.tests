@@ -41,3 +41,17 @@ test "a change is undone by its reverse" {
   book.apply(change.reversed(), day(0))
   expect book == started()
 }
+
+test "an entry or a spell that isn't as it was seen can't be corrected or deleted" {
+  saved = Diary { ..started(), spells: [spell(:away, 1, 5)] }
+  change = each(
+    Change.entry(entry(:changed, -6), entry(:changed, -4)),
+    Change.entry(Entry { ..entry(:changed, -5), note: "since rubbed out" }, none),
+    Change.spell(spell(:away, 1, 4), spell(:away, 1, 6)),
+    Change.spell(spell(:away, 1, 4), none),
+  )
+
+  var book = copy saved
+  expect book.apply(change, day(0)) fails Refusal.changed_since
+  expect book == saved
+}
