@@ -1,4 +1,5 @@
 import test_tabs { BrowserTab, css, open_tab, role }
+import ../rules/logbook { Event }
 import ../visits { household, open_with, text_of }
 
 with test_tabs
@@ -139,4 +140,25 @@ test "correcting a delivery that another tab has moved doesn't add a second one"
   expect text_of(first, "dialog [role=alert]")
     == "Another tab has changed or deleted this. Cancel, and look at it again."
   expect first.value("Note (optional)") == "Ravi's van"
+}
+
+test "Undo brings back an entry that couldn't be typed in again" {
+  odd: List<(Event, Int)> = each([(Event.changed, 5)], [(Event.ran_out, -3), (Event.ran_out, -1)])
+  tab = open_with(household(10, more: odd), "/?screen=diary")
+  listed = text_of(tab, ".entry")
+  tab.click(css(".entry:first-of-type"))
+  tab.click("Delete")
+  expect text_of(tab, ".entry") != listed
+  tab.click("Undo")
+  expect text_of(tab, ".entry") == listed
+}
+
+test "Undo doesn't reach into a backup that another tab has restored" {
+  first = open_with(household(10), "/?screen=diary")
+  first.click(css(".entry", showing: "Fri 19 Feb"))
+  first.click("Delete")
+  second = open_with(household(5))
+  first.click("Undo")
+  expect text_of(second, ".flame-card dd") == "83% · 11.8 kg | 5 days ago | 3 cylinders"
+  expect first.count(css(".entry")) == 10
 }
