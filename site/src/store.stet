@@ -2,7 +2,7 @@
 import json { Json }
 import storage
 import widgets/toasts
-import ./rules/diary { Change, Diary }
+import ./rules/diary { Change, Diary, Refusal, Step }
 import ./rules/example
 import ./rules/settings { Settings }
 import ./today
@@ -46,23 +46,30 @@ pub fn set_settings(chosen: Settings) {
 }
 
 // Makes the change, or fails with a Refusal. It's announced with a button that undoes it.
-pub fn make(change: Change, announcement: Str) {
-  apply(change)
-  offer_undo(change, announcement)
-}
+pub fn make(change: Change, announcement: Str) { offer_undo(apply(change), announcement) }
 
-fn apply(change: Change) {
+fn apply(change: Change) -> Step {
   day = today.day
   if edit @trial is some(book) { return book.apply(change, day) }
-  @saved.change(it => if edit it.diary is some(book) { book.apply(change, day) })
+  @saved.change(it => {
+    if edit it.diary is some(book) { book.apply(change, day) } else { fail Refusal.changed_since }
+  })
+}
+
+fn undo(step: Step) {
+  day = today.day
+  if edit @trial is some(book) { return book.undo(step, day) }
+  @saved.change(it => {
+    if edit it.diary is some(book) { book.undo(step, day) } else { fail Refusal.changed_since }
+  })
 }
 
 // It's stopped when another diary is opened, so that it can't reach into that one.
-action offer_undo(change: Change, announcement: Text) {
+action offer_undo(step: Step, announcement: Text) {
   restart if running
 
   if await toasts.show_with_button(announcement, "Undo") {
-    apply(change.reversed()) catch refusal {
+    undo(step) catch refusal {
       why = if refusal is :in_the_future {
         "that day hasn't come yet"
       } else {

@@ -16,6 +16,9 @@ pub type Change = entry(before: Entry?, after: Entry?) | spell(before: Spell?, a
 
 pub type Refusal = in_the_future | already_logged | nothing_connected | changed_since
 
+// A change that has been made, and the diary as it stood on each side of it.
+pub data Step { change: Change, before: Diary, after: Diary }
+
 pub fn Change.reversed(self) -> Change {
   match self {
     :entry(before, after) => :entry(after, before)
@@ -23,8 +26,9 @@ pub fn Change.reversed(self) -> Change {
   }
 }
 
-pub fn Diary.apply(edit self, change: Change, today: Day) {
+pub fn Diary.apply(edit self, change: Change, today: Day) -> ignorable Step {
   claim if fails { identical(self, old self) }
+  claim if succeeds { result.before == old self and result.after == self }
 
   // What hasn't happened yet can't be logged.
   claim if succeeds and change is :entry(_, some(entry)) { entry.day <= today }
@@ -66,10 +70,23 @@ pub fn Diary.apply(edit self, change: Change, today: Day) {
   }
 
   // The work is done on a copy, so that a refusal leaves the diary as it was.
+  earlier = copy self
   match change {
     :entry(before, after) => @log = with_entry(copy @log, before, after, today)
     :spell(before, after) => @spells = with_spell(copy @spells, before, after)
   }
+
+  Step { change, before: earlier, after: self }
+}
+
+pub fn Diary.undo(edit self, step: Step, today: Day) {
+  // A step can always be taken back, until something else is logged, corrected or deleted.
+  claim succeeds == (old @log == step.after.log and old @spells == step.after.spells)
+  claim if succeeds { @log == step.before.log and @spells == step.before.spells }
+  claim if fails { identical(self, old self) }
+  claim @settings == old @settings
+
+  @apply(step.change.reversed(), today)
 }
 
 spec fn without(entries: [Entry], removed: Entry?) -> [Entry] {
