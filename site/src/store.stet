@@ -57,26 +57,19 @@ fn apply(change: Change) -> Step {
 }
 
 fn undo(step: Step) {
-  day = today.day
-  if edit @trial is some(book) { return book.undo(step, day) }
-  @saved.change(it => {
-    if edit it.diary is some(book) { book.undo(step, day) } else { fail Refusal.changed_since }
-  })
+  if edit @trial is some(book) { return book.undo(step) }
+  @saved.change(
+    it => if edit it.diary is some(book) { book.undo(step) } else { fail Refusal.changed_since }
+  )
 }
 
-// It's stopped when another diary is opened, so that it can't reach into that one.
+// It's stopped when this tab opens another diary, which has nothing to undo.
 action offer_undo(step: Step, announcement: Text) {
   restart if running
 
   if await toasts.show_with_button(announcement, "Undo") {
-    undo(step) catch refusal {
-      why = if refusal is :in_the_future {
-        "that day hasn't come yet"
-      } else {
-        "the diary has changed since"
-      }
-
-      toasts.show("That can't be undone, as {why}.", kind: :error)
+    undo(step) catch _ {
+      toasts.show("That can't be undone, as the diary has changed since.", kind: :error)
     }
   }
 }

@@ -82,5 +82,5 @@ test "an entry that's dated after today is marked, and can be corrected or delet
   expect tab.count(css(".future-entries")) == 0
 
   tab.click("Undo")
-  expect tab.is_visible("That can't be undone, as that day hasn't come yet.")
+  expect tab.has_text(css(".future-entries"), "1 entry is dated after today")
 }

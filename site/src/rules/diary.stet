@@ -17,14 +17,7 @@ pub type Change = entry(before: Entry?, after: Entry?) | spell(before: Spell?, a
 pub type Refusal = in_the_future | already_logged | nothing_connected | changed_since
 
 // A change that has been made, and the diary as it stood on each side of it.
-pub data Step { change: Change, before: Diary, after: Diary }
-
-pub fn Change.reversed(self) -> Change {
-  match self {
-    :entry(before, after) => :entry(after, before)
-    :spell(before, after) => :spell(after, before)
-  }
-}
+pub data Step { before: Diary, after: Diary }
 
 pub fn Diary.apply(edit self, change: Change, today: Day) -> ignorable Step {
   claim if fails { identical(self, old self) }
@@ -76,17 +69,19 @@ pub fn Diary.apply(edit self, change: Change, today: Day) -> ignorable Step {
     :spell(before, after) => @spells = with_spell(copy @spells, before, after)
   }
 
-  Step { change, before: earlier, after: self }
+  Step { before: earlier, after: self }
 }
 
-pub fn Diary.undo(edit self, step: Step, today: Day) {
+pub fn Diary.undo(edit self, step: Step) {
   // A step can always be taken back, until something else is logged, corrected or deleted.
   claim succeeds == (old @log == step.after.log and old @spells == step.after.spells)
   claim if succeeds { @log == step.before.log and @spells == step.before.spells }
   claim if fails { identical(self, old self) }
   claim @settings == old @settings
 
-  @apply(step.change.reversed(), today)
+  if @log != step.after.log or @spells != step.after.spells { fail Refusal.changed_since }
+  @log = step.before.log
+  @spells = step.before.spells
 }
 
 spec fn without(entries: [Entry], removed: Entry?) -> [Entry] {

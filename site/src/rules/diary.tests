@@ -23,22 +23,20 @@ test "the gas can't run out before a cylinder is connected" {
   expect book.apply(:entry(none, entry(:ran_out, -30)), day(0)) fails Refusal.nothing_connected
 }
 
-test "the same spell can't be logged twice, and a correction to one is undone by its reverse" {
+test "the same spell can't be logged twice, and a correction to one can be undone" {
   var book = Diary { ..started(), spells: [spell(:away, 1, 5)] }
   expect book.apply(:spell(none, spell(:away, 1, 5)), day(0)) fails Refusal.already_logged
-  change = Change.spell(spell(:away, 1, 5), spell(:away, 2, 3))
-  book.apply(change, day(0))
+  step = book.apply(:spell(spell(:away, 1, 5), spell(:away, 2, 3)), day(0))
   expect book.spells == [spell(:away, 2, 3)]
-  book.apply(change.reversed(), day(0))
+  book.undo(step)
   expect book.spells == [spell(:away, 1, 5)]
 }
 
-test "a change is undone by its reverse" {
+test "a correction to an entry can be undone" {
   var book = started()
-  change = Change.entry(entry(:changed, -5), entry(:booked, -2))
-  book.apply(change, day(0))
+  step = book.apply(:entry(entry(:changed, -5), entry(:booked, -2)), day(0))
   expect book.log == log_of([(:changed, -30), (:booked, -2)])
-  book.apply(change.reversed(), day(0))
+  book.undo(step)
   expect book == started()
 }
 
