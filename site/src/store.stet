@@ -58,9 +58,11 @@ fn apply(change: Change) -> Step {
 
 fn undo(step: Step) {
   if edit @trial is some(book) { return book.undo(step) }
-  @saved.change(
-    it => if edit it.diary is some(book) { book.undo(step) } else { fail Refusal.changed_since }
-  )
+  @saved.change(it => if edit it.diary is some(book) {
+    book.undo(step)
+  } else {
+    fail Refusal.changed_since
+  })
 }
 
 // It's stopped when this tab opens another diary, which has nothing to undo.
