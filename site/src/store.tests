@@ -1,6 +1,7 @@
 import json
-import test_tabs { BrowserTab, open_tab }
-import ./visits { household }
+import test_tabs { BrowserTab, css, open_tab }
+import ./rules/fixtures { spell }
+import ./visits { household, open_with }
 
 with test_tabs
 
@@ -25,4 +26,65 @@ test "a first screen that was left open doesn't start over the diary that's ther
   expect saved_by(tab) == household(10)
   expect tab.is_visible("Another tab has started a diary here, so that one is kept.")
   expect tab.is_visible("19 Mar – 22 Mar")
+}
+
+// Every way of saving that doesn't ask first, and the one way of copying the diary out.
+type Errand = start | restore | log | plan | delete | undo | save_settings | download
+
+// Opens a tab in which the errand is about to be done.
+fn Errand.prepare(self) -> BrowserTab {
+  tab = match self {
+    :start | :restore => open_tab("/")
+    :log | :plan | :delete | :undo => open_with(household(10), "/?screen=diary")
+    :save_settings | :download => open_with(household(10), "/?screen=settings")
+  }
+
+  if self is :undo { Errand.log.finish(tab) }
+  tab
+}
+
+fn Errand.finish(self, tab: BrowserTab) {
+  match self {
+    :start => start_a_diary(tab)
+    :restore => {
+      tab.add_file("old.json", "application/json", json.encode(household(20)).bytes)
+      tab.type(css("input[type=file]"), "old.json")
+    }
+    :log => for label in ["Booked", "Save"] { tab.click(label) }
+    :plan => for label in ["Guests", "Save"] { tab.click(label) }
+    :delete => for target in [css(".entry:first-of-type"), "Delete"] { tab.click(target) }
+    :undo => tab.click("Undo")
+    :save_settings => {
+      tab.type("Days to spare", "5")
+      tab.click("Save settings")
+    }
+    :download => tab.click("Download a backup")
+  }
+}
+
+test "whatever is done in a tab that missed a save, nothing from that save is lost" {
+  errand = each(Errand.all)
+  tab = errand.prepare()
+  newest = household(7, plans: [spell(:away, 3, 4)])
+  save_unheard(tab, newest)
+  errand.finish(tab)
+
+  kept = if errand is :download {
+    json.try_decode<Diary>(tab.downloads()[0].text())
+  } else {
+    saved_by(tab)
+  }
+
+  expect kept is some(book)
+    and newest.log.entries.all(entry => book.log.entries.has(entry))
+    and book.spells.has(newest.spells[0])
+}
+
+test "a tab that missed a save shows it as soon as it's looked at" {
+  address = each("/", "/?screen=diary", "/?screen=usage", "/?screen=settings")
+  tab = open_with(household(10), address)
+  tab.hide()
+  save_unheard(tab, household(7, chosen: Settings { waiting_days: 30 }))
+  tab.show()
+  expect tab.screen() == open_tab(address).screen()
 }
