@@ -1,6 +1,7 @@
 // Holds the diary, and keeps it in the browser.
 import json { Json }
 import storage
+import tab
 import widgets/toasts
 import ./rules/diary { Change, Diary, Refusal, Step }
 import ./rules/example
@@ -22,6 +23,35 @@ pub live current: Diary? = if @is_example { @trial } else { @saved.value.diary }
 pub live has_own_diary = @saved.value.diary is not none
 pub live is_unreadable = @saved.is_unreadable
 
+// A tab that's frozen, or that Back returns to, doesn't hear what other tabs have saved.
+task catch_up {
+  run while tab.visible
+
+  @saved.read_again()
+}
+
+pub fn newest() -> Diary? {
+  @saved.read_again()
+  @current
+}
+
+// Saves the family's first diary. If there turns out to be one already, it says so and returns
+// false.
+pub fn start(book: Diary) -> Bool {
+  is_first = @saved.change(it => {
+    if it.diary is not none { return false }
+    it.diary = book
+    true
+  })
+
+  if not is_first {
+    toasts.show("Another tab has started a diary here, so that one is kept.", kind: :warning)
+  }
+
+  is_first
+}
+
+// This loses whatever is saved, so ask first.
 pub fn replace_with(take next: Diary?) {
   leave_example()
   @saved.set(Saved { diary: next })

@@ -88,3 +88,21 @@ test "a tab that missed a save shows it as soon as it's looked at" {
   tab.show()
   expect tab.screen() == open_tab(address).screen()
 }
+
+test "a change that the browser had no room for is still there to back up" {
+  tab = open_with(household(10), "/?screen=diary")
+  tab.set_storage_full(true)
+  Errand.log.finish(tab)
+  tab.hide()
+  tab.show()
+  tab.click("Settings")
+  Errand.download.finish(tab)
+  expect json.try_decode<Diary>(tab.downloads()[0].text()) == household(10, more: [(:booked, 0)])
+}
+
+test "a diary can be started over one that can't be read, whose text is kept" {
+  tab = open_tab("/")
+  tab.store(:unsent, "gas-diary", `{"diary": 3}`)
+  start_a_diary(tab)
+  expect saved_by(tab) is not none and tab.stored(:unsent, "gas-diary.unread") == `{"diary": 3}`
+}

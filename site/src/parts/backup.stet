@@ -22,10 +22,7 @@ fn read_backup(file: File) -> Diary? {
   json.try_decode<Diary>(text)
 }
 
-fn restore(take book: Diary) {
-  store.replace_with(book)
-  toasts.show("Your diary is restored.", kind: :success)
-}
+fn say_restored() { toasts.show("Your diary is restored.", kind: :success) }
 
 pub view RestoreButton() {
   // A backup that has been read, and is waiting for a yes.
@@ -39,7 +36,11 @@ pub view RestoreButton() {
       return
     }
 
-    if store.has_own_diary { @offered = book } else { restore(book) }
+    if store.has_own_diary {
+      @offered = book
+    } else if store.start(book) {
+      say_restored()
+    }
   }
 
   <uploads.FileButton
@@ -53,7 +54,10 @@ pub view RestoreButton() {
     <AskToReplace
       book={book}
       on.answer={
-        if value { restore(book) }
+        if value {
+          store.replace_with(book)
+          say_restored()
+        }
         @offered = none
       }
     />

@@ -79,7 +79,7 @@ view Safekeeping(book: Diary) {
       "A backup is a small file, which can also move the diary to another phone."
     </p>
     <div class="row">
-      <button on.click={backup.download(book)}>"Download a backup"</button>
+      <button on.click={backup.download(store.newest() else book)}>"Download a backup"</button>
       <RestoreButton/>
     </div>
     <div><button class="link danger" on.click={erase()}>"Erase the diary"</button></div>

@@ -41,8 +41,7 @@ view SetupForm() {
       settings: @chosen,
     }
 
-    store.replace_with(setup.first_diary(answers))
-    router.replace("/")
+    if store.start(setup.first_diary(answers)) { router.replace("/") }
   }
 
   <form class="stack" on.submit={start()}>
