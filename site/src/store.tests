@@ -106,3 +106,14 @@ test "a diary can be started over one that can't be read, whose text is kept" {
   start_a_diary(tab)
   expect saved_by(tab) is not none and tab.stored(:unsent, "gas-diary.unread") == `{"diary": 3}`
 }
+
+test "an entry that the browser had no room for isn't called saved" {
+  tab = open_with(household(10))
+  tab.set_storage_full(true)
+  Errand.log.finish(tab)
+  expect not tab.is_visible("Saved: Booked, 1 Mar")
+
+  tab.set_storage_full(false)
+  Errand.plan.finish(tab)
+  expect tab.is_visible("Saved: Guests, 1 Mar")
+}
