@@ -1,5 +1,5 @@
 import json
-import test_tabs { BrowserTab, css, open_tab }
+import test_tabs { BrowserTab, css, open_tab, wait }
 import ./rules/fixtures { spell }
 import ./visits { household, open_with }
 
@@ -116,4 +116,19 @@ test "an entry that the browser had no room for isn't called saved" {
   tab.set_storage_full(false)
   Errand.plan.finish(tab)
   expect tab.is_visible("Saved: Guests, 1 Mar")
+}
+
+test "whatever is saved, the page says that it worked only if it did, and warns until it does" {
+  errand = each(Errand.all.filter(it => it is not :download))
+  is_full = each(false, true)
+  tab = errand.prepare()
+  tab.set_storage_full(is_full)
+  errand.finish(tab)
+
+  reassurances = ["Saved:", "Deleted:", "are saved", "is restored"]
+  is_reassured = reassurances.any(words => tab.screen().contains(words))
+  expect is_reassured == (not is_full and errand is not :start | :undo)
+
+  wait(1m)
+  expect tab.count(css(".unsaved")) == if is_full { 1 } else { 0 }
 }
