@@ -11,3 +11,4 @@
 }
 
 .future-entries { max-width: none }
+.unsaved { max-width: none; margin: 0; border-radius: 0 }

@@ -32,6 +32,7 @@ fn Screen.icon(self) -> icons.Drawing {
 
 // The screen is in the query string, so that Back works on a host that only serves files.
 view App(screen: Screen = :today) at "/" {
+  if store.is_unsaved { <Unsaved/> }
   if store.current is some(book) { <OpenDiary book={book} screen={screen}/> } else { <Welcome/> }
   <dialog.ConfirmDialog/>
   <toasts.ToastList/>
@@ -69,6 +70,13 @@ view OpenDiary(book: Diary, screen: Screen) {
     </main>
   </div>
   <Editor book={book}/>
+}
+
+view Unsaved() {
+  <p class="unsaved alert danger" role="alert">
+    "This browser couldn't save your latest changes, so closing the page will lose them."
+    if store.has_own_diary { " To keep them, download a backup from Settings." }
+  </p>
 }
 
 view ExampleNotice() {

@@ -12,7 +12,7 @@ data Saved { diary: Diary? = none }
 
 Saved is Json
 
-live saved = storage.slot("gas-diary", Saved {}, area: :unsent)
+live saved = storage.slot("gas-diary", Saved {}, area: :unsent, shows_notice: false)
 
 // While the example is open, changes go to it and nothing is saved.
 var trial: Diary? = none
@@ -22,6 +22,16 @@ pub live is_example = @trial is not none
 pub live current: Diary? = if @is_example { @trial } else { @saved.value.diary }
 pub live has_own_diary = @saved.value.diary is not none
 pub live is_unreadable = @saved.is_unreadable
+
+// The browser refused the latest save, so what's shown lasts only until the page is closed.
+pub live is_unsaved = @saved.has_failed and not @is_example
+
+const not_saved = "That change couldn't be saved."
+
+// Announces a save that has just been made, unless it failed.
+pub fn announce(news: Str) {
+  if @is_unsaved { toasts.show(not_saved, kind: :error) } else { toasts.show(news, kind: :success) }
+}
 
 // A tab that's frozen, or that Back returns to, doesn't hear what other tabs have saved.
 task catch_up {
@@ -76,7 +86,10 @@ pub fn set_settings(chosen: Settings) {
 }
 
 // Makes the change, or fails with a Refusal. It's announced with a button that undoes it.
-pub fn make(change: Change, announcement: Str) { offer_undo(apply(change), announcement) }
+pub fn make(change: Change, announcement: Str) {
+  step = apply(change)
+  offer_undo(step, if @is_unsaved { not_saved } else { announcement })
+}
 
 fn apply(change: Change) -> Step {
   day = today.day

@@ -115,7 +115,8 @@ test "an entry that the browser had no room for isn't called saved" {
 
   tab.set_storage_full(false)
   Errand.plan.finish(tab)
-  expect tab.is_visible("Saved: Guests, 1 Mar")
+  expect tab.is_visible("Saved: Guests, 1 Mar") and tab.count(css(".unsaved")) == 0
+  expect saved_by(tab) == household(10, more: [(:booked, 0)], plans: [spell(:guests, 0, 0)])
 }
 
 test "whatever is saved, the page says that it worked only if it did, and warns until it does" {
@@ -127,7 +128,9 @@ test "whatever is saved, the page says that it worked only if it did, and warns 
 
   reassurances = ["Saved:", "Deleted:", "are saved", "is restored"]
   is_reassured = reassurances.any(words => tab.screen().contains(words))
-  expect is_reassured == (not is_full and errand is not :start | :undo)
+  is_announced = errand is not :start | :undo
+  expect is_reassured == (is_announced and not is_full)
+  expect tab.is_visible("That change couldn't be saved.") == (is_announced and is_full)
 
   wait(1m)
   expect tab.count(css(".unsaved")) == if is_full { 1 } else { 0 }

@@ -22,7 +22,7 @@ fn read_backup(file: File) -> Diary? {
   json.try_decode<Diary>(text)
 }
 
-fn say_restored() { toasts.show("Your diary is restored.", kind: :success) }
+fn say_restored() { store.announce("Your diary is restored.") }
 
 pub view RestoreButton() {
   // A backup that has been read, and is waiting for a yes.

@@ -1,6 +1,5 @@
 // The family's settings, and its backups.
 import widgets/dialog
-import widgets/toasts
 import ../parts/backup { RestoreButton }
 import ../parts/fields { WaitingFields }
 import ../rules/diary { Diary }
@@ -21,7 +20,7 @@ view SettingsForm(saved: Settings) {
 
   fn save() {
     store.set_settings(@chosen)
-    toasts.show("Your settings are saved.", kind: :success)
+    store.announce("Your settings are saved.")
   }
 
   <form class="panel stack" on.submit={save()}>
