@@ -1,4 +1,4 @@
-import test_tabs { BrowserTab, css }
+import test_tabs { BrowserTab, css, wait }
 import ../rules/fixtures { spell }
 import ../rules/settings { Settings }
 import ../visits { household, open_with, text_of }
@@ -44,4 +44,11 @@ test "a form starts from the day that's chosen, and only a spell can be planned"
 test "with a spare, it's still this cylinder's end that's marked" {
   tab = open_with(household(10, more: [(:delivered, 0)]), address)
   expect marked(tab, "flame") == "19 20 21 22"
+}
+
+test "a calendar that was left open logs today's changeover on today" {
+  tab = open_with(household(10), address)
+  wait(72h)
+  tab.click("Changed over")
+  expect tab.value("Date") == "2027-03-04"
 }
