@@ -156,3 +156,16 @@ test "Restore a backup doesn't send the form that it's in" {
   tab.click("Restore a backup")
   expect tab.is_visible("Start your diary")
 }
+
+// A phone's timers stop while it sleeps, so the page can't wait for one when it's next looked at.
+// Those of a test don't stop, so this comes back seconds after midnight, between two of them.
+test "a tab that's picked up on another day shows just what a new one would" {
+  address = each("/", "/?screen=diary", "/?screen=usage", "/?screen=settings")
+  tab = open_with(example.household(day(0)), address)
+  wait(each(20s, 40s))
+  tab.reload()
+  tab.hide()
+  wait(15h - 15s)
+  tab.show()
+  expect tab.screen() == open_tab(address).screen()
+}
