@@ -10,6 +10,13 @@ import ../words
 pub view Journal(book: Diary, ahead: Outlook) {
   var chosen = today.day
 
+  // Otherwise a screen that's left open would go on logging on the day that it was opened.
+  task return_to_today {
+    restart on today.day
+
+    @chosen = today.day
+  }
+
   <h1 class="sr-only">"Diary"</h1>
   <div class="journal">
     <section class="panel">
