@@ -169,3 +169,17 @@ test "a tab that's picked up on another day shows just what a new one would" {
   tab.show()
   expect tab.screen() == open_tab(address).screen()
 }
+
+test "a spare that was booked before the changeover and came after it times the dealer" {
+  tab = open_tab("/")
+  tab.type(connected_label, "2027-02-19")
+  tab.click("We have a full spare")
+  tab.type("When did the spare arrive?", "2027-02-28")
+  tab.type("When did you last book? (optional)", "2027-02-17")
+  tab.type("Counted from", "the last booking")
+  tab.click("Start the diary")
+  expect tab.texts(css(".reasons li"))[1..] == [
+    "Until the dealer is better known, this allows 11 days for delivery.",
+    "Booking opens on 10 Mar, 21 days after your booking on 17 Feb.",
+  ]
+}
