@@ -17,7 +17,7 @@ test "the spare's booking is timed against the spare" {
   expect home.last_booking == Latest { day: booked, is_logged: true }
 }
 
-test "whatever the order of the dates, the diary has just the cylinders that the family named" {
+test "whatever the order of the dates, the diary says just what the family said" {
   (has_spare, has_booked) = (each(false, true), each(false, true))
   spare_arrived: Day? = if has_spare { day(each(-2..=2)) } else { none }
   last_booked: Day? = if has_booked { day(each(-4..=3)) } else { none }
@@ -25,4 +25,17 @@ test "whatever the order of the dates, the diary has just the cylinders that the
   home = kitchen.replay(first_diary(answers).log)
   expect home.connected_since() == day(0) and home.empty_count == 0
   expect home.full_count() == if has_spare { 1 } else { 0 }
+  if spare_arrived is some(arrived) {
+    expect home.last_delivery == Latest { day: arrived, is_logged: true }
+  }
+
+  if last_booked is some(booked) {
+    expect home.last_booking == Latest { day: booked, is_logged: true }
+  }
+
+  // A spare that came after the last booking can only have answered it.
+  expect home.refills == match (last_booked, spare_arrived) {
+    (some(booked), some(delivered)) if booked <= delivered => [Refill { booked, delivered }]
+    else => []
+  }
 }
