@@ -13,10 +13,11 @@ pub fn first_diary(answers: Answers) -> Diary {
   if answers.spare_arrived is some(day) {
     log.add(Entry { day, event: :delivered })
 
-    // The changeover would use up a spare that came before it, so it needs a delivery of its own.
-    // That goes before the last booking too, or it would be timed as the answer to it.
-    if day <= answers.connected {
-      before = max(days.first_day, min(day, answers.last_booked else day) - 1)
+    // The changeover would use up a spare that came before it, or close the spare's booking. So it
+    // gets a delivery of its own, from before both.
+    booked = answers.last_booked else day
+    if day <= answers.connected or booked < answers.connected {
+      before = max(days.first_day, min(day, booked) - 1)
       log.add(Entry { day: before, event: :delivered, note: "Already in the house" })
     }
   }
