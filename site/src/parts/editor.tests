@@ -162,3 +162,12 @@ test "Undo doesn't reach into a backup that another tab has restored" {
   expect text_of(second, ".flame-card dd") == "83% · 11.8 kg | 5 days ago | 3 cylinders"
   expect first.count(css(".entry")) == 10
 }
+
+test "a delivery that a changeover has already stood for isn't made a spare without a word" {
+  tab = open_with(household(32, more: [(:booked, -6), (:changed, -2)]))
+  tab.click("Delivered")
+  expect text_of(tab, ".hint")
+    == "This adds a full cylinder, which makes 1 in the house today. If you've already connected it, date it no later than its changeover."
+  tab.type("Date", "2027-02-27")
+  expect tab.count(css(".hint")) == 0
+}
