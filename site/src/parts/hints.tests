@@ -29,3 +29,27 @@ test "a booking replaces an open one, but not itself" {
   expect hint(:booked, [(:booked, -2)]).contains("replaces the booking of 27 Feb")
   expect hint(:booked, [(:booked, -2)], replacing: entry(:booked, -2)) == ""
 }
+
+type Offset = Int where -6 <= it <= 0
+
+test "any delivery that adds a spare is one that was on order, or says how many that makes" (
+  events: List<(Event, Offset)>,
+  offset: Offset,
+) {
+  log = log_of(events.map(((event, at)) => (event, Int(at))))
+  var book = Diary { settings: Settings {}, log, spells: [] }
+  delivery = entry(:delivered, offset)
+  said = about(delivery, none, book, day(0)) else ""
+
+  before = outlook.outlook(book, day(0)).kitchen
+  book.apply(:entry(none, delivery), day(0)) catch :already_logged { return }
+  after = outlook.outlook(book, day(0)).kitchen
+  was_on_order = before.open_booking is not none and after.open_booking is none
+  expect said.contains("makes {after.full_count()} in the house")
+    == (after.full_count() > before.full_count() and not was_on_order)
+
+  // Nor is the family asked for a booking when the diary has the one that it needs.
+  if after.refills.any(it => it.delivered == delivery.day) {
+    expect not said.contains("No booking is open")
+  }
+}
