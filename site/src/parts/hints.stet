@@ -15,8 +15,7 @@ pub fn about(entry: Entry, replacing: Entry?, book: Diary, today: Day) -> Text? 
 
   match entry.event {
     :booked => about_booking(entry.day, home, book.settings, today)
-    :delivered if not is_booked =>
-      "No booking is open. Log that too, and the diary will learn how long the dealer took."
+    :delivered => about_delivery(entry, replacing, home, book, today)
     :changed if not has_spare and is_booked => "The refill that you booked will count as delivered. Log its delivery too, to time the dealer."
     :changed if not has_spare =>
       "No full cylinder is logged, so the diary will take it that one came."
@@ -24,6 +23,40 @@ pub fn about(entry: Entry, replacing: Entry?, book: Diary, today: Day) -> Text? 
       "You have a full cylinder. If you connected it the same day, just log the changeover."
     else => none
   }
+}
+
+// `home` is the kitchen just before the delivery.
+fn about_delivery(
+  entry: Entry,
+  replacing: Entry?,
+  home: Kitchen,
+  book: Diary,
+  today: Day,
+) -> Text? {
+  var log = book.log.as_of(today)
+  before = kitchen.replay(log)
+  if replacing is some(replaced) { log.remove(replaced) }
+  log.add(entry)
+  after = kitchen.replay(log)
+
+  var said = List<Text>()
+  is_timed = after.refills.any(it => it.delivered == entry.day)
+  changeover_took_booking =
+    home.last_booking?.is_logged == true and home.last_delivery?.is_logged == false
+  if not is_timed and not changeover_took_booking {
+    said.push(
+      "No booking is open. Log that too, and the diary will learn how long the dealer took."
+    )
+  }
+
+  // A cylinder that's counted twice puts the booking off by its whole life.
+  was_on_order = before.open_booking is not none and after.open_booking is none
+  if after.full_count() > before.full_count() and not was_on_order {
+    said.push("This adds a full cylinder, which makes {after.full_count()} in the house today.")
+    said.push("If you've already connected it, date it no later than its changeover.")
+  }
+
+  if said.is_empty() { none } else { said.join(" ") }
 }
 
 fn about_booking(day: Day, home: Kitchen, chosen: Settings, today: Day) -> Text? {

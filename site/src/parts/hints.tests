@@ -25,6 +25,18 @@ test "a booking for a same-day delivery isn't said to break the waiting period" 
   expect hint(:booked, [(:delivered, 0)]).contains("came the same day")
 }
 
+test "a delivery's count of spares follows a correction, and an old one that's filled in" {
+  events: List<(Event, Int)> = [(:booked, -5), (:delivered, -3), (:changed, -2)]
+  expect hint(:delivered, events, replacing: entry(:delivered, -3)).contains("makes 1 in the house")
+  expect hint(:delivered, [(:booked, -2), (:delivered, 0)], replacing: entry(:delivered, 0)) == ""
+
+  log = log_of([(:booked, -55), (:delivered, -20), (:delivered, -19), (:changed, -10)])
+  book = Diary { settings: Settings {}, log, spells: [] }
+  expect (about(entry(:delivered, -52), none, book, day(0)) else "").contains(
+    "makes 2 in the house"
+  )
+}
+
 test "a booking replaces an open one, but not itself" {
   expect hint(:booked, [(:booked, -2)]).contains("replaces the booking of 27 Feb")
   expect hint(:booked, [(:booked, -2)], replacing: entry(:booked, -2)) == ""
