@@ -2,7 +2,7 @@
 import test_tabs { css, open_tab }
 import ./rules/days
 import ./rules/diary { Diary }
-import ./rules/fixtures { day, spell }
+import ./rules/fixtures { day, log_of, spell }
 import ./rules/logbook { Event }
 import ./rules/outlook { outlook }
 import ./rules/settings { Settings, WaitingFrom }
@@ -83,4 +83,14 @@ test "entries from the calendar's last day leave a page that can be used to dele
   tab.click("Delete")
   tab.click("Today")
   expect text_of(tab, ".headline") == "19 Mar – 22 Mar | Fri 12 Mar"
+}
+
+// A cylinder of 27 years and 399 spares make some 9,000 years of gas.
+test "a forecast that runs off the calendar still leaves a page" {
+  set_time_limit(120s)
+  var events: List<(Event, Int)> = [(:changed, -9900), (:changed, -10)]
+  for age in 0..400 { events.push((:delivered, -age)) }
+  tab = open_with(Diary { ..household(0), log: log_of(events) })
+  expect text_of(tab, ".booking-card .headline") == "beyond 9999"
+  expect not tab.is_visible("Add to calendar")
 }
