@@ -58,3 +58,10 @@ expect dates(monday - 200, monday - 100, monday) == "13 Aug – 21 Nov 2026"
 
 expect [-2, -1, 0, 1, 2].map(offset => relative(monday + offset, monday)).join(", ")
   == "2 days ago, yesterday, today, tomorrow, in 2 days"
+
+test "any day that could be forecast can be written" (first: u32, length: u32) {
+  (start, end) = (monday + Int(first), monday + Int(first) + length)
+  for text in [date(end, monday), weekday_date(end, monday), dates(start, end, monday)] {
+    if end > 2_932_896 { expect text.ends_with("beyond 9999") } else { expect not text.is_empty() }
+  }
+}
