@@ -9,7 +9,9 @@ fn day_and_month(day: Int) -> Text {
   "{shown.day} {time.month_names[shown.month - 1].first_bytes(3)}"
 }
 
-fn with_year(day: Int) -> Text { "{day_and_month(day)} {days.to_date(day).year}" }
+fn with_year(day: Int) -> Text {
+  if days.has_date(day) { "{day_and_month(day)} {days.to_date(day).year}" } else { "beyond 9999" }
+}
 
 // The year is only written where it could be in doubt.
 fn needs_year(day: Int, today: Int) -> Bool { (day - today).abs() >= 180 }
@@ -21,6 +23,7 @@ pub fn date(day: Int, today: Int) -> Text {
 
 // "Tue 9 Mar"
 pub fn weekday_date(day: Int, today: Int) -> Text {
+  if not days.has_date(day) { return date(day, today) }
   "{weekdays[days.to_date(day).weekday() - 1]} {date(day, today)}"
 }
 
@@ -31,7 +34,7 @@ pub fn dates(first: Int, last: Int, today: Int) -> Text {
     return "{day_and_month(first)} – {day_and_month(last)}"
   }
 
-  is_one_year = days.to_date(first).year == days.to_date(last).year
+  is_one_year = days.has_date(last) and days.to_date(first).year == days.to_date(last).year
   "{if is_one_year { day_and_month(first) } else { with_year(first) }} – {with_year(last)}"
 }
 

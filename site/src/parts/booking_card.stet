@@ -1,6 +1,7 @@
 // When to book or when to expect the refill, why, and any days that may be left without gas.
 import icons { Icon }
 import ../rules/booking { Advice, Gap }
+import ../rules/days
 import ../rules/dealer
 import ../rules/diary { Diary }
 import ../rules/outlook { Outlook, WaitingPeriod }
@@ -41,7 +42,7 @@ view WhenToBook(advice: Advice) {
     <p class="headline" class.urgent={is_today}>
       if is_today { "Today" } else { {words.weekday_date(advice.book_on, today.day)} }
     </p>
-    if not is_today { <ReminderButton day={advice.book_on}/> }
+    if not is_today and days.has_date(advice.book_on) { <ReminderButton day={advice.book_on}/> }
   </div>
   <p class="detail">
     if not is_today { "That's {words.relative(advice.book_on, today.day)}. " }

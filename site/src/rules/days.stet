@@ -10,6 +10,9 @@ pub type Day = Int where first_day <= it <= last_day
 
 pub fn from_date(date: time.Date) -> Day? { Day.of(date.day_number()) }
 
+// A forecast from a very odd diary can run past the year 9999, which has no dates.
+pub fn has_date(day: Int) -> Bool { time.DayNumber.of(day) is not none }
+
 pub fn to_date(day: Int) -> time.Date {
   time.Date.from_day_number(time.DayNumber.of(day) else panic("day {day} is off the calendar"))
 }
