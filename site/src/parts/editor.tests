@@ -39,6 +39,12 @@ test "an entry with no date, or tomorrow's, isn't saved" {
   expect tab.has_text(css(".flame-card"), "30 days ago")
 }
 
+test "the date picker offers no day after today for an entry" {
+  tab = open_with(household(30))
+  tab.click("Changed over")
+  expect tab.attribute("Date", "max") == "2027-03-01"
+}
+
 test "Undo takes back a changeover, and what it taught" {
   tab = open_with(household(10))
   log(tab, "Changed over", "2027-03-01")

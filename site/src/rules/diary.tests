@@ -1,3 +1,4 @@
+import json
 import ./fixtures { day, entry, log_of, spell }
 
 fn started() -> Diary {
@@ -52,4 +53,20 @@ test "an entry or a spell that isn't as it was seen can't be corrected or delete
   var book = copy saved
   expect book.apply(change, day(0)) fails Refusal.changed_since
   expect book == saved
+}
+
+// It's written out, so that a change to the format can't pass by changing the writer too.
+const backup = `{"settings":{"waiting_days":25,"waiting_from":"booking","margin_days":2,"guessed_life":35,"guessed_delay":4,"size":"kg_14_2"},"log":{"entries":[{"day":20848,"event":"changed","note":""},{"day":20873,"event":"booked","note":"दिवाली"}]},"spells":[{"kind":"away","first":20879,"last":20883,"note":""}]}`
+
+test "a backup is read as it was written" {
+  var log = log_of([(:changed, -30)])
+  log.add(Entry { ..entry(:booked, -5), note: "दिवाली" })
+  chosen = Settings { waiting_days: 25, waiting_from: :booking }
+  expect json.try_decode<Diary>(backup)
+    == Diary { settings: chosen, log, spells: [spell(:away, 1, 5)] }
+}
+
+test "a backup with a setting, a date or a spell that's out of bounds is refused whole" {
+  (sound, damaged) = each((":25,", ":121,"), ("20848", "10956"), ("20883", "20878"))
+  expect json.try_decode<Diary>(backup.replace(sound, damaged)) is none
 }

@@ -78,6 +78,11 @@ test "a changeover that was never logged doesn't stretch the forecast" {
   expect usage.verdicts[1] is :long and usage.capacity.high == 3120
 }
 
+test "where half are short, the forecast goes by the short half" {
+  usage = plain([35, 35, 15, 15])
+  expect usage.verdicts == [:long, :long, :usual, :usual] and usage.capacity.typical == 1500
+}
+
 test "two cylinders are too few to call either odd" {
   expect plain([30, 10]).verdicts == [:usual, :usual]
 }
