@@ -12,6 +12,24 @@ experimental, and it has only been tried in Chromium.
     stet prove          # proves the claims
     stet release        # writes the site to site/dist
 
+## Questions for the owner
+
+The brief doesn't settle these, and each can mislead a family.
+
+1. **Should a changeover close an open booking when no spare is logged?** It does. If the family
+   really used a spare that the diary didn't know of, the page stops expecting the refill, and its
+   delay is never timed. The same goes for a first screen with no spare and a booking from before
+   the changeover. Keeping the booking open would instead call it overdue for a family that doesn't
+   log deliveries. The form could ask which it was.
+2. **Should a second short-lived cylinder cancel the warning?** After 35, 35 and 15 days, the page
+   warns of a leak. After another 15, it takes 15 as usual and doubts the first two. That keeps the
+   forecast early, and dates alone can't tell it from two missed changeovers. It could warn of both.
+3. **Should a refill that's due during a trip count as delivered?** It does, and the page only says
+   to ask a neighbour. If nobody takes it in, a gap after the trip isn't shown. The page could count
+   the delay from the family's return instead.
+4. **Should two cylinders be allowed on one day?** They aren't, so that a second press can't add a
+   spare. The second needs a false date, and a later one puts the waiting period off.
+
 ## Using it
 
 Say when you connected the cylinder that's in use, or look round the example family first.
@@ -46,7 +64,8 @@ in use, the spares, and the guests and trips. The slowest delivery is proved fro
 logged with their bookings, and the family's guess until there are three. If the advised date leaves a
 gap, it's today or the day that booking opens. The proof stops at the diary and the estimates. A day
 without gas can still come unwarned if the diary is wrong, a cylinder holds less than the low end of
-the range, a busy day costs more than was fitted, or the dealer is slower than was allowed for.
+the range, a busy day costs more than was fitted, the dealer is slower than was allowed for, or
+nobody is in to take the refill.
 
 **A cylinder in use is never a finished measurement.** It's proved that there's one measurement for
 each empty cylinder and no other. Each runs from a changeover to the very next changeover or
@@ -65,7 +84,10 @@ These are proved too:
   needs only so that somebody is home for the refill.
 - The logbook stays in order, with no event twice on a day. A change to an entry or a spell does just
   what it says, or is refused and alters nothing. It's refused only if it's there already, is an entry
-  for a day that's still to come, or is a flame-out with nothing connected.
+  for a day that's still to come, is a flame-out with nothing connected, or replaces something that
+  has changed since it was seen. A correction never adds an entry.
+- Undoing a change puts the entries and spells back just as they were. It's refused only if they've
+  changed since.
 
 These are checked as the page runs: that a saved diary or a backup is in order, with its dates and
 settings within their limits. One that isn't is refused whole.
@@ -77,7 +99,8 @@ These are only tested:
 - All that's drawn, including the gap's warning. For generated diaries, the booking date, the warning
   and the cylinders on the screen are compared with the outlook.
 - Reading today's date, turning the first screen's answers into a diary, the forms and their hints,
-  Undo, saving and backups.
+  the Undo button, saving and backups. That includes a tab that missed another's save, and a browser
+  with no room to save.
 
 Nothing has been compared with a real kitchen, so the range is an estimate and not a promise.
 
@@ -89,9 +112,10 @@ The brief leaves these open.
   even if it's also a festival. The day of a changeover belongs to the new cylinder.
 - **Learning** uses the last eight finished cylinders. A busy day starts at one and a half ordinary
   days, and is then fitted by least squares, between one and four.
-- **Odd cylinders.** Once there are three, one that gave under 80% of the median is short-lived. One
-  over 150% probably hides a missed entry. Both are pointed out and left out of the estimate, but
-  the range stretches to cover a short one while it's the latest, as a leak may still be there.
+- **Odd cylinders.** Once there are three, one that gave under 80% of the middle one is short-lived.
+  Of two in the middle, the shorter counts. One over 150% probably hides a missed entry. Both are
+  pointed out and left out of the estimate, but the range stretches to cover a short one while it's
+  the latest, as a leak may still be there.
 - **The range** runs from the shortest counted cylinder to the longest, plus 15% each way for one
   cylinder, 8% for two and 4% for more. With none, it's the family's guess give or take 25%.
 - **The booking date** is the earliest end of all the gas in the house, less the slowest recent
@@ -100,6 +124,9 @@ The brief leaves these open.
 - **Missing entries.** A changeover with no full cylinder logged means that one came, and closes any
   open booking. If the waiting period starts from something that wasn't logged, it's counted from
   the latest day that could have been, and the page says so. A second booking replaces an open one.
+- **Spares.** Every delivery adds one, so the form says how many that makes if it wasn't on order. The
+  first screen may log an "Already in the house" delivery for the cylinder in use. Correct its date
+  in place of logging that delivery again.
 - **Entries dated after today** can't be typed in, but a backup or a clock that's put back can bring
   them. They're kept and pointed out, and count from their day. Only the waiting period counts from
   such a booking or delivery at once, since it may be the device's clock that's wrong.
@@ -112,8 +139,8 @@ It uses the starter's look, extra/data_table, dialogs, toasts, the file button o
 It leaves these:
 
 - widgets/tabs, since the screens are links, which lets Back work.
-- extra/undo, since that restores a whole earlier diary, and would erase another tab's entries. Undo
-  here reverses just the latest change.
+- extra/undo, since that restores an earlier diary whatever has happened since, and would erase another
+  tab's entries. Undo here takes back just the latest change, and checks first.
 - widgets/tooltips, since most readers will be on a phone, so every figure is written out.
 
 There's no part for charts, so those are drawn here.
