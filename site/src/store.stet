@@ -95,15 +95,15 @@ fn apply(change: Change) -> Step {
   day = today.day
   if edit @trial is some(book) { return book.apply(change, day) }
   @saved.change(it => {
-    if edit it.diary is some(book) { book.apply(change, day) } else { fail Refusal.changed_since }
+    if edit it.diary is some(book) { return book.apply(change, day) }
+    fail Refusal.changed_since
   })
 }
 
 fn undo(step: Step) {
   if edit @trial is some(book) { return book.undo(step) }
-  @saved.change(it => if edit it.diary is some(book) {
-    book.undo(step)
-  } else {
+  @saved.change(it => {
+    if edit it.diary is some(book) { return book.undo(step) }
     fail Refusal.changed_since
   })
 }

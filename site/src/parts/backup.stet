@@ -36,11 +36,7 @@ pub view RestoreButton() {
       return
     }
 
-    if store.has_own_diary {
-      @offered = book
-    } else if store.start(book) {
-      say_restored()
-    }
+    if store.has_own_diary { @offered = book } else if store.start(book) { say_restored() }
   }
 
   <uploads.FileButton
