@@ -1,5 +1,6 @@
 import json
 import ./fixtures { day, entry, log_of, spell }
+import ./outlook { outlook }
 
 fn started() -> Diary {
   Diary { settings: Settings {}, log: log_of([(:changed, -30), (:changed, -5)]), spells: [] }
@@ -69,4 +70,11 @@ test "a backup is read as it was written" {
 test "a backup with a setting, a date or a spell that's out of bounds is refused whole" {
   (sound, damaged) = each((":25,", ":121,"), ("20848", "10956"), ("20883", "20878"))
   expect json.try_decode<Diary>(backup.replace(sound, damaged)) is none
+}
+
+test "a backup with any one byte damaged is refused, or has an outlook" {
+  var bytes = backup.bytes.list()
+  bytes[each(0..bytes.size)] = each(`09-"}`.bytes.list())
+  book = json.try_decode<Diary>(bytes.utf8_lossy()) else return
+  expect outlook(book, day(0)).flame.earliest >= day(0)
 }
