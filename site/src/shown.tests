@@ -4,9 +4,9 @@ import ./rules/days
 import ./rules/diary { Diary }
 import ./rules/fixtures { day, log_of, spell }
 import ./rules/logbook { Event }
-import ./rules/outlook { outlook }
+import ./rules/outlook { ordered_on, outlook }
 import ./rules/settings { Settings, WaitingFrom }
-import ./rules/spells { SpellKind }
+import ./rules/spells { Spell, SpellKind }
 import ./visits { household, open_with, text_of }
 import ./words
 
@@ -93,4 +93,55 @@ test "a forecast that runs off the calendar still leaves a page" {
   tab = open_with(Diary { ..household(0), log: log_of(events) })
   expect text_of(tab, ".booking-card .headline") == "beyond 9999"
   expect not tab.is_visible("Add to calendar")
+}
+
+// The gas is nearly gone, and the trips may touch, overlap, or have a day at home between them.
+type LateAge = Int where 18 <= it <= 32
+type Length = Int where 0 <= it <= 12
+type Departure = Int where -3 <= it <= 8
+type Trips = List<(Departure, Length)> where 1 <= it.size <= 3
+
+data Travellers { age: LateAge, booked_ago: Length?, trips: Trips, festival: Departure? }
+
+fn Travellers.diary(self) -> Diary {
+  var plans = @trips.map(((first, length)) => spell(:away, first, first + length))
+  if @festival is some(first) { plans.push(spell(:festival, first, first + 9)) }
+  var more = List<(Event, Int)>()
+  if @booked_ago is some(ago) { more.push((:booked, -ago)) }
+  household(@age, more: more, plans: plans)
+}
+
+fn is_away(plans: [Spell], on: Int) -> Bool {
+  plans.any(it => it.kind is :away and it.first <= on <= it.last)
+}
+
+// This lives through the days, with the dealer calling on each one that the refill may come.
+test "any family that may miss its refill sees the most days that it could go without gas" (
+  family: Travellers,
+) {
+  set_time_limit(120s)
+  (book, today) = (family.diary(), day(0))
+  ahead = outlook(book, today)
+
+  var may_be_missed = false, most = ahead.worst_gap?.cold_days else 0, warning = ""
+  for call in reverse max(today, ordered_on(ahead.step))..=ahead.arrival.latest {
+    if not is_away(book.spells, call) { continue }
+    may_be_missed = true
+
+    var home = call, cold = 0
+    while is_away(book.spells, home) { home += 1 }
+    for on in ahead.all_gas.earliest..home + ahead.delays.slowest {
+      if not is_away(book.spells, on) { cold += 1 }
+    }
+
+    if cold > most {
+      most = cold
+      dates = words.dates(ahead.all_gas.earliest, home + ahead.delays.slowest - 1, today)
+      warning = "If nobody takes the refill in, you could be without gas for {words.day_count(cold)} ({dates})."
+    }
+  }
+
+  tab = open_with(book)
+  expect tab.has_text(css(".reasons"), "ask a neighbour") == may_be_missed
+  expect text_of(tab, ".missed-refill strong") == warning
 }
