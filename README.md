@@ -24,10 +24,7 @@ The brief doesn't settle these, and each can mislead a family.
 2. **Should a second short-lived cylinder cancel the warning?** After 35, 35 and 15 days, the page
    warns of a leak. After another 15, it takes 15 as usual and doubts the first two. That keeps the
    forecast early, and dates alone can't tell it from two missed changeovers. It could warn of both.
-3. **Should a refill that's due during a trip count as delivered?** It does, and the page only says
-   to ask a neighbour. If nobody takes it in, a gap after the trip isn't shown. The page could count
-   the delay from the family's return instead.
-4. **Should two cylinders be allowed on one day?** They aren't, so that a second press can't add a
+3. **Should two cylinders be allowed on one day?** They aren't, so that a second press can't add a
    spare. The second needs a false date, and a later one puts the waiting period off.
 
 ## Using it
@@ -62,10 +59,13 @@ the last one that went unlogged, so a family that logs changeovers alone waits a
 the slowest delivery, or until tomorrow if the refill is overdue. That end is proved from the cylinder
 in use, the spares, and the guests and trips. The slowest delivery is proved from the last six that were
 logged with their bookings, and the family's guess until there are three. If the advised date leaves a
-gap, it's today or the day that booking opens. The proof stops at the diary and the estimates. A day
-without gas can still come unwarned if the diary is wrong, a cylinder holds less than the low end of
-the range, a busy day costs more than was fitted, the dealer is slower than was allowed for, or
-nobody is in to take the refill.
+gap, it's today or the day that booking opens.
+
+The gap that a missed refill would leave is proved to be just as "A missed refill" says. It's also
+proved that whichever day the dealer finds the house empty, each day at home without gas is in one of
+the two gaps. The proofs stop at the diary and the estimates. A day without gas can still come unwarned
+if the diary is wrong, a cylinder holds less than the low end of the range, a busy day costs more than
+was fitted, the dealer is slower than was allowed for, or the refill is missed twice.
 
 **A cylinder in use is never a finished measurement.** It's proved that there's one measurement for
 each empty cylinder and no other. Each runs from a changeover to the very next changeover or
@@ -96,8 +96,9 @@ These are only tested:
 
 - The cost of a busy day, the usual life of a cylinder and the width of the range, against plain models
   and worked examples. One test has a made-up family follow the advice for eleven months.
-- All that's drawn, including the gap's warning. For generated diaries, the booking date, the warning
-  and the cylinders on the screen are compared with the outlook.
+- All that's drawn, including the warnings. For generated diaries, the booking date, the gap's warning
+  and the cylinders on the screen are compared with the outlook, and the warning of a missed refill
+  with a plain model.
 - Reading today's date, turning the first screen's answers into a diary, the forms and their hints,
   the Undo button, saving and backups. That includes a tab that missed another's save, and a browser
   with no room to save.
@@ -121,6 +122,12 @@ The brief leaves these open.
 - **The booking date** is the earliest end of all the gas in the house, less the slowest recent
   delivery and two days to spare, which can be changed. It moves earlier if nobody would be home for
   the refill, and later if the waiting period demands it. An overdue refill is taken to come tomorrow.
+- **A missed refill.** If the family may be away when the refill comes, booked or only advised, the
+  page takes the last day away on which it may come, and the first day at home after that. The refill
+  then comes the dealer's slowest delay later. The gap runs from the earliest end of all the gas to the
+  day before that, and only days at home count. If it has more of them than the ordinary gap, Today
+  warns of it too. The timeline and the calendar mark only the ordinary gap. Only one missed delivery
+  is allowed for, so the second is taken to arrive even if it falls in another trip.
 - **Missing entries.** A changeover with no full cylinder logged means that one came, and closes any
   open booking. If the waiting period starts from something that wasn't logged, it's counted from
   the latest day that could have been, and the page says so. A second booking replaces an open one.

@@ -116,11 +116,8 @@ fn is_away(plans: [Spell], on: Int) -> Bool {
 }
 
 // This lives through the days, with the dealer calling on each one that the refill may come.
-test "any family that may miss its refill sees the most days that it could go without gas" (
-  family: Travellers,
-) {
-  set_time_limit(120s)
-  (book, today) = (family.diary(), day(0))
+fn expect_the_missed_refill_on_screen(book: Diary) {
+  today = day(0)
   ahead = outlook(book, today)
 
   var may_be_missed = false, most = ahead.worst_gap?.cold_days else 0, warning = ""
@@ -144,4 +141,17 @@ test "any family that may miss its refill sees the most days that it could go wi
   tab = open_with(book)
   expect tab.has_text(css(".reasons"), "ask a neighbour") == may_be_missed
   expect text_of(tab, ".missed-refill strong") == warning
+}
+
+test "any family that may miss its refill sees the most days that it could go without gas" (
+  family: Travellers,
+) {
+  set_time_limit(120s)
+  expect_the_missed_refill_on_screen(family.diary())
+}
+
+test "one day away can leave a gap after a booking that's in good time" {
+  book = Travellers { age: 19, booked_ago: none, trips: [(2, 0)], festival: 0 }.diary()
+  expect outlook(book, day(0)).missed_gap?.cold_days == 1
+  expect_the_missed_refill_on_screen(book)
 }

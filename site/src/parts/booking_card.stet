@@ -24,7 +24,7 @@ pub view BookingCard(book: Diary, ahead: Outlook) {
           and book.settings.waiting_days > 0 {
         <li><Icon name={icons.hourglass}/><span>{about_the_wait(waiting, book.settings)}</span></li>
       }
-      if may_miss_the_refill(book, ahead) {
+      if ahead.miss is not none {
         <li>
           <Icon name={icons.luggage}/>
           <span>"You may be away when it comes, so ask a neighbour to take it."</span>
@@ -103,11 +103,6 @@ fn about_the_wait(waiting: WaitingPeriod, chosen: Settings) -> Text {
   "{start} {from}. Log your last {chosen.waiting_from.name}, and it may be sooner."
 }
 
-fn may_miss_the_refill(book: Diary, ahead: Outlook) -> Bool {
-  first = max(today.day, outlook.ordered_on(ahead.step))
-  booking.is_away_during(book.spells, first, ahead.arrival.latest)
-}
-
 pub view GapWarning(ahead: Outlook) {
   worst = ahead.worst_gap else return
 
@@ -125,6 +120,24 @@ pub view GapWarning(ahead: Outlook) {
           "That's if the gas ends early and the dealer is slow. "
           "If things go as usual, the refill will be in time."
         }
+      </p>
+    </div>
+  </div>
+}
+
+pub view MissedRefillWarning(ahead: Outlook) {
+  miss = ahead.miss else return
+  gap = ahead.missed_gap else return
+
+  <div class="missed-refill callout tone-gap" role="status">
+    <Icon name={icons.luggage}/>
+    <div>
+      <strong>
+        "If nobody takes the refill in, you could be without gas for {describe(gap)}."
+      </strong>
+      <p>
+        "That's if the dealer comes again by {words.date(miss.arrives, today.day)}, "
+        "{words.day_count(ahead.delays.slowest)} after you're home on {words.date(miss.home_on, today.day)}."
       </p>
     </div>
   </div>

@@ -1,12 +1,13 @@
 // What must never happen to a family, in its own terms. These stand beside the claims of `outlook`,
 // so that a rule that's wrong in both the code and reading.stet is still noticed.
+import ./booking { days_home }
 import ./days { Day }
 import ./diary { Diary }
 import ./forecast { burned }
 import ./logbook { Entry, Logbook }
 import ./outlook { ordered_on, outlook }
 import ./reading { dealer_delays, in_use_since, last_booking, last_delivery, open_booking, spares }
-import ./spells { BusyCost, Spell }
+import ./spells { BusyCost, Spell, cooking_on }
 
 // A button that's pressed twice can't use up a cylinder, and the entries are never out of order.
 pub proof fn nothing_is_logged_twice(log: Logbook) {
@@ -90,6 +91,57 @@ pub proof fn no_cold_day_is_a_surprise(book: Diary, today: Day, holds: Int, dela
     prove spares(so_far) * holds >= spares(so_far) * ahead.usage.capacity.low
     more_days_burn_more(book.spells, ahead.usage.busy_cost, today, ahead.all_gas.earliest)
   }
+}
+
+// Nor does a family come home to a cold stove unwarned. The dealer may find the house empty on any
+// day that the refill could come, and then take as long as ever from the day that they're `back`.
+pub proof fn no_cold_homecoming_is_a_surprise(
+  book: Diary,
+  today: Day,
+  holds: Int,
+  missed_on: Int,
+  back: Int,
+  day: Int,
+) {
+  spec so_far = book.log.entries.filter(it => it.day <= today)
+
+  require today <= missed_on < back
+  require every gone in missed_on..back { cooking_on(book.spells, gone) is :away }
+  require today <= day < Int.max_value() and cooking_on(book.spells, day) is not :away
+
+  claim if outlook(book, today) returns ahead and holds >= ahead.usage.capacity.low {
+    if ordered_on(ahead.step) <= missed_on <= ahead.arrival.latest
+        and day < back + ahead.delays.slowest
+        and is_out_of_gas(so_far, book.spells, holds, ahead.usage.busy_cost, today, day) {
+      (ahead.worst_gap is some(gap) and gap.first <= day <= gap.last)
+        or (ahead.missed_gap is some(gap) and gap.first <= day <= gap.last)
+    }
+  }
+
+  if outlook(book, today) returns ahead and holds >= ahead.usage.capacity.low {
+    prove spares(so_far) * holds >= spares(so_far) * ahead.usage.capacity.low
+    more_days_burn_more(book.spells, ahead.usage.busy_cost, today, ahead.all_gas.earliest)
+    prove cooking_on(book.spells, missed_on) is :away
+    if ahead.miss is some(miss) and ordered_on(ahead.step) <= missed_on <= ahead.arrival.latest {
+      prove back <= miss.home_on
+      more_days_count_more(book.spells, ahead.all_gas.earliest, ahead.arrival.latest, miss.arrives)
+    }
+  }
+}
+
+proof fn more_days_count_more(plans: [Spell], since: Int, sooner: Int, until: Int) {
+  claim if sooner <= until {
+    days_home(plans, since, sooner) <= days_home(plans, since, until)
+  }
+
+  claim every day in max(since, sooner)..until {
+    cooking_on(plans, day) is :away
+      or days_home(plans, since, sooner) < days_home(plans, since, until)
+  }
+
+  decreases max(0, until - sooner)
+
+  if sooner < until { more_days_count_more(plans, since, sooner, until - 1) }
 }
 
 proof fn more_days_burn_more(plans: [Spell], cost: BusyCost, since: Int, until: Int) {

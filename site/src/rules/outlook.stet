@@ -1,6 +1,6 @@
 // Puts the rules together: everything that the page says is worked out here, from the diary and
 // today's date.
-import ./booking { Advice, Arrival, Gap, is_the_gap }
+import ./booking { Advice, Arrival, Gap, Miss, days_home, is_the_gap, is_the_miss }
 import ./days { Day }
 import ./dealer { Delays }
 import ./diary { Diary }
@@ -32,6 +32,9 @@ pub data Outlook {
   // The first is for early gas and a slow dealer, and the second for the usual of each.
   worst_gap: Gap?,
   likely_gap: Gap?,
+  // What happens if the family may be away when the refill comes, and nobody takes it in.
+  miss: Miss?,
+  missed_gap: Gap?,
 }
 
 // The claims go from the logbook to the gap, and each rests only on the diary and those above it.
@@ -156,6 +159,24 @@ pub fn outlook(diary: Diary, today: Day) -> Outlook {
     advice.book_on == today or advice.book_on == result.waiting?.opens
   }
 
+  // The refill can be missed on any day away from today or its booking until its slowest delivery.
+  claim is_the_miss(
+    result.miss,
+    max(today, ordered_on(result.step)),
+    result.arrival.latest,
+    result.delays,
+    diary.spells,
+  )
+
+  // The gap that this leaves is shown just when it has more cold days than the ordinary one.
+  claim if result.miss is some(miss)
+      and days_home(diary.spells, result.all_gas.earliest, miss.arrives)
+        > days_home(diary.spells, result.all_gas.earliest, result.arrival.latest) {
+    is_the_gap(result.missed_gap, result.all_gas.earliest, miss.arrives, diary.spells)
+  } else {
+    result.missed_gap is none
+  }
+
   home = kitchen.replay(diary.log.as_of(today))
   measurements = measure.measure(home, diary.spells)
   learned = usage.learn(measurements, diary.settings.guessed_life)
@@ -174,6 +195,8 @@ pub fn outlook(diary: Diary, today: Day) -> Outlook {
   }
 
   arrival = booking.arrival(ordered_on(step), delays, today)
+  worst_gap = booking.gap(all_gas.earliest, arrival.latest, diary.spells)
+  miss = booking.miss(max(today, ordered_on(step)), arrival.latest, delays, diary.spells)
 
   Outlook {
     kitchen: home,
@@ -186,8 +209,10 @@ pub fn outlook(diary: Diary, today: Day) -> Outlook {
     waiting,
     step,
     arrival,
-    worst_gap: booking.gap(all_gas.earliest, arrival.latest, diary.spells),
+    worst_gap,
     likely_gap: booking.gap(all_gas.likely, arrival.usual, diary.spells),
+    miss,
+    missed_gap: booking.missed_gap(all_gas.earliest, miss, worst_gap, diary.spells),
   }
 }
 

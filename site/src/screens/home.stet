@@ -1,5 +1,5 @@
 // The screen that answers the two questions: when will the gas run out, and when should we book?
-import ../parts/booking_card { BookingCard, GapWarning }
+import ../parts/booking_card { BookingCard, GapWarning, MissedRefillWarning }
 import ../parts/flame_card { FlameCard }
 import ../parts/log_buttons { LogButtons }
 import ../parts/odd_cylinder { OddCylinder }
@@ -17,6 +17,7 @@ pub view Home(book: Diary, ahead: Outlook) {
     <BookingCard book={book} ahead={ahead}/>
   </div>
   <GapWarning ahead={ahead}/>
+  <MissedRefillWarning ahead={ahead}/>
   if history.lives(book, ahead, today.day).last_where(life => life.until is not none)
       is some(last) {
     <OddCylinder life={last} typical={ahead.usage.capacity.typical} is_latest={true}/>
