@@ -64,3 +64,56 @@ test "a refill that's only advised can be missed too, and both gaps are shown" {
   expect text_of(tab, ".missed-refill strong")
     == "If nobody takes the refill in, you could be without gas for 5 days (8 Jan – 24 Jan)."
 }
+
+// Cylinders that lasted these numbers of days, of which the last ended on 5 January.
+fn diary_with(lives: [Int]) -> Diary {
+  var log = Logbook()
+  for i in 0..=lives.size {
+    log.add(Entry { day: on("2027-01-05") - lives[i..].sum(), event: :changed })
+  }
+
+  Diary { settings: Settings {}, log, spells: [] }
+}
+
+test "a second short cylinder is pointed out, and the forecast still counts it" {
+  tab = open_with(diary_of(["2026-09-27", "2026-11-01", "2026-12-06", "2026-12-21", "2027-01-05"]))
+  expect text_of(tab, ".headline") == "18 Jan – 21 Jan | Tue 26 Jan"
+  heading = "No. 4 (21 Dec – 5 Jan) was unusually short-lived."
+  advice = "It gave 15 days of ordinary cooking, against 35 for the middle one of those before it. "
+    + "Were there guests that you didn't log? If not, have the hose and regulator checked for "
+    + "leaks, and ask for the next refill to be weighed at the door. The forecast counts it."
+  expect tab.texts(css(".odd-cylinder strong")) == [heading]
+  expect tab.texts(css(".odd-cylinder p")) == [advice]
+
+  tab.click("Usage")
+  expect tab.texts(css(".odd-cylinder strong")) == [
+    heading,
+    "No. 2 (1 Nov – 6 Dec) lasted surprisingly long.",
+    "No. 1 (27 Sep – 1 Nov) lasted surprisingly long.",
+  ]
+  expect tab.texts(css(".odd-cylinder p"))[0] == advice
+  expect not tab.screen().contains("your usual 15")
+  expect text_of(tab, "tbody .badge")
+    == "Still in use | Counted | Counted | Too long to trust | Too long to trust"
+}
+
+test "a first short cylinder gets one warning, against the usual life" {
+  tab = open_with(diary_with([35, 35, 15]), each("/", "/?screen=usage"))
+  expect text_of(tab, ".odd-cylinder strong") == "No. 3 (21 Dec – 5 Jan) was unusually short-lived."
+  expect tab.has_text(css(".odd-cylinder"), "15 days of ordinary cooking, against your usual 35.")
+  expect not tab.has_text(css(".odd-cylinder"), "The forecast counts it.")
+}
+
+test "a cylinder just under 80% of the middle one before it is pointed out" {
+  tab = open_with(diary_with([35, 35, 27, 27]), each("/", "/?screen=usage"))
+  expect text_of(tab, ".odd-cylinder strong") == "No. 4 (9 Dec – 5 Jan) was unusually short-lived."
+  expect tab.has_text(css(".odd-cylinder"), "27 days of ordinary cooking, against 35 for")
+}
+
+test "there's no warning of a leak at 80%, or if the shorter middle one is as short" {
+  lives: List<Int> = each([35, 35, 27, 28], [35, 35, 15, 15, 15], [30, 60, 30])
+  tab = open_with(diary_with(lives))
+  expect tab.count(css(".odd-cylinder")) == 0
+  tab.click("Usage")
+  expect not tab.screen().contains("leaks")
+}
