@@ -155,3 +155,62 @@ test "one day away can leave a gap after a booking that's in good time" {
   expect outlook(book, day(0)).missed_gap?.cold_days == 1
   expect_the_missed_refill_on_screen(book)
 }
+
+// Each cylinder is its ordinary, busy and away days. They're few, so that many are near 80% of
+// another, and some were never lit.
+type Few = Int where 0 <= it <= 2
+type Cylinders = List<(Length, Few, Few)> where 3 <= it.size <= 11
+
+data Cook { cylinders: Cylinders, age: Length, has_run_out: Bool }
+
+fn Cook.finished(self) -> List<(Length, Few, Few)> {
+  @cylinders.filter(((a, b, c)) => a + b + c > 0)
+}
+
+fn Cook.diary(self) -> Diary {
+  var events: List<(Event, Int)> = [(if @has_run_out { :ran_out } else { :changed }, -@age)]
+  var plans = List<Spell>(), start = -@age
+  for (ordinary, busy, away) in reverse @finished() {
+    start -= ordinary + busy + away
+    events.push((:changed, start))
+    if busy > 0 { plans.push(spell(:guests, start, start + busy - 1)) }
+    if away > 0 {
+      plans.push(spell(:away, start + busy, start + busy + away - 1))
+    }
+  }
+
+  Diary { settings: Settings {}, log: log_of(events), spells: plans }
+}
+
+// Under 80% of the middle one is the same as under 80% of more than half of them.
+fn is_latest_short(gas: [Int]) -> Bool {
+  latest = gas.last() else return false
+  others = gas[max(0, gas.size - 8)..gas.size - 1].filter(it => it > 0)
+  latest > 0 and others.size >= 2 and 2 * others.count(it => 10 * latest < 8 * it) > others.size
+}
+
+fn expect_the_leak_on_screen(cook: Cook) {
+  learned = outlook(cook.diary(), day(0)).usage
+  gas = cook.finished().map(((ordinary, busy, _)) => ordinary * 100 + busy * learned.busy_cost)
+  is_short = is_latest_short(gas)
+  is_counted = learned.verdicts.last() is some(:usual)
+
+  tab = open_with(cook.diary())
+  for screen in ["Today", "Usage"] {
+    tab.click(css("nav a", text: screen))
+    warnings = tab.texts(css(".odd-cylinder"))
+    expect not warnings.any(it => it.starts_with("No. {gas.size + 1} "))
+
+    said = warnings.filter(it => it.starts_with("No. {gas.size} "))
+    expect said.size <= 1
+    expect said.any(it => it.contains("short-lived") and it.contains("leaks")) == is_short
+    expect said.any(it => it.contains("The forecast counts it.")) == (is_short and is_counted)
+  }
+}
+
+test "a latest cylinder that falls short of those before it is always pointed out, once" (
+  cook: Cook,
+) {
+  set_time_limit(120s)
+  expect_the_leak_on_screen(cook)
+}
