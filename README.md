@@ -21,10 +21,7 @@ The brief doesn't settle these, and each can mislead a family.
    delay is never timed. The same goes for a first screen with no spare and a booking from before
    the changeover. Keeping the booking open would instead call it overdue for a family that doesn't
    log deliveries. The form could ask which it was.
-2. **Should a second short-lived cylinder cancel the warning?** After 35, 35 and 15 days, the page
-   warns of a leak. After another 15, it takes 15 as usual and doubts the first two. That keeps the
-   forecast early, and dates alone can't tell it from two missed changeovers. It could warn of both.
-3. **Should two cylinders be allowed on one day?** They aren't, so that a second press can't add a
+2. **Should two cylinders be allowed on one day?** They aren't, so that a second press can't add a
    spare. The second needs a false date, and a later one puts the waiting period off.
 
 ## Using it
@@ -79,7 +76,9 @@ These are proved too:
   left can't cover. That's never in the past, nor during a trip.
 - The range covers every cylinder that's counted. Its early end never counts on a cylinder giving more
   than the last one did, if that was lit.
-- Given what a busy day costs, a cylinder is called short-lived or too long just as "Odd cylinders" says.
+- Given what a busy day costs, a cylinder is left out as short-lived or too long just as "Odd
+  cylinders" says. The latest finished one is marked short-lived whenever "A leak that goes on" says so,
+  and the one in use never is.
 - The booking date leaves the days to spare, unless it's as early as it can be. It's earlier than that
   needs only so that somebody is home for the refill.
 - The logbook stays in order, with no event twice on a day. A change to an entry or a spell does just
@@ -97,8 +96,8 @@ These are only tested:
 - The cost of a busy day, the usual life of a cylinder and the width of the range, against plain models
   and worked examples. One test has a made-up family follow the advice for eleven months.
 - All that's drawn, including the warnings. For generated diaries, the booking date, the gap's warning
-  and the cylinders on the screen are compared with the outlook, and the warning of a missed refill
-  with a plain model.
+  and the cylinders on the screen are compared with the outlook, and the warnings of a missed refill
+  and of a leak with plain models.
 - Reading today's date, turning the first screen's answers into a diary, the forms and their hints,
   the Undo button, saving and backups. That includes a tab that missed another's save, and a browser
   with no room to save.
@@ -117,6 +116,16 @@ The brief leaves these open.
   Of two in the middle, the shorter counts. One over 150% probably hides a missed entry. Both are
   pointed out and left out of the estimate, but the range stretches to cover a short one while it's
   the latest, as a leak may still be there.
+- **A leak that goes on** drags that middle one down. So the latest finished cylinder, if it was lit,
+  is also compared with just the other lit ones among the last eight, in ordinary days before they're
+  rounded. If there are at least two, and it gave under 80% of their middle one (the shorter of two),
+  Today and Usage point it out, once each. That doesn't change what's counted. If the estimate counts
+  it, the warning compares it with that middle one and says so, the table and the chart show it as
+  counted, and no other warning calls the estimate "your usual".
+- **The leak warning stops** on Today when a cylinder is finished that doesn't fall short in that way.
+  Dates alone can't tell a lasting leak from new habits, so that happens once half of the others are
+  about as short, even if the leak is still there. After 35, 35, 15 and 15 days, a third 15 stops it.
+  After a long run of 35s, the fifth 15 does.
 - **The range** runs from the shortest counted cylinder to the longest, plus 15% each way for one
   cylinder, 8% for two and 4% for more. With none, it's the family's guess give or take 25%.
 - **The booking date** is the earliest end of all the gas in the house, less the slowest recent

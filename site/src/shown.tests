@@ -214,3 +214,8 @@ test "a latest cylinder that falls short of those before it is always pointed ou
   set_time_limit(120s)
   expect_the_leak_on_screen(cook)
 }
+
+test "guests can be why the cylinders before a short one gave more" {
+  cylinders: Cylinders = [(0, 1, 0), (0, 1, 0), (1, 0, 0), (1, 0, 0)]
+  expect_the_leak_on_screen(Cook { cylinders, age: 0, has_run_out: each(false, true) })
+}

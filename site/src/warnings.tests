@@ -92,6 +92,7 @@ test "a second short cylinder is pointed out, and the forecast still counts it" 
     "No. 1 (27 Sep – 1 Nov) lasted surprisingly long.",
   ]
   expect tab.texts(css(".odd-cylinder p"))[0] == advice
+  expect tab.texts(css(".odd-cylinder p"))[1].contains("against the 15 that the forecast goes by.")
   expect not tab.screen().contains("your usual 15")
   expect text_of(tab, "tbody .badge")
     == "Still in use | Counted | Counted | Too long to trust | Too long to trust"

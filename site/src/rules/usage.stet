@@ -128,6 +128,68 @@ pub spec fn is_deserved(verdict: Verdict, life: Int, lives: [Int]) -> Bool {
   }
 }
 
+// What the middle one of the other recent cylinders gave, if the latest fell short of it. A leak
+// that goes on drags down the middle that the verdicts go by, so this leaves the latest out of it.
+pub fn latest_fell_short_of(measurements: [Measurement], busy_cost: BusyCost) -> Int? {
+  claim is_the_shortfall(result, measurements, busy_cost)
+
+  // However the middle is found, a cylinder that falls short of most of the others isn't let off.
+  claim if measurements.last() is some(last) {
+    (gas, before) = (gas_given(last.days, busy_cost), lives_before_latest(measurements, busy_cost))
+    if gas > 0 and before.size >= 2 and is_short_of_most(gas, before) { result is not none }
+  }
+
+  latest = (try measurements.last()).days.gas(busy_cost)
+  others = measurements[max(0, measurements.size - cylinders_remembered)..measurements.size - 1]
+    .map(it => it.days)
+    .filter(days => days.days_at_home() > 0)
+    .map(days => days.gas(busy_cost))
+  if latest == 0 or others.size + 1 < cylinders_to_judge { return none }
+
+  proof most_include_the_middle(latest, others)
+  middle = middle_of(others)
+  if is_short(latest, middle) { middle } else { none }
+}
+
+pub spec fn is_the_shortfall(
+  found: Int?,
+  measurements: [Measurement],
+  busy_cost: BusyCost,
+) -> Bool {
+  latest = measurements.last() else return found is none
+  life = gas_given(latest.days, busy_cost)
+  others = lives_before_latest(measurements, busy_cost).sorted()
+  if life > 0 and others.size >= 2 and 5 * life < 4 * others[(others.size - 1) / 2] {
+    found == others[(others.size - 1) / 2]
+  } else {
+    found is none
+  }
+}
+
+// The lit ones among the last eight, apart from the latest.
+spec fn lives_before_latest(measurements: [Measurement], busy_cost: BusyCost) -> [Int] {
+  measurements[max(0, measurements.size - 8)..max(0, measurements.size - 1)]
+    .map(it => it.days)
+    .filter(days => days.ordinary + days.busy > 0)
+    .map(days => gas_given(days, busy_cost))
+}
+
+spec fn is_short_of_most(gas: Int, others: [Int]) -> Bool {
+  2 * others.count(it => 5 * gas < 4 * it) > others.size
+}
+
+proof fn most_include_the_middle(gas: Int, others: [Int]) {
+  require others.size <= 7
+  claim if is_short_of_most(gas, others) { 5 * gas < 4 * others.sorted()[(others.size - 1) / 2] }
+
+  if others.size > 0 {
+    (sorted, half) = (others.sorted(), (others.size + 1) / 2)
+    prove others.count(it => 5 * gas < 4 * it) == sorted.count(it => 5 * gas < 4 * it)
+    prove sorted == sorted[..half] + sorted[half..]
+    prove if 4 * sorted[half - 1] <= 5 * gas { sorted[..half].count(it => 5 * gas < 4 * it) == 0 }
+  }
+}
+
 // Every cylinder holds the same gas, so each extra busy day takes the place of some ordinary ones.
 // This finds how many by least squares, drawn toward the guess while there's little to go on.
 fn fit_busy_cost(cylinders: [Tally]) -> BusyCost {
@@ -160,10 +222,15 @@ fn judge(life: Int, lives: [Int]) -> Verdict {
   if life == 0 { return :never_lit }
   if lives.size < cylinders_to_judge { return :usual }
 
-  median = lives.sorted()[(lives.size - 1) / 2]
-  if life * 100 < median * short_percent { return :short }
+  median = middle_of(lives)
+  if is_short(life, median) { return :short }
   if life * 100 > median * long_percent { :long } else { :usual }
 }
+
+// Of two in the middle, the shorter counts.
+fn middle_of(lives: [Int]) -> Int { lives.sorted()[(lives.size - 1) / 2] }
+
+fn is_short(life: Int, middle: Int) -> Bool { life * 100 < middle * short_percent }
 
 // The range runs from the shortest life to the longest, and a little further each way.
 fn capacity_of(lives: [Int]) -> Capacity? {

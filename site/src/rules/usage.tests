@@ -83,6 +83,15 @@ test "where half are short, the forecast goes by the short half" {
   expect usage.verdicts == [:long, :long, :usual, :usual] and usage.capacity.typical == 1500
 }
 
+test "a leak that goes on is pointed out until it's half of the others among the last eight" {
+  for short in 1..=5 {
+    lives = List.filled(9, 35) + List.filled(short, 15)
+    log = log_of(List.filled_by(lives.size + 1, i => (:changed, lives[..i].sum())))
+    found = latest_fell_short_of(measure.measure(kitchen.replay(log), []), 150)
+    expect found == if short <= 4 { some(3500) } else { none }
+  }
+}
+
 test "two cylinders are too few to call either odd" {
   expect plain([30, 10]).verdicts == [:usual, :usual]
 }

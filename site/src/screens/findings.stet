@@ -15,10 +15,13 @@ import ../words
 pub view Findings(book: Diary, ahead: Outlook) {
   live lives = history.lives(book, ahead, today.day)
   live typical = ahead.usage.capacity.typical
+  live is_in_doubt = @lives.any(life => life.is_short_but_counted())
 
   <h1 class="sr-only">"Usage"</h1>
   <Figures learned={ahead.usage} grams={book.settings.size.grams}/>
-  for life in @lives.reversed() key life.number { <OddCylinder life={life} typical={@typical}/> }
+  for life in @lives.reversed() key life.number {
+    <OddCylinder life={life} typical={@typical} is_in_doubt={@is_in_doubt}/>
+  }
   <div class="charts">
     <section class="panel">
       <h2>"What each cylinder gave"</h2>
