@@ -118,3 +118,23 @@ test "there's no warning of a leak at 80%, or if the shorter middle one is as sh
   tab.click("Usage")
   expect not tab.screen().contains("leaks")
 }
+
+const until_29_december: [Str] = ["2026-10-30", "2026-11-29", "2026-12-29"]
+
+test "the notice names an entry after today that the waiting period is counted from" {
+  tab = open_with(diary_of(until_29_december, more: [(:delivered, "2027-01-20")]))
+  expect text_of(tab, ".booking-card .headline") == "Wed 10 Feb"
+  expect text_of(tab, ".gap-warning strong")
+    == "You could be without gas for 20 days (25 Jan – 13 Feb)."
+  expect text_of(tab, ".future-entries")
+    == "1 entry is dated after today. The waiting period is counted from the delivery on 20 Jan, "
+      + "but otherwise the forecast leaves it out. Check this device's date, or correct the diary."
+}
+
+test "the notice says that a changeover after today is left out" {
+  tab = open_with(diary_of(until_29_december, more: [(:changed, "2027-01-20")]))
+  expect text_of(tab, ".booking-card .headline") == "Tue 19 Jan"
+  expect text_of(tab, ".future-entries")
+    == "1 entry is dated after today, so the forecast leaves it out. "
+      + "Check this device's date, or correct the diary."
+}
