@@ -219,3 +219,38 @@ test "guests can be why the cylinders before a short one gave more" {
   cylinders: Cylinders = [(0, 1, 0), (0, 1, 0), (1, 0, 0), (1, 0, 0)]
   expect_the_leak_on_screen(Cook { cylinders, age: 0, has_run_out: each(false, true) })
 }
+
+// The notice has to name the latest entry to come of the kind that the family waits from. If it
+// names none, deleting them all must leave the outlook as it is.
+fn expect_a_true_notice(book: Diary) {
+  today = day(0)
+  to_come = book.log.entries.filter(it => it.day > today)
+  notice = text_of(open_with(book), ".future-entries")
+  expect notice.is_empty() == to_come.is_empty()
+
+  is_from_booking = book.settings.waiting_from is :booking
+  (event, name) = if is_from_booking {
+    (Event.booked, "booking")
+  } else {
+    (Event.delivered, "delivery")
+  }
+
+  if book.settings.waiting_days == 0 {
+    expect not notice.contains("waiting period")
+  } else if to_come.filter(it => it.event == event).map(it => it.day).max() is some(last) {
+    expect notice.contains(
+      "waiting period is counted from the {name} on {words.date(last, today)},"
+    )
+    expect not notice.contains("so the forecast leaves")
+  } else {
+    expect not notice.contains("waiting period")
+    expect outlook(book, today) == outlook(Diary { ..book, log: book.log.as_of(today) }, today)
+  }
+}
+
+test "no waiting period is counted from an entry that the notice says is left out" (
+  family: Family,
+) {
+  set_time_limit(120s)
+  expect_a_true_notice(family.diary())
+}
