@@ -96,8 +96,8 @@ These are only tested:
 - The cost of a busy day, the usual life of a cylinder and the width of the range, against plain models
   and worked examples. One test has a made-up family follow the advice for eleven months.
 - All that's drawn, including the warnings. For generated diaries, the booking date, the gap's warning
-  and the cylinders on the screen are compared with the outlook, and the warnings of a missed refill
-  and of a leak with plain models.
+  and the cylinders on the screen are compared with the outlook, and the warnings of a missed refill,
+  of a leak and of entries after today with plain models.
 - Reading today's date, turning the first screen's answers into a diary, the forms and their hints,
   the Undo button, saving and backups. That includes a tab that missed another's save, and a browser
   with no room to save.
@@ -145,7 +145,9 @@ The brief leaves these open.
   in place of logging that delivery again.
 - **Entries dated after today** can't be typed in, but a backup or a clock that's put back can bring
   them. They're kept and pointed out, and count from their day. Only the waiting period counts from
-  such a booking or delivery at once, since it may be the device's clock that's wrong.
+  such a booking or delivery at once, since it may be the device's clock that's wrong. If that period
+  is above 0, the notice says so and names the entry, even while a refill is on order. If it's 0, the
+  booking date still waits for that entry's day, and the notice doesn't mention it.
 - **Limits.** Each event can be logged once a day, so two cylinders that come together need two
   dates. All cylinders are taken to be one size, and to be empty when they're taken off.
 

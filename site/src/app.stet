@@ -5,7 +5,7 @@ import widgets/dialog
 import widgets/toasts
 import ./parts/editor { Editor }
 import ./rules/diary { Diary }
-import ./rules/outlook
+import ./rules/outlook { WaitingPeriod }
 import ./screens/findings { Findings }
 import ./screens/home { Home }
 import ./screens/journal { Journal }
@@ -13,6 +13,7 @@ import ./screens/preferences { Preferences }
 import ./screens/welcome { Welcome }
 import ./store
 import ./today
+import ./words
 
 table Screen | label: Str {
   today      | "Today"
@@ -60,7 +61,7 @@ view OpenDiary(book: Diary, screen: Screen) {
     </header>
     <main class="flow">
       if store.is_example { <ExampleNotice/> }
-      <FutureEntries count={book.log.entries.count(it => it.day > today.day)}/>
+      <FutureEntries book={book} waiting={@ahead.waiting}/>
       match screen {
         :today => <Home book={book} ahead={@ahead}/>
         :diary => <Journal book={book} ahead={@ahead}/>
@@ -86,12 +87,21 @@ view ExampleNotice() {
   </aside>
 }
 
-view FutureEntries(count: Int) {
+view FutureEntries(book: Diary, waiting: WaitingPeriod?) {
+  count = book.log.entries.count(it => it.day > today.day)
   if count == 0 { return }
 
+  chosen = book.settings
+
   <p class="future-entries alert warning" role="status">
-    "{count.with_noun("entry is", "entries are")} dated after today, "
-    "so the forecast leaves {if count == 1 { "it" } else { "them" }} out. "
+    "{count.with_noun("entry is", "entries are")} dated after today"
+    if chosen.waiting_days > 0 and waiting?.from is some(from) and from.day > today.day {
+      ". The waiting period is counted from the {chosen.waiting_from.name} "
+      "on {words.date(from.day, today.day)}, but otherwise "
+    } else {
+      ", so "
+    }
+    "the forecast leaves {if count == 1 { "it" } else { "them" }} out. "
     "Check this device's date, or correct the diary."
   </p>
 }

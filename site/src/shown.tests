@@ -254,3 +254,11 @@ test "no waiting period is counted from an entry that the notice says is left ou
   set_time_limit(120s)
   expect_a_true_notice(family.diary())
 }
+
+test "the notice names the latest booking to come, with a refill on its way or not" {
+  more: List<(Event, Int)> =
+    each([(:booked, 1)], [(:booked, -1), (:booked, 1), (:booked, 3), (:delivered, 5)])
+
+  chosen = Settings { waiting_days: each(0, 1), waiting_from: :booking }
+  expect_a_true_notice(household(0, more: more, chosen: chosen))
+}

@@ -120,6 +120,13 @@ pub fn outlook(diary: Diary, today: Day) -> Outlook {
         })
   }
 
+  // Where it's counted from an entry that's dated after today, that's the latest of them.
+  claim every entry in diary.log.entries {
+    if starts_the_wait(entry, diary.settings) and entry.day > today {
+      result.waiting is some(waiting) and entry.day <= waiting.from.day
+    }
+  }
+
   // There's a booking date unless a refill is on its way.
   claim match result.step {
     :book(_) => reading.open_booking(so_far) is none
