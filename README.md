@@ -12,18 +12,6 @@ experimental, and it has only been tried in Chromium.
     stet prove          # proves the claims
     stet release        # writes the site to site/dist
 
-## Questions for the owner
-
-The brief doesn't settle these, and each can mislead a family.
-
-1. **Should a changeover close an open booking when no spare is logged?** It does. If the family
-   really used a spare that the diary didn't know of, the page stops expecting the refill, and its
-   delay is never timed. The same goes for a first screen with no spare and a booking from before
-   the changeover. Keeping the booking open would instead call it overdue for a family that doesn't
-   log deliveries. The form could ask which it was.
-2. **Should two cylinders be allowed on one day?** They aren't, so that a second press can't add a
-   spare. The second needs a false date, and a later one puts the waiting period off.
-
 ## Using it
 
 Say when you connected the cylinder that's in use, or look round the example family first.
@@ -138,18 +126,23 @@ The brief leaves these open.
   warns of it too. The timeline and the calendar mark only the ordinary gap. Only one missed delivery
   is allowed for, so the second is taken to arrive even if it falls in another trip.
 - **Missing entries.** A changeover with no full cylinder logged means that one came, and closes any
-  open booking. If the waiting period starts from something that wasn't logged, it's counted from
-  the latest day that could have been, and the page says so. A second booking replaces an open one.
+  open booking. So if the family really used a spare that the diary didn't know of, the page stops
+  expecting the refill, and doesn't time it. The same goes for a first screen with no spare and a
+  booking from before the changeover. If the waiting period starts from something that wasn't logged,
+  it's counted from the latest day that could have been, and the page says so. A second booking
+  replaces an open one.
 - **Spares.** Every delivery adds one, so the form says how many that makes if it wasn't on order. The
   first screen may log an "Already in the house" delivery for the cylinder in use. Correct its date
   in place of logging that delivery again.
 - **Entries dated after today** can't be typed in, but a backup or a clock that's put back can bring
-  them. They're kept and pointed out, and count from their day. Only the waiting period counts from
-  such a booking or delivery at once, since it may be the device's clock that's wrong. If that period
-  is above 0, the notice says so and names the entry, even while a refill is on order. If it's 0, the
-  booking date still waits for that entry's day, and the notice doesn't mention it.
-- **Limits.** Each event can be logged once a day, so two cylinders that come together need two
-  dates. All cylinders are taken to be one size, and to be empty when they're taken off.
+  them, and such a backup is accepted. They're kept and pointed out, and count from their day. Only the
+  waiting period counts from such a booking or delivery at once, since it may be the device's clock
+  that's wrong. If that period is above 0, the notice says so and names the entry, even while a refill
+  is on order. If it's 0, the booking date still waits for that entry's day, and the notice doesn't
+  mention it.
+- **Limits.** Each event is logged once a day at most, so that a second press can't add a spare. Two
+  cylinders that come together need two dates, and a later one puts the waiting period off. All
+  cylinders are taken to be one size, and to be empty when they're taken off.
 
 ## Stet's parts
 
