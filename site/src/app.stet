@@ -89,6 +89,7 @@ view ExampleNotice() {
 
 view FutureEntries(book: Diary, waiting: WaitingPeriod?) {
   count = book.log.entries.count(it => it.day > today.day)
+
   if count == 0 { return }
 
   chosen = book.settings

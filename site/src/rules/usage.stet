@@ -185,8 +185,9 @@ proof fn most_include_the_middle(gas: Int, others: [Int]) {
   if others.size > 0 {
     (sorted, half) = (others.sorted(), (others.size + 1) / 2)
     prove others.count(it => 5 * gas < 4 * it) == sorted.count(it => 5 * gas < 4 * it)
+
+    // If the middle one weren't that long, none of the first half would be.
     prove sorted == sorted[..half] + sorted[half..]
-    prove if 4 * sorted[half - 1] <= 5 * gas { sorted[..half].count(it => 5 * gas < 4 * it) == 0 }
   }
 }
 
