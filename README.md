@@ -47,10 +47,10 @@ logged with their bookings, and the family's guess until there are three. If the
 gap, it's today or the day that booking opens.
 
 The gap that a missed refill would leave is proved to be just as "A missed refill" says. It's also
-proved that whichever day the dealer finds the house empty, each day at home without gas is in one of
-the two gaps. The proofs stop at the diary and the estimates. A day without gas can still come unwarned
-if the diary is wrong, a cylinder holds less than the low end of the range, a busy day costs more than
-was fitted, the dealer is slower than was allowed for, or the refill is missed twice.
+proved that on whichever of its days the refill is missed, each day at home without gas until it comes
+again is in one of the two gaps. The proofs stop at the diary and the estimates. A day without gas can
+still come unwarned if the diary is wrong, a cylinder holds less than the low end of the range, a busy
+day costs more than was fitted, the dealer is slower than was allowed for, or the refill is missed twice.
 
 **A cylinder in use is never a finished measurement.** It's proved that there's one measurement for
 each empty cylinder and no other. Each runs from a changeover to the very next changeover or
