@@ -21,7 +21,7 @@ Say when you connected the cylinder that's in use, or look round the example fam
 - **Diary** has a calendar and every entry. Press an entry to correct or delete it.
 - **Usage** shows what an ordinary day and a busy day burn, what each cylinder gave, which were
   short-lived, and how long the dealer takes.
-- **Settings** has the waiting period, and backups.
+- **Settings** has the waiting period, how many cylinders you own, and backups.
 
 ## The rules that it keeps
 
@@ -94,7 +94,8 @@ Nothing has been compared with a real kitchen, so the range is an estimate and n
 
 ## How it decides
 
-The brief leaves these open.
+The brief leaves these open. "Exchanging an empty" says what changes for a family that has said how
+many cylinders it owns.
 
 - **Days.** Guests and festivals make busy days, which all cost the same. A day away burns nothing,
   even if it's also a festival. The day of a changeover belongs to the new cylinder.
@@ -138,11 +139,39 @@ The brief leaves these open.
   them, and such a backup is accepted. They're kept and pointed out, and count from their day. Only the
   waiting period counts from such a booking or delivery at once, since it may be the device's clock
   that's wrong. If that period is above 0, the notice says so and names the entry, even while a refill
-  is on order. If it's 0, the booking date still waits for that entry's day, and the notice doesn't
-  mention it.
+  is on order. If it's 0, such an entry holds nothing back.
 - **Limits.** Each event is logged once a day at most, so that a second press can't add a spare. Two
   cylinders that come together need two dates, and a later one puts the waiting period off. All
-  cylinders are taken to be one size, and to be empty when they're taken off.
+  cylinders are taken to be one size, and to be empty when they're taken off. So one that's handed
+  back with gas in it is still measured as finished.
+
+## Exchanging an empty
+
+The dealer leaves a full cylinder only in exchange for one of yours. The first screen and Settings ask
+how many you own: one, two, or not said. It starts as not said, as do older diaries and backups, and
+then none of this applies. It's kept in backups, applies to the whole diary, and never alters an entry.
+With one, the first screen offers no spare.
+
+- **The shelf** shows just that many. Any that isn't full or connected is empty, even if the diary has
+  no dates for it. The dealer is taken to have had the oldest empties. A refill on order is shown, but
+  isn't one of them, and there's no outline for "No spare".
+- **A delivery with no empty,** when all your cylinders were full or connected, adds no cylinder. The
+  connected one counts as empty if there's a changeover that same day. Such a delivery still closes a
+  booking, times the dealer and starts the waiting period. The form says so and accepts it, and Today
+  names the latest one until there's a changeover on a later day.
+- **The day of the next empty** is today if you have one. Otherwise it's the likeliest day for the flame
+  to die or, with nothing connected, the likeliest end of a full one that's connected today.
+- **The first day to book** is never before today or inside the waiting period. With one cylinder, it's
+  the day of the next empty less the dealer's quickest delay, which is the least of the last six that
+  were timed, or 0 if none was. With two, it's the day of the next empty, and tomorrow at the soonest if
+  there's no empty yet. The days to spare can't bring it forward, so one cylinder often leaves a gap.
+- **The booking date** is the earliest day, from that first day up to the last that leaves the days to
+  spare, with nobody away from the booking until the slowest delivery. If there's none, it's the first
+  day. With no empty, Today adds that you can book sooner should the flame die sooner, unless the date
+  is today already. With two and no empty, it also says to book only once you've changed over.
+- **Booked too soon.** If a refill on order is first due before the day of the next empty, Today warns
+  of it, with both dates. It's first due after the dealer's usual delay, or tomorrow if it's overdue.
+  The gaps still take that refill to be left with you.
 
 ## Stet's parts
 
