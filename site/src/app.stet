@@ -96,7 +96,7 @@ view FutureEntries(book: Diary, waiting: WaitingPeriod?) {
 
   <p class="future-entries alert warning" role="status">
     "{count.with_noun("entry is", "entries are")} dated after today"
-    if chosen.waiting_days > 0 and waiting?.from is some(from) and from.day > today.day {
+    if waiting?.from is some(from) and from.day > today.day {
       ". The waiting period is counted from the {chosen.waiting_from.name} "
       "on {words.date(from.day, today.day)}, but otherwise "
     } else {

@@ -235,9 +235,8 @@ fn expect_a_true_notice(book: Diary) {
     (Event.delivered, "delivery")
   }
 
-  if book.settings.waiting_days == 0 {
-    expect not notice.contains("waiting period")
-  } else if to_come.filter(it => it.event == event).map(it => it.day).max() is some(last) {
+  if book.settings.waiting_days > 0
+      and to_come.filter(it => it.event == event).map(it => it.day).max() is some(last) {
     expect notice.contains(
       "waiting period is counted from the {name} on {words.date(last, today)},"
     )

@@ -5,7 +5,7 @@ import time
 import ./rules/days { Day }
 import ./rules/diary { Diary }
 import ./rules/logbook { Entry, Event, Logbook }
-import ./rules/settings { Settings }
+import ./rules/settings { Settings, WaitingFrom }
 import ./rules/spells { Spell }
 import ./visits { open_with, text_of }
 
@@ -134,6 +134,20 @@ test "the notice names an entry after today that the waiting period is counted f
 test "the notice says that a changeover after today is left out" {
   tab = open_with(diary_of(until_29_december, more: [(:changed, "2027-01-20")]))
   expect text_of(tab, ".booking-card .headline") == "Tue 19 Jan"
+  expect text_of(tab, ".future-entries")
+    == "1 entry is dated after today, so the forecast leaves it out. "
+      + "Check this device's date, or correct the diary."
+}
+
+test "with no waiting period, an entry after today doesn't hold the booking date back" {
+  (event, waiting_from) =
+    each((Event.delivered, WaitingFrom.delivery), (Event.booked, WaitingFrom.booking))
+  book = diary_of(["2026-09-30", "2026-10-30", "2026-11-29", "2026-12-29"], more: [
+    (event, "2027-02-20"),
+  ])
+  tab = open_with(Diary { ..book, settings: Settings { waiting_days: 0, waiting_from } })
+  expect text_of(tab, ".booking-card .headline") == "Wed 20 Jan"
+  expect tab.count(css(".gap-warning")) == 0
   expect text_of(tab, ".future-entries")
     == "1 entry is dated after today, so the forecast leaves it out. "
       + "Check this device's date, or correct the diary."

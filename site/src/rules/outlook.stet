@@ -93,7 +93,8 @@ pub fn outlook(diary: Diary, today: Day) -> Outlook {
   )
 
   // The booking date keeps the family's waiting period after every booking or delivery that they
-  // logged, whichever it's counted from, and even if it's dated after today.
+  // logged, whichever it's counted from, and even if it's dated after today. With no waiting
+  // period, there's none to keep.
   claim if result.step is :book(advice) {
     advice.book_on >= today and every entry in diary.log.entries {
       if starts_the_wait(entry, diary.settings) {
@@ -125,6 +126,11 @@ pub fn outlook(diary: Diary, today: Day) -> Outlook {
     if starts_the_wait(entry, diary.settings) and entry.day > today {
       result.waiting is some(waiting) and entry.day <= waiting.from.day
     }
+  }
+
+  // With no waiting period, nothing holds the booking back, not even an entry after today.
+  claim if diary.settings.waiting_days == 0 and result.waiting is some(waiting) {
+    waiting.opens <= today
   }
 
   // There's a booking date unless a refill is on its way.
@@ -245,6 +251,8 @@ pub fn waiting_period(home: Kitchen, chosen: Settings) -> WaitingPeriod? {
 // A booking or a delivery that's dated after today brings no gas yet. But it may be this device's
 // clock that's wrong, and the dealer would then still count from it.
 fn waiting_to_come(diary: Diary, today: Day) -> WaitingPeriod? {
+  if diary.settings.waiting_days == 0 { return none }
+
   event: Event = match diary.settings.waiting_from {
     :booking => :booked
     :delivery => :delivered
@@ -258,8 +266,9 @@ fn waiting_to_come(diary: Diary, today: Day) -> WaitingPeriod? {
 }
 
 spec fn starts_the_wait(entry: Entry, chosen: Settings) -> Bool {
-  (entry.event is :booked and chosen.waiting_from is :booking)
-    or (entry.event is :delivered and chosen.waiting_from is :delivery)
+  chosen.waiting_days > 0
+    and ((entry.event is :booked and chosen.waiting_from is :booking)
+      or (entry.event is :delivered and chosen.waiting_from is :delivery))
 }
 
 spec fn last_to_wait_from(entries: [Entry], chosen: Settings) -> Latest? {
