@@ -1,32 +1,14 @@
 // The warnings, on diaries that were worked through by hand. Today is 8 January 2027.
 import clock { FakeClock }
 import test_tabs { BrowserTab, css }
-import time
-import ./rules/days { Day }
 import ./rules/diary { Diary }
+import ./rules/fixtures { diary_of, on }
 import ./rules/logbook { Entry, Event, Logbook }
 import ./rules/settings { Settings, WaitingFrom }
-import ./rules/spells { Spell }
 import ./visits { open_with, text_of }
 
 with Clock = FakeClock { ms: 1_799_398_800_000 }
 with test_tabs
-
-fn on(date: Str) -> Day {
-  days.from_date(time.Date.parse(date) else panic("not a date")) else panic("not a diary's date")
-}
-
-fn diary_of(
-  changeovers: [Str],
-  more: List<(Event, Str)> = [],
-  trips: List<(Str, Str)> = [],
-) -> Diary {
-  var log = Logbook()
-  for date in changeovers { log.add(Entry { day: on(date), event: :changed }) }
-  for (event, date) in more { log.add(Entry { day: on(date), event }) }
-  plans = trips.map(((first, last)) => Spell { kind: :away, first: on(first), last: on(last) })
-  Diary { settings: Settings {}, log, spells: plans }
-}
 
 const every_30_days: [Str] = ["2026-09-12", "2026-10-12", "2026-11-11", "2026-12-11"]
 

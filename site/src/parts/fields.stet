@@ -1,7 +1,7 @@
 // Form fields that several screens share.
 import time
 import ../rules/days { Day }
-import ../rules/settings { WaitingDays, WaitingFrom }
+import ../rules/settings { Owned, WaitingDays, WaitingFrom }
 
 // The browser keeps the date within its limits, and says so if it isn't.
 pub view DateField(
@@ -26,6 +26,18 @@ pub view DateField(
 }
 
 pub fn day_in(date: time.Date?) -> Day? { days.from_date(try date) }
+
+pub view OwnedField(edit owned: Owned) {
+  label = "How many cylinders do you own?"
+
+  <label>
+    {label}
+    <select aria-label={label} value={edit @owned}>
+      for choice in Owned.all { <option value={choice.name}>{choice.label}</option> }
+    </select>
+    <small>"The dealer leaves a full one only in exchange for one of yours."</small>
+  </label>
+}
 
 pub view WaitingFields(edit length: WaitingDays, edit from: WaitingFrom) {
   <div class="field-pair">

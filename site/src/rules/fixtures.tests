@@ -1,7 +1,10 @@
 // Short ways for tests to write days, spells and entries. Day 0 is Monday 1 March 2027, on which
 // the clock of a page test starts.
+import time
 import ./days { Day }
+import ./diary { Diary }
 import ./logbook { Entry, Event, Logbook }
+import ./settings { Settings }
 import ./spells { Spell, SpellKind }
 
 pub fn day(offset: Int) -> Day { 20_878 + offset }
@@ -16,6 +19,23 @@ pub fn log_of(events: [(Event, Int)]) -> Logbook {
   var log = Logbook()
   for (event, offset) in events { log.add(entry(event, offset)) }
   log
+}
+
+// These two are for diaries that are written with real dates.
+pub fn on(date: Str) -> Day {
+  days.from_date(time.Date.parse(date) else panic("not a date")) else panic("not a diary's date")
+}
+
+pub fn diary_of(
+  changeovers: [Str],
+  more: List<(Event, Str)> = [],
+  trips: List<(Str, Str)> = [],
+) -> Diary {
+  var log = Logbook()
+  for date in changeovers { log.add(Entry { day: on(date), event: :changed }) }
+  for (event, date) in more { log.add(Entry { day: on(date), event }) }
+  plans = trips.map(((first, last)) => Spell { kind: :away, first: on(first), last: on(last) })
+  Diary { settings: Settings {}, log, spells: plans }
 }
 
 // Three cylinders have each lasted 30 days, so the range is 28.8 to 31.2. The fourth was connected

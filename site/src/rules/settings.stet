@@ -15,6 +15,13 @@ pub table CylinderSize | label: Str | grams: Int {
   kg_19                | "19 kg"    | 19_000
 }
 
+// How many cylinders the family owns. The dealer leaves a full one only in exchange for one of them.
+pub table Owned | label: Str | count: Int? {
+  not_said | "Not said" | none
+  one | "One" | 1
+  two | "Two" | 2
+}
+
 pub data Settings {
   waiting_days: WaitingDays = 21,
   waiting_from: WaitingFrom = :delivery,
@@ -23,6 +30,7 @@ pub data Settings {
   guessed_life: GuessedLife = 35,
   guessed_delay: FewDays = 4,
   size: CylinderSize = :kg_14_2,
+  owned: Owned = :not_said,
 }
 
 pub Settings is Json

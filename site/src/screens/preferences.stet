@@ -1,7 +1,7 @@
 // The family's settings, and its backups.
 import widgets/dialog
 import ../parts/backup { RestoreButton }
-import ../parts/fields { WaitingFields }
+import ../parts/fields { OwnedField, WaitingFields }
 import ../rules/diary { Diary }
 import ../rules/settings { CylinderSize, Settings }
 import ../store
@@ -40,6 +40,7 @@ view SettingsForm(saved: Settings) {
       </small>
     </div>
     <h2>"Cylinders"</h2>
+    <OwnedField owned={edit @chosen.owned}/>
     <div class="field-pair">
       <label>
         "Days one lasts" <input inputmode="numeric" required value={edit @chosen.guessed_life}/>

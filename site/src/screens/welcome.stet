@@ -3,7 +3,7 @@ import router
 import time
 import ../parts/backup { RestoreButton }
 import ../parts/cylinder { Cylinder, Level }
-import ../parts/fields { DateField, WaitingFields, day_in }
+import ../parts/fields { DateField, OwnedField, WaitingFields, day_in }
 import ../rules/settings { Settings }
 import ../rules/setup { Answers }
 import ../store
@@ -32,11 +32,12 @@ view SetupForm() {
   var spare_arrived: time.Date? = none
   var last_booked: time.Date? = none
   var chosen = Settings {}
+  live may_have_spare = @chosen.owned is not :one
 
   fn start() {
     answers = Answers {
       connected: day_in(@connected) else return,
-      spare_arrived: if @has_spare { day_in(@spare_arrived) } else { none },
+      spare_arrived: if @may_have_spare and @has_spare { day_in(@spare_arrived) } else { none },
       last_booked: day_in(@last_booked),
       settings: @chosen,
     }
@@ -61,9 +62,12 @@ view SetupForm() {
       "About how many days does one last?"
       <input inputmode="numeric" required value={edit @chosen.guessed_life}/>
     </label>
-    <label><input type="checkbox" checked={edit @has_spare}/>"We have a full spare"</label>
-    if @has_spare {
-      <DateField label="When did the spare arrive?" date={edit @spare_arrived} latest={today.day}/>
+    <OwnedField owned={edit @chosen.owned}/>
+    if @may_have_spare {
+      <label><input type="checkbox" checked={edit @has_spare}/>"We have a full spare"</label>
+      if @has_spare {
+        <DateField label="When did the spare arrive?" date={edit @spare_arrived} latest={today.day}/>
+      }
     }
     <DateField
       label="When did you last book? (optional)"
