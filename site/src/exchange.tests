@@ -91,3 +91,21 @@ test "with one cylinder, the first screen offers no spare, and drops one that wa
   tab.click("Start the diary")
   expect json.try_decode<Diary>(backup_from(tab)) == owning(:one, diary_of(["2027-01-01"]))
 }
+
+test "a delivery with no empty is accepted after a warning, and named until a later changeover" {
+  tab = open_with(monthly(:two, more: [(:delivered, "2027-01-02")]))
+  expect tab.count(css(".unexchanged")) == 0
+  tab.click("Delivered")
+  tab.type("Date", "2027-01-06")
+  expect tab.has_text(css(".hint"), "There was no empty to hand over, so this adds no cylinder.")
+  tab.click("Save")
+  expect text_of(tab, ".unexchanged strong, .unexchanged p")
+    == "There was no empty for the delivery on 6 Jan. | "
+      + "So it adds no cylinder. Is a changeover missing, or is a date wrong?"
+  expect tab.has_text(css(".reasons"), "With 1 spare,")
+  expect tab.has_text(css(".reasons"), "Booking opens on 27 Jan")
+
+  tab.click("Changed over")
+  tab.click("Save")
+  expect tab.count(css(".unexchanged")) == 0
+}

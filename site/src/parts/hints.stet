@@ -10,8 +10,9 @@ import ../words
 pub fn about(entry: Entry, replacing: Entry?, book: Diary, today: Day) -> Text? {
   var log = book.log.up_to(entry)
   if replacing is some(replaced) { log.remove(replaced) }
-  home = kitchen.replay(log)
-  (has_spare, is_booked) = (home.full_count() > 0, home.open_booking is not none)
+  home = kitchen.replay(log, owned: book.settings.owned)
+  has_spare = home.full_count() > 0 or home.awaits_changeover_on(entry.day)
+  is_booked = home.open_booking is not none
 
   match entry.event {
     :booked => about_booking(entry.day, home, book.settings, today)
@@ -33,13 +34,22 @@ fn about_delivery(
   book: Diary,
   today: Day,
 ) -> Text? {
+  owned = book.settings.owned
   var log = book.log.as_of(today)
-  before = kitchen.replay(log)
+  before = kitchen.replay(log, owned: owned)
   if replacing is some(replaced) { log.remove(replaced) }
   log.add(entry)
-  after = kitchen.replay(log)
+  after = kitchen.replay(log, owned: owned)
 
   var said = List<Text>()
+
+  // It's judged at the end of its own day, since a later changeover would hide it.
+  if home.has_no_empty()
+      and kitchen.replay(log.as_of(entry.day), owned: owned).unexchanged == entry.day {
+    said.push("There was no empty to hand over, so this adds no cylinder.")
+    said.push("Log any changeover that's missing, or check the date.")
+  }
+
   is_timed = after.refills.any(it => it.delivered == entry.day)
   changeover_took_booking =
     home.last_booking?.is_logged == true and home.last_delivery?.is_logged == false

@@ -1,9 +1,15 @@
 import ../rules/fixtures { day, entry, log_of }
 import ../rules/logbook { Event }
+import ../rules/settings { Owned }
 
 // The hint for logging `event` today, after `events`.
-fn hint(event: Event, events: [(Event, Int)], replacing: Entry? = none) -> Text {
-  book = Diary { settings: Settings {}, log: log_of(events), spells: [] }
+fn hint(
+  event: Event,
+  events: [(Event, Int)],
+  replacing: Entry? = none,
+  owned: Owned = :not_said,
+) -> Text {
+  book = Diary { settings: Settings { owned }, log: log_of(events), spells: [] }
   about(entry(event, 0), replacing, book, day(0)) else ""
 }
 
@@ -42,6 +48,12 @@ test "a booking replaces an open one, but not itself" {
   expect hint(:booked, [(:booked, -2)], replacing: entry(:booked, -2)) == ""
 }
 
+test "a changeover isn't said to lack the cylinder that came for it the same day" {
+  expect hint(:changed, [(:changed, -30), (:delivered, 0)], owned: :one) == ""
+  expect hint(:changed, [(:changed, -30), (:delivered, -1)], owned: :one)
+    .starts_with("No full cylinder")
+}
+
 type Offset = Int where -6 <= it <= 0
 
 test "any delivery that adds a spare is one that was on order, or says how many that makes" (
@@ -49,7 +61,7 @@ test "any delivery that adds a spare is one that was on order, or says how many 
   offset: Offset,
 ) {
   log = log_of(events.map(((event, at)) => (event, Int(at))))
-  var book = Diary { settings: Settings {}, log, spells: [] }
+  var book = Diary { settings: Settings { owned: each(Owned.all) }, log, spells: [] }
   delivery = entry(:delivered, offset)
   said = about(delivery, none, book, day(0)) else ""
 
@@ -64,4 +76,24 @@ test "any delivery that adds a spare is one that was on order, or says how many 
   if after.refills.any(it => it.delivered == delivery.day) {
     expect not said.contains("No booking is open")
   }
+}
+
+test "any delivery that had no empty is said to, however old, and no other is" (
+  events: List<(Event, Offset)>,
+  offset: Offset,
+  is_correction: Bool,
+) {
+  owned = each(Owned.all)
+  var log = log_of(events.map(((event, at)) => (event, Int(at))))
+  delivery = entry(:delivered, offset)
+  replacing = log.entries.first_where(it => is_correction and it.event is :delivered)
+  book = Diary { settings: Settings { owned }, log, spells: [] }
+  said = about(delivery, replacing, book, day(0)) else ""
+
+  if replacing is some(replaced) { log.remove(replaced) }
+  home = kitchen.replay(log.up_to(delivery), owned: owned)
+  is_lit = home.connected_since() is not none and not log.has(entry(:changed, offset))
+  had_no_empty = home.full_count() + (if is_lit { 1 } else { 0 }) == owned.count
+  expect said.contains("There was no empty") == had_no_empty
+  expect not (had_no_empty and said.contains("adds a full cylinder"))
 }

@@ -7,6 +7,7 @@ import ./forecast { burned }
 import ./logbook { Entry, Logbook }
 import ./outlook { ordered_on, outlook }
 import ./reading { dealer_delays, in_use_since, last_booking, last_delivery, open_booking, spares }
+import ./settings { Owned }
 import ./spells { BusyCost, Spell, cooking_on }
 
 // A button that's pressed twice can't use up a cylinder, and the entries are never out of order.
@@ -20,10 +21,14 @@ pub proof fn nothing_is_logged_twice(log: Logbook) {
 
 // One spare too many would put the booking off by a whole cylinder, and hide the gap. However
 // little was logged at first, the deliveries and changeovers since some point account for them all.
+// Only a delivery with no empty can make them fewer.
 pub proof fn no_spare_is_imagined(book: Diary, today: Day) {
   spec so_far = book.log.entries.filter(it => it.day <= today)
   claim if outlook(book, today) returns ahead {
-    any from in 0..=so_far.size { ahead.kitchen.full_count() == surplus(so_far[from..]) }
+    any from in 0..=so_far.size {
+      ahead.kitchen.full_count() <= surplus(so_far[from..])
+        and (book.settings.owned is not :not_said or ahead.kitchen.full_count() == surplus(so_far[from..]))
+    }
   }
 
   spares_are_a_surplus(so_far)
@@ -35,9 +40,9 @@ spec fn surplus(entries: [Entry]) -> Int {
 }
 
 proof fn spares_are_a_surplus(entries: [Entry]) {
-  claim any from in 0..=entries.size { spares(entries) == surplus(entries[from..]) }
+  claim any from in 0..=entries.size { spares(entries, :not_said) == surplus(entries[from..]) }
 
-  if spares(entries) > 0 { spares_are_a_surplus(entries[..entries.size - 1]) }
+  if spares(entries, :not_said) > 0 { spares_are_a_surplus(entries[..entries.size - 1]) }
 }
 
 // A family that logs nothing but changeovers and flame-outs always has a booking date, and is never
@@ -52,43 +57,43 @@ pub proof fn changeovers_alone_keep_the_wait(book: Diary, today: Day) {
     }
   }
 
-  each_changeover_brings_one(book.log.entries.filter(it => it.day <= today))
+  each_changeover_brings_one(book.log.entries.filter(it => it.day <= today), book.settings.owned)
 }
 
-proof fn each_changeover_brings_one(entries: [Entry]) {
+proof fn each_changeover_brings_one(entries: [Entry], owned: Owned) {
   require every entry in entries { entry.event is :changed | :ran_out }
   require every later in 0..entries.size {
     every earlier in 0..later { entries[earlier].day <= entries[later].day }
   }
 
-  claim spares(entries) == 0 and open_booking(entries) is none
-  claim last_booking(entries) == last_delivery(entries)
+  claim spares(entries, owned) == 0 and open_booking(entries, owned) is none
+  claim last_booking(entries, owned) == last_delivery(entries, owned)
   claim every entry in entries {
     if entry.event is :changed {
-      last_delivery(entries) is some(last) and entry.day <= last.day
+      last_delivery(entries, owned) is some(last) and entry.day <= last.day
     }
   }
 
-  if entries.size > 0 { each_changeover_brings_one(entries[..entries.size - 1]) }
+  if entries.size > 0 { each_changeover_brings_one(entries[..entries.size - 1], owned) }
 }
 
 // The stove never goes cold without a warning, so long as no cylinder holds less than the low end
 // of the range, and the dealer is no slower than on one of the last six deliveries.
 pub proof fn no_cold_day_is_a_surprise(book: Diary, today: Day, holds: Int, delay: Int, day: Int) {
   spec so_far = book.log.entries.filter(it => it.day <= today)
-  spec delays = dealer_delays(so_far)
+  spec delays = dealer_delays(so_far, book.settings.owned)
 
   require any i in max(0, delays.size - 6)..delays.size { delay <= delays[i] }
 
   claim if outlook(book, today) returns ahead and holds >= ahead.usage.capacity.low {
     if today <= day < ordered_on(ahead.step) + delay
-        and is_out_of_gas(so_far, book.spells, holds, ahead.usage.busy_cost, today, day) {
+        and is_out_of_gas(so_far, book.settings.owned, book.spells, holds, ahead.usage.busy_cost, today, day) {
       ahead.worst_gap is some(gap) and gap.first <= day <= gap.last
     }
   }
 
   if outlook(book, today) returns ahead and holds >= ahead.usage.capacity.low {
-    prove spares(so_far) * holds >= spares(so_far) * ahead.usage.capacity.low
+    prove spares(so_far, book.settings.owned) * holds >= spares(so_far, book.settings.owned) * ahead.usage.capacity.low
     more_days_burn_more(book.spells, ahead.usage.busy_cost, today, ahead.all_gas.earliest)
   }
 }
@@ -112,14 +117,14 @@ pub proof fn no_cold_homecoming_is_a_surprise(
   claim if outlook(book, today) returns ahead and holds >= ahead.usage.capacity.low {
     if ordered_on(ahead.step) <= missed_on <= ahead.arrival.latest
         and day < back + ahead.delays.slowest
-        and is_out_of_gas(so_far, book.spells, holds, ahead.usage.busy_cost, today, day) {
+        and is_out_of_gas(so_far, book.settings.owned, book.spells, holds, ahead.usage.busy_cost, today, day) {
       (ahead.worst_gap is some(gap) and gap.first <= day <= gap.last)
         or (ahead.missed_gap is some(gap) and gap.first <= day <= gap.last)
     }
   }
 
   if outlook(book, today) returns ahead and holds >= ahead.usage.capacity.low {
-    prove spares(so_far) * holds >= spares(so_far) * ahead.usage.capacity.low
+    prove spares(so_far, book.settings.owned) * holds >= spares(so_far, book.settings.owned) * ahead.usage.capacity.low
     more_days_burn_more(book.spells, ahead.usage.busy_cost, today, ahead.all_gas.earliest)
     prove cooking_on(book.spells, missed_on) is :away
     if ahead.miss is some(miss) and ordered_on(ahead.step) <= missed_on <= ahead.arrival.latest {
@@ -157,6 +162,7 @@ proof fn more_days_burn_more(plans: [Spell], cost: BusyCost, since: Int, until: 
 // Whether the cylinders in the house, at `holds` each, are too little to cook through `day`.
 spec fn is_out_of_gas(
   entries: [Entry],
+  owned: Owned,
   plans: [Spell],
   holds: Int,
   busy_cost: BusyCost,
@@ -168,5 +174,5 @@ spec fn is_out_of_gas(
     none => 0
   }
 
-  burned(plans, busy_cost, today, day + 1) > in_connected + spares(entries) * holds
+  burned(plans, busy_cost, today, day + 1) > in_connected + spares(entries, owned) * holds
 }

@@ -3,6 +3,7 @@
 import ./days { Day }
 import ./logbook { Entry, Logbook }
 import ./reading { changeovers, in_use_since, is_borne_out, spares }
+import ./settings { Owned }
 
 // A cylinder holds one of these, so it's always exactly one of full, connected or empty. Only an
 // empty one has an end date, so only an empty one can be measured.
@@ -16,12 +17,15 @@ pub data Refill { booked: Day, delivered: Day } where booked <= delivered
 pub data Latest { day: Day, is_logged: Bool }
 
 pub type Kitchen {
+  pub readonly owned: Owned = :not_said,
   pub readonly cylinders: List<Cylinder> = [],
   pub readonly empty_count: Size = 0,
   pub readonly open_booking: Day? = none,
   pub readonly refills: List<Refill> = [],
   pub readonly last_booking: Latest? = none,
   pub readonly last_delivery: Latest? = none,
+  // The latest delivery that had no empty to take away, until there's a changeover on a later day.
+  pub readonly unexchanged: Day? = none,
 }
   // Cylinders are used in the order that they came: first the empty ones, then at most one that's
   // connected, and then the full ones.
@@ -33,39 +37,47 @@ pub type Kitchen {
       :full(_) => i >= @empty_count
     }
   }
+  // No more are full or connected than the family owns.
+  claim if @owned.count is some(count) { @cylinders.size - @empty_count <= count }
 
-pub fn replay(log: Logbook) -> Kitchen {
+pub fn replay(log: Logbook, owned: Owned = :not_said) -> Kitchen {
+  claim result.owned == owned
+
   // The cylinders that have been used are just those that the changeovers and flame-outs describe.
   claim result.connected_since() == in_use_since(log.entries)
   claim every cylinder in result.cylinders { is_borne_out(cylinder, log.entries) }
   claim result.has_one_for_each(changeovers(log.entries))
 
   // The rest are full.
-  claim result.full_count() == spares(log.entries)
-  claim result.cylinders.size == changeovers(log.entries).size + spares(log.entries)
+  claim result.full_count() == spares(log.entries, owned)
+  claim result.cylinders.size == changeovers(log.entries).size + spares(log.entries, owned)
+  claim result.unexchanged == reading.unexchanged(log.entries, owned)
 
   // No booking or delivery is overlooked when the waiting period is counted.
   claim every entry in log.entries { result.remembers(entry) }
-  claim result.last_delivery == reading.last_delivery(log.entries)
-  claim result.last_booking == reading.last_booking(log.entries)
-  claim result.open_booking == reading.open_booking(log.entries)
+  claim result.last_delivery == reading.last_delivery(log.entries, owned)
+  claim result.last_booking == reading.last_booking(log.entries, owned)
+  claim result.open_booking == reading.open_booking(log.entries, owned)
 
   // Nor when the dealer is timed.
-  claim result.refills.map(it => it.delivered - it.booked) == reading.dealer_delays(log.entries)
+  claim result.refills.map(it => it.delivered - it.booked)
+    == reading.dealer_delays(log.entries, owned)
 
-  var kitchen = Kitchen {}
+  var kitchen = Kitchen { owned }
   for at, entry in log.entries {
     // Each claim above holds of the entries so far.
+    invariant kitchen.owned == owned
     invariant kitchen.connected_since() == in_use_since(log.entries[..at])
     invariant every cylinder in kitchen.cylinders { is_borne_out(cylinder, log.entries[..at]) }
     invariant kitchen.has_one_for_each(changeovers(log.entries[..at]))
     invariant kitchen.cylinders.size
-      == changeovers(log.entries[..at]).size + spares(log.entries[..at])
-    invariant kitchen.last_delivery == reading.last_delivery(log.entries[..at])
-    invariant kitchen.last_booking == reading.last_booking(log.entries[..at])
-    invariant kitchen.open_booking == reading.open_booking(log.entries[..at])
+      == changeovers(log.entries[..at]).size + spares(log.entries[..at], owned)
+    invariant kitchen.unexchanged == reading.unexchanged(log.entries[..at], owned)
+    invariant kitchen.last_delivery == reading.last_delivery(log.entries[..at], owned)
+    invariant kitchen.last_booking == reading.last_booking(log.entries[..at], owned)
+    invariant kitchen.open_booking == reading.open_booking(log.entries[..at], owned)
     invariant kitchen.refills.map(it => it.delivered - it.booked)
-      == reading.dealer_delays(log.entries[..at])
+      == reading.dealer_delays(log.entries[..at], owned)
 
     kitchen.apply(entry)
   }
@@ -95,15 +107,20 @@ pub fn Kitchen.connected_since(self) -> Day? {
 
 pub fn Kitchen.full_count(self) -> Size { @cylinders.count(cylinder => cylinder is :full(_)) }
 
+// This is never so if the family hasn't said how many cylinders it owns.
+pub fn Kitchen.has_no_empty(self) -> Bool { @cylinders.size - @empty_count == @owned.count }
+
+// Whether a delivery on `day` needs the connected cylinder as its empty.
+pub fn Kitchen.awaits_changeover_on(self, day: Day) -> Bool {
+  @unexchanged == day and @connected_since() is not none
+}
+
 fn Kitchen.apply(edit self, entry: Entry) {
   match entry.event {
     :booked => @book(entry.day)
     :delivered => @receive(entry.day)
     :ran_out => @empty_the_connected(entry.day)
-    :changed => {
-      @empty_the_connected(entry.day)
-      @connect_the_next(entry.day)
-    }
+    :changed => @change_over(entry.day)
   }
 }
 
@@ -126,17 +143,27 @@ pub fn Kitchen.had_unbooked_delivery_on(self, day: Day) -> Bool {
 
 fn Kitchen.receive(edit self, day: Day) {
   if @open_booking is some(booked) { @refills.push(Refill { booked, delivered: day }) }
-  @add_full_cylinder(Latest { day, is_logged: true })
+  @note_delivery(Latest { day, is_logged: true })
+  if @has_no_empty() { @unexchanged = day } else { @cylinders.push(:full(day)) }
 }
 
-fn Kitchen.add_full_cylinder(edit self, delivery: Latest) {
+fn Kitchen.note_delivery(edit self, delivery: Latest) {
   if @open_booking is none {
     @last_booking = Latest { day: delivery.day, is_logged: false }
   }
 
   @open_booking = none
   @last_delivery = delivery
-  @cylinders.push(:full(delivery.day))
+}
+
+// A day's delivery is taken before its changeover, so one that needs the cylinder that's taken off
+// has to wait until now.
+fn Kitchen.change_over(edit self, day: Day) {
+  is_awaited = @awaits_changeover_on(day)
+  @empty_the_connected(day)
+  if is_awaited { @cylinders.push(:full(day)) }
+  if is_awaited or @unexchanged != day { @unexchanged = none }
+  @connect_the_next(day)
 }
 
 fn Kitchen.empty_the_connected(edit self, day: Day) {
@@ -148,6 +175,10 @@ fn Kitchen.empty_the_connected(edit self, day: Day) {
 // Changeover dates alone are enough. If no full cylinder is known of, one came without being
 // logged.
 fn Kitchen.connect_the_next(edit self, day: Day) {
-  if @empty_count == @cylinders.size { @add_full_cylinder(Latest { day, is_logged: false }) }
+  if @empty_count == @cylinders.size {
+    @note_delivery(Latest { day, is_logged: false })
+    @cylinders.push(:full(day))
+  }
+
   @cylinders[@empty_count] = :connected(day)
 }

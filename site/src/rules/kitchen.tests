@@ -73,3 +73,46 @@ test "the cylinders match a plain count, in whatever order things were logged" (
   expect (kitchen.connected_since() is not none) == (connected == 1)
   expect kitchen.cylinders.size == full + connected + empty
 }
+
+test "a delivery with no empty closes a booking, times the dealer and starts the wait" {
+  kitchen = replay(log_of([(:changed, 0), (:booked, 5), (:delivered, 8)]), owned: :one)
+  expect kitchen.cylinders == [:connected(day(0))] and kitchen.unexchanged == day(8)
+  expect kitchen.open_booking is none
+  expect kitchen.refills == [Refill { booked: day(5), delivered: day(8) }]
+  expect kitchen.last_delivery == Latest { day: day(8), is_logged: true }
+}
+
+test "a changeover on the day of a delivery frees an empty only if something was connected" {
+  same_day: List<(Event, Int)> = [(:delivered, 9), (:changed, 9)]
+  swapped = replay(log_of(same_day + [(:changed, 0)]), owned: :one)
+  expect swapped.unexchanged is none and swapped.last_delivery?.is_logged == true
+  expect replay(log_of(same_day + [(:delivered, 0)]), owned: :one).unexchanged == day(9)
+}
+
+// The model looks ahead for the day's changeover, where the kitchen waits for it.
+test "a family's own cylinders match a plain count of exchanges" (events: List<(Event, Offset)>) {
+  (owned, count) = each((Owned.one, 1), (Owned.two, 2))
+  log = log_of(events.map(((event, offset)) => (event, Int(offset))))
+  var full = 0, connected = 0, with_no_empty = List<Day>(), came: Latest? = none
+  for entry in log.entries {
+    match entry.event {
+      :booked => {}
+      :delivered => {
+        is_changed = log.entries.any(it => it.event is :changed and it.day == entry.day)
+        in_use = full + if is_changed { 0 } else { connected }
+        if in_use < count { full += 1 } else { with_no_empty.push(entry.day) }
+        came = Latest { day: entry.day, is_logged: true }
+      }
+      :ran_out => connected = 0
+      :changed => {
+        if full == 0 { came = Latest { day: entry.day, is_logged: false } }
+        (connected, full) = (1, max(0, full - 1))
+      }
+    }
+  }
+
+  with_no_empty.retain(on => not log.entries.any(it => it.event is :changed and it.day > on))
+  kitchen = replay(log, owned: owned)
+  expect kitchen.full_count() == full and kitchen.has_no_empty() == (full + connected == count)
+  expect kitchen.unexchanged == with_no_empty.last() and kitchen.last_delivery == came
+}

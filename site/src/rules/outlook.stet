@@ -40,13 +40,16 @@ pub data Outlook {
 // The claims go from the logbook to the gap, and each rests only on the diary and those above it.
 pub fn outlook(diary: Diary, today: Day) -> Outlook {
   spec so_far = diary.log.entries.filter(it => it.day <= today)
+  spec owned = diary.settings.owned
 
   // The cylinders that are shown are the logbook's.
   claim result.kitchen.connected_since() == in_use_since(so_far)
   claim result.kitchen.has_one_for_each(changeovers(so_far))
-  claim result.kitchen.full_count() == spares(so_far)
-  claim result.kitchen.cylinders.size == changeovers(so_far).size + spares(so_far)
+  claim result.kitchen.full_count() == spares(so_far, owned)
+  claim result.kitchen.cylinders.size == changeovers(so_far).size + spares(so_far, owned)
   claim every cylinder in result.kitchen.cylinders { is_borne_out(cylinder, so_far) }
+  claim result.kitchen.owned == owned
+  claim result.kitchen.unexchanged == reading.unexchanged(so_far, owned)
 
   // A cylinder counts only once the family has logged its end, so the one in use never does.
   claim every measured in result.measurements {
@@ -74,7 +77,10 @@ pub fn outlook(diary: Diary, today: Day) -> Outlook {
   claim result.usage == usage.learn(result.measurements, diary.settings.guessed_life)
 
   // The dealer's delays are the logbook's.
-  claim result.delays.are_learned_from(reading.dealer_delays(so_far), diary.settings.guessed_delay)
+  claim result.delays.are_learned_from(
+    reading.dealer_delays(so_far, owned),
+    diary.settings.guessed_delay,
+  )
 
   // The forecasts start from the cylinder in use and the spares, and follow the diary's spells.
   claim result.gas_in_connected.is_what_remains(
@@ -86,7 +92,7 @@ pub fn outlook(diary: Diary, today: Day) -> Outlook {
   claim result.flame.is_the_end_of(result.gas_in_connected, 0, result.usage, diary.spells, today)
   claim result.all_gas.is_the_end_of(
     result.gas_in_connected,
-    spares(so_far),
+    spares(so_far, owned),
     result.usage,
     diary.spells,
     today,
@@ -135,8 +141,8 @@ pub fn outlook(diary: Diary, today: Day) -> Outlook {
 
   // There's a booking date unless a refill is on its way.
   claim match result.step {
-    :book(_) => reading.open_booking(so_far) is none
-    :await_refill(booked) => reading.open_booking(so_far) == booked
+    :book(_) => reading.open_booking(so_far, owned) is none
+    :await_refill(booked) => reading.open_booking(so_far, owned) == booked
   }
 
   // The booking leaves the family's days to spare, unless it's as early as it can be.
@@ -190,7 +196,7 @@ pub fn outlook(diary: Diary, today: Day) -> Outlook {
     result.missed_gap is none
   }
 
-  home = kitchen.replay(diary.log.as_of(today))
+  home = kitchen.replay(diary.log.as_of(today), owned: diary.settings.owned)
   measurements = measure.measure(home, diary.spells)
   learned = usage.learn(measurements, diary.settings.guessed_life)
   delays = dealer.learn(home.refills, diary.settings.guessed_delay)
@@ -273,8 +279,8 @@ spec fn starts_the_wait(entry: Entry, chosen: Settings) -> Bool {
 
 spec fn last_to_wait_from(entries: [Entry], chosen: Settings) -> Latest? {
   if chosen.waiting_from is :booking {
-    reading.last_booking(entries)
+    reading.last_booking(entries, chosen.owned)
   } else {
-    reading.last_delivery(entries)
+    reading.last_delivery(entries, chosen.owned)
   }
 }

@@ -3,6 +3,7 @@
 import ./days { Day }
 import ./kitchen { Cylinder, Latest }
 import ./logbook { Entry }
+import ./settings { Owned }
 
 // The day of the last changeover, unless the gas has run out since.
 pub spec fn in_use_since(entries: [Entry]) -> Day? {
@@ -17,17 +18,43 @@ pub spec fn in_use_since(entries: [Entry]) -> Day? {
 // The nth of these connected the nth cylinder.
 pub spec fn changeovers(entries: [Entry]) -> [Entry] { entries.filter(it => it.event is :changed) }
 
-// Each delivery adds a full cylinder, and each changeover takes one if there's one to take.
-pub spec fn spares(entries: [Entry]) -> Int {
+// Each delivery adds a full cylinder if there was an empty for it, and each changeover takes one if
+// there's one to take.
+pub spec fn spares(entries: [Entry], owned: Owned) -> Int {
   claim result >= 0
 
   last = entries.last() else return 0
-  before = spares(entries[..entries.size - 1])
+  earlier = entries[..entries.size - 1]
+  before = spares(earlier, owned)
   match last.event {
-    :delivered => before + 1
-    :changed => max(0, before - 1)
+    :delivered => if has_no_empty(earlier, owned) { before } else { before + 1 }
+    :changed => if frees_an_empty(earlier, last.day, owned) { before } else { max(0, before - 1) }
     :booked | :ran_out => before
   }
+}
+
+// All of the family's cylinders are full or connected.
+pub spec fn has_no_empty(entries: [Entry], owned: Owned) -> Bool {
+  count = owned.count else return false
+  spares(entries, owned) + (if in_use_since(entries) is none { 0 } else { 1 }) >= count
+}
+
+// The latest delivery that had no empty, unless there's a changeover on a later day.
+pub spec fn unexchanged(entries: [Entry], owned: Owned) -> Day? {
+  last = entries.last() else return none
+  earlier = entries[..entries.size - 1]
+  before = unexchanged(earlier, owned)
+  match last.event {
+    :delivered if has_no_empty(earlier, owned) => last.day
+    :changed if before != last.day or frees_an_empty(earlier, last.day, owned) => none
+    else => before
+  }
+}
+
+// A day's changeover is listed after its delivery, so this is how it looks when the cylinder that
+// it takes off is the dealer's empty. That delivery then adds its cylinder after all.
+pub spec fn frees_an_empty(earlier: [Entry], day: Day, owned: Owned) -> Bool {
+  unexchanged(earlier, owned) == day and in_use_since(earlier) is not none
 }
 
 // A cylinder burns from a changeover until the very next changeover or flame-out, and is empty only
@@ -49,23 +76,26 @@ pub spec fn is_borne_out(cylinder: Cylinder, entries: [Entry]) -> Bool {
 pub spec fn is_an_end(entry: Entry) -> Bool { entry.event is :changed | :ran_out }
 
 // Whether `entry` says that a cylinder came, or is a changeover that can only mean that one did.
-pub spec fn brings_a_cylinder(earlier: [Entry], entry: Entry) -> Bool {
-  entry.event is :delivered or (entry.event is :changed and spares(earlier) == 0)
+pub spec fn brings_a_cylinder(earlier: [Entry], entry: Entry, owned: Owned) -> Bool {
+  entry.event is :delivered
+    or (entry.event is :changed
+      and spares(earlier, owned) == 0
+      and not frees_an_empty(earlier, entry.day, owned))
 }
 
-pub spec fn last_delivery(entries: [Entry]) -> Latest? {
+pub spec fn last_delivery(entries: [Entry], owned: Owned) -> Latest? {
   claim if result is some(latest) {
     any entry in entries { entry.day == latest.day }
   }
 
   last = entries.last() else return none
   earlier = entries[..entries.size - 1]
-  if not brings_a_cylinder(earlier, last) { return last_delivery(earlier) }
+  if not brings_a_cylinder(earlier, last, owned) { return last_delivery(earlier, owned) }
   Latest { day: last.day, is_logged: last.event is :delivered }
 }
 
 // A cylinder that came with no booking open must have been booked by that day.
-pub spec fn last_booking(entries: [Entry]) -> Latest? {
+pub spec fn last_booking(entries: [Entry], owned: Owned) -> Latest? {
   claim if result is some(latest) {
     any entry in entries { entry.day == latest.day }
   }
@@ -73,38 +103,38 @@ pub spec fn last_booking(entries: [Entry]) -> Latest? {
   last = entries.last() else return none
   earlier = entries[..entries.size - 1]
   if last.event is :booked { return Latest { day: last.day, is_logged: true } }
-  if brings_a_cylinder(earlier, last) and open_booking(earlier) is none {
+  if brings_a_cylinder(earlier, last, owned) and open_booking(earlier, owned) is none {
     return Latest { day: last.day, is_logged: false }
   }
 
-  last_booking(earlier)
+  last_booking(earlier, owned)
 }
 
 // The latest booking, unless a cylinder has answered it.
-pub spec fn open_booking(entries: [Entry]) -> Day? {
+pub spec fn open_booking(entries: [Entry], owned: Owned) -> Day? {
   last = entries.last() else return none
   earlier = entries[..entries.size - 1]
-  if last.event is :booked and not came_unbooked(earlier, last.day) { return last.day }
-  if brings_a_cylinder(earlier, last) { none } else { open_booking(earlier) }
+  if last.event is :booked and not came_unbooked(earlier, last.day, owned) { return last.day }
+  if brings_a_cylinder(earlier, last, owned) { none } else { open_booking(earlier, owned) }
 }
 
 // A day's booking is listed after its delivery, so this is how a same-day refill looks.
-pub spec fn came_unbooked(entries: [Entry], day: Day) -> Bool {
-  last_delivery(entries) == Latest { day, is_logged: true }
-    and last_booking(entries) == Latest { day, is_logged: false }
+pub spec fn came_unbooked(entries: [Entry], day: Day, owned: Owned) -> Bool {
+  last_delivery(entries, owned) == Latest { day, is_logged: true }
+    and last_booking(entries, owned) == Latest { day, is_logged: false }
 }
 
 // The days from each booking to the delivery that answered it, where both were logged.
-pub spec fn dealer_delays(entries: [Entry]) -> [Int] {
+pub spec fn dealer_delays(entries: [Entry], owned: Owned) -> [Int] {
   last = entries.last() else return []
   earlier = entries[..entries.size - 1]
-  if last.event is :delivered and open_booking(earlier) is some(booked) {
-    return dealer_delays(earlier) + [last.day - booked]
+  if last.event is :delivered and open_booking(earlier, owned) is some(booked) {
+    return dealer_delays(earlier, owned) + [last.day - booked]
   }
 
-  if last.event is :booked and came_unbooked(earlier, last.day) {
-    return dealer_delays(earlier) + [0]
+  if last.event is :booked and came_unbooked(earlier, last.day, owned) {
+    return dealer_delays(earlier, owned) + [0]
   }
 
-  dealer_delays(earlier)
+  dealer_delays(earlier, owned)
 }
