@@ -5,7 +5,7 @@ import ./rules/diary { Diary }
 import ./rules/fixtures { day, log_of, spell }
 import ./rules/logbook { Event }
 import ./rules/outlook { ordered_on, outlook }
-import ./rules/settings { Settings, WaitingFrom }
+import ./rules/settings { Owned, Settings, WaitingFrom }
 import ./rules/spells { Spell, SpellKind }
 import ./visits { household, open_with, text_of }
 import ./words
@@ -20,12 +20,12 @@ type Plans = List<(SpellKind, Offset)> where it.size <= 2
 
 data Family { age: Age, events: Events, plans: Plans, waiting_days: Age, waiting_from: WaitingFrom }
 
-fn Family.diary(self) -> Diary {
+fn Family.diary(self, owned: Owned = :not_said) -> Diary {
   household(
     @age,
     more: @events.map(((event, offset)) => (event, Int(offset))),
     plans: @plans.map(((kind, first)) => spell(kind, first, first + 4)),
-    chosen: Settings { waiting_days: @waiting_days, waiting_from: @waiting_from },
+    chosen: Settings { waiting_days: @waiting_days, waiting_from: @waiting_from, owned },
   )
 }
 
@@ -50,6 +50,15 @@ fn expect_the_outlook_on_screen(book: Diary) {
   states = tab.texts(css(".shelf b"))
   expect states.count(state => state == "Full") == ahead.kitchen.full_count()
   expect states.count(state => state == "Connected") == if is_lit { 1 } else { 0 }
+  if book.settings.owned.count is some(count) {
+    expect states.count(state => state is "Full" | "Connected" | "Empty") == count
+    expect states.size == count + if ahead.step is :await_refill(_) { 1 } else { 0 }
+  }
+
+  expect text_of(tab, ".unexchanged strong") == match ahead.kitchen.unexchanged {
+    some(on) => "There was no empty for the delivery on {words.date(on, today)}."
+    none => ""
+  }
 
   // Usage lists the newest cylinder first.
   tab.click("Usage")
@@ -61,6 +70,11 @@ fn expect_the_outlook_on_screen(book: Diary) {
 test "any family sees its booking date, its gap and its cylinders" (family: Family) {
   set_time_limit(120s)
   expect_the_outlook_on_screen(family.diary())
+}
+
+test "so does any family that has said how many it owns" (family: Family, has_two: Bool) {
+  set_time_limit(120s)
+  expect_the_outlook_on_screen(family.diary(owned: if has_two { :two } else { :one }))
 }
 
 test "a gap is shown even with a spare in the house, or a refill on its way" {

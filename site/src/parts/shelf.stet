@@ -1,17 +1,10 @@
 // The cylinders that are in the house, each as full, connected or empty.
-import ../rules/kitchen { Kitchen }
 import ../rules/outlook { Outlook }
+import ../rules/stock
 import ../today
 import ../words
 import ./cylinder { Cylinder, Level }
 import ./flame_card
-
-// The dealer takes the empty ones away with each delivery.
-fn is_in_the_house(state: kitchen.Cylinder, home: Kitchen) -> Bool {
-  :empty(_, until) = state else return true
-  latest = home.last_delivery else return true
-  latest.day < until
-}
 
 pub view Shelf(ahead: Outlook) {
   home = ahead.kitchen
@@ -19,29 +12,38 @@ pub view Shelf(ahead: Outlook) {
   <section class="shelf panel">
     <h2>"Your cylinders"</h2>
     <ul>
-      for i, state in home.cylinders if is_in_the_house(state, home) key i {
-        match state {
-          :full(arrived) => <Item number={i + 1} state="Full" day={arrived} level={evenly(100)}/>
-          :connected(since) => <Item
-            number={i + 1}
+      for i, stocked in stock.in_the_house(home) key i {
+        match stocked {
+          :numbered(number, :full(arrived)) => <Item
+            number={number}
+            state="Full"
+            day={arrived}
+            level={evenly(100)}
+          />
+          :numbered(number, :connected(since)) => <Item
+            number={number}
             state="Connected"
             day={since}
             level={flame_card.level_of(ahead)}
           />
-          :empty(_, until) => <Item
-            number={i + 1}
+          :numbered(number, :empty(_, until)) => <Item
+            number={number}
             state="Empty"
             day={until}
             level={evenly(0)}
             is_spent={true}
           />
+          :undated_empty => <li>
+            <Cylinder level={evenly(0)} is_spent={true} aria-hidden="true"/>
+            <b>"Empty"</b>
+          </li>
         }
       }
       if home.open_booking is some(booked) {
         <li class="vacancy">
           <div></div><b>"On order"</b>" "<small>"since {words.date(booked, today.day)}"</small>
         </li>
-      } else if home.full_count() == 0 {
+      } else if home.full_count() == 0 and home.owned is :not_said {
         <li class="vacancy"><div></div><b>"No spare"</b></li>
       }
     </ul>

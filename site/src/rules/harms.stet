@@ -9,6 +9,7 @@ import ./outlook { ordered_on, outlook }
 import ./reading { dealer_delays, in_use_since, last_booking, last_delivery, open_booking, spares }
 import ./settings { Owned }
 import ./spells { BusyCost, Spell, cooking_on }
+import ./stock
 
 // A button that's pressed twice can't use up a cylinder, and the entries are never out of order.
 pub proof fn nothing_is_logged_twice(log: Logbook) {
@@ -43,6 +44,18 @@ proof fn spares_are_a_surplus(entries: [Entry]) {
   claim any from in 0..=entries.size { spares(entries, :not_said) == surplus(entries[from..]) }
 
   if spares(entries, :not_said) > 0 { spares_are_a_surplus(entries[..entries.size - 1]) }
+}
+
+// A family that has said how many cylinders it owns finds just that many on the shelf, whatever it
+// has logged, and among them all of its spares and the one that it's cooking on.
+pub proof fn no_cylinder_is_gained_or_lost(book: Diary, today: Day) {
+  spec so_far = book.log.entries.filter(it => it.day <= today)
+  claim if outlook(book, today) returns ahead and stock.in_the_house(ahead.kitchen) returns shelf {
+    (book.settings.owned is not :one or shelf.size == 1)
+      and (book.settings.owned is not :two or shelf.size == 2)
+      and shelf.count(it => it is :numbered(_, :full(_))) == spares(so_far, book.settings.owned)
+      and shelf.count(it => it is :numbered(_, :connected(_))) == if in_use_since(so_far) is none { 0 } else { 1 }
+  }
 }
 
 // A family that logs nothing but changeovers and flame-outs always has a booking date, and is never
