@@ -52,6 +52,24 @@ fn restored_from(backup: Str) -> BrowserTab {
   phone
 }
 
+// The booking date, the gap and the shelf.
+fn answers(tab: BrowserTab) -> Text {
+  gap = text_of(tab, ".gap-warning strong").replace("You could be without gas for ", "")
+  shelf = tab.texts(css(".shelf b")).join(", ")
+  "{text_of(tab, ".booking-card .headline")} | {if gap.is_empty() { "no gap" } else { gap }} | {shelf}"
+}
+
+fn reason(tab: BrowserTab) -> Text { text_of(tab, ".booking-card .detail") }
+
+const or_sooner = "You can book sooner if the flame dies sooner, waiting period permitting."
+
+// The dealer took 3, 2 and 5 days, and each refill was connected on the day that it came.
+const refills: List<(Event, Str)> = [
+  (:booked, "2026-10-27"), (:delivered, "2026-10-30"),
+  (:booked, "2026-11-27"), (:delivered, "2026-11-29"),
+  (:booked, "2026-12-24"), (:delivered, "2026-12-29"),
+]
+
 test "the number owned starts as not said, and changing it alters no entry" {
   expect open_tab("/").value(owned_label) == "not_said"
 
@@ -108,4 +126,144 @@ test "a delivery with no empty is accepted after a warning, and named until a la
   tab.click("Changed over")
   tab.click("Save")
   expect tab.count(css(".unexchanged")) == 0
+}
+
+test "the same diary gives each number owned its own date, gap and shelf" {
+  tab = open_with(monthly(:not_said, more: refills))
+  expect answers(tab) == "Tue 19 Jan | no gap | Connected, No spare"
+
+  change_setting(tab, owned_label, "One")
+  expect answers(tab) == "Tue 26 Jan | 5 days (26 Jan – 30 Jan). | Connected"
+  expect reason(tab)
+    == "That's in 18 days. Any sooner, and the refill could come before you have an empty. {or_sooner}"
+  expect tab.is_visible(
+    "You'll most likely have an empty on 28 Jan. The dealer's quickest is 2 days."
+  )
+  expect tab.count(css(".unexchanged")) == 0
+
+  change_setting(tab, owned_label, "Two")
+  expect answers(tab) == "Tue 19 Jan | no gap | Empty, Connected"
+  expect reason(tab) == "That's in 11 days. It's the first day that the waiting period allows."
+}
+
+test "the timeline, the calendar and the reminder follow the new date" {
+  tab = open_with(monthly(:one, more: refills))
+  expect text_of(tab, ".sort-booking p, .sort-refill p, .sort-gap p")
+    == "Book 26 Jan | Refill comes 29 Jan – 31 Jan | Maybe no gas 26 Jan – 30 Jan"
+  tab.click("Add to calendar")
+  expect tab.downloads()[0].text().contains("DTSTART;VALUE=DATE:20270126")
+  tab.click("Diary")
+  expect tab.is_visible("26 Jan, Book, Flame may die, Maybe no gas")
+  tab.click("Usage")
+  expect tab.has_text(css(".deliveries"), "the booking date for the quickest")
+}
+
+test "so does the gap of a missed refill" {
+  trip = diary_of([], trips: [("2027-01-30", "2027-02-02")]).spells
+  tab = open_with(Diary { ..monthly(:one, more: refills), spells: trip })
+  expect answers(tab) == "Tue 26 Jan | 4 days (26 Jan – 30 Jan). | Connected"
+  expect tab.has_text(css(".missed-refill"), "9 days (26 Jan – 7 Feb)")
+}
+
+test "with one, a flame-out leaves an empty, and only the waiting period to keep" {
+  tab = open_with(monthly(:one, more: refills + [(:ran_out, "2027-01-07")]))
+  expect answers(tab) == "Tue 19 Jan | 16 days (8 Jan – 23 Jan). | Empty"
+  expect reason(tab) == "That's in 11 days. It's the first day that the waiting period allows."
+}
+
+test "with one that's nearly gone, the refill is booked today" {
+  book = diary_of(["2026-09-10", "2026-10-10", "2026-11-09", "2026-12-09"])
+  tab = open_with(owning(:one, book))
+  expect answers(tab) == "Today | 4 days (8 Jan – 11 Jan). | Connected"
+  expect reason(tab) == "You should have an empty by the time that it comes, so don't put it off."
+}
+
+test "with two, an empty is exchanged at once, or after a trip" {
+  changeovers = ["2026-08-18", "2026-09-27", "2026-11-06", "2026-12-16"]
+  tab = open_with(diary_of(changeovers))
+  expect text_of(tab, ".booking-card .headline") == "Sun 17 Jan"
+
+  change_setting(tab, owned_label, "Two")
+  expect answers(tab) == "Today | no gap | Empty, Connected"
+  expect reason(tab) == "You have an empty to hand over, so there's no need to wait."
+
+  away = open_with(owning(:two, diary_of(changeovers, trips: [("2027-01-10", "2027-01-14")])))
+  expect answers(away) == "Fri 15 Jan | no gap | Empty, Connected"
+  expect reason(away)
+    == "That's in 7 days. It's after your trip, so that somebody is home for the refill."
+}
+
+test "with two and a spare, the booking waits for the changeover" {
+  tab = open_with(monthly(:two, more: [(:delivered, "2027-01-02")]))
+  expect answers(tab) == "Thu 28 Jan | no gap | Connected, Full"
+  expect reason(tab)
+    == "That's in 20 days. You have no empty to hand over yet. Book only once you've changed over. {or_sooner}"
+
+  change_setting(tab, "Waiting period in days", "60")
+  expect answers(tab) == "Wed 3 Mar | 11 days (24 Feb – 6 Mar). | Connected, Full"
+  expect reason(tab).contains("waiting period allows. Book only once you've changed over.")
+}
+
+test "a delivery with no empty moves neither the shelf nor the date, until the number is unsaid" {
+  tab = open_with(monthly(:two, more: [(:delivered, "2027-01-02"), (:delivered, "2027-01-06")]))
+  expect answers(tab) == "Thu 28 Jan | no gap | Connected, Full"
+  change_setting(tab, owned_label, "Not said")
+  expect answers(tab) == "Fri 19 Mar | no gap | Connected, Full, Full"
+  expect tab.count(css(".unexchanged")) == 0
+}
+
+test "with two and a flame that may die any day, it's tomorrow until the changeover" {
+  book = diary_of(["2026-09-08", "2026-10-08", "2026-11-07", "2026-12-07"], more: [
+    (:delivered, "2026-12-10"),
+  ])
+  tab = open_with(owning(:two, book))
+  expect text_of(tab, ".headline") == "Any day now | Sat 9 Jan"
+  tab.click("Changed over")
+  tab.click("Save")
+  expect answers(tab) == "Today | no gap | Empty, Connected"
+}
+
+test "with nothing connected, the next empty is a whole cylinder away" {
+  more: List<(Event, Str)> = [
+    (:ran_out, "2027-01-05"), (:delivered, "2027-01-06"), (:delivered, "2027-01-07"),
+  ]
+  book = diary_of(["2026-10-07", "2026-11-06", "2026-12-06"], more: more)
+  (owned, expected) = each(
+    (Owned.one, "Sun 7 Feb | 6 days (5 Feb – 10 Feb). | Full"),
+    (Owned.two, "Sun 7 Feb | no gap | Full, Full"),
+  )
+
+  tab = open_with(owning(owned, book))
+  expect answers(tab) == expected
+  expect tab.has_text(css(".reasons"), "an empty on 7 Feb, if you connect a full one today.")
+}
+
+test "with one, a delivery that's dated a day late is no spare, and can be corrected" {
+  tab = open_with(monthly(:one, more: [(:delivered, "2026-12-30")]))
+  expect answers(tab) == "Thu 28 Jan | 6 days (26 Jan – 31 Jan). | Connected"
+  expect tab.has_text(css(".reasons"), "With no spare")
+  expect tab.has_text(css(".unexchanged"), "the delivery on 30 Dec")
+
+  tab.click("Diary")
+  tab.click(css(".entry", showing: "Wed 30 Dec"))
+  tab.type("Date", "2026-12-29")
+  expect not tab.screen().contains("There was no empty")
+  tab.click("Save")
+  tab.click(css("nav a", text: "Today"))
+  expect answers(tab) == "Thu 28 Jan | 6 days (26 Jan – 31 Jan). | Connected"
+  expect tab.count(css(".unexchanged")) == 0
+}
+
+test "a new diary with two and no spare has an empty that's never measured" {
+  tab = start_with_two()
+  expect answers(tab) == "Fri 22 Jan | no gap | Empty, Connected"
+  tab.click("Usage")
+  expect text_of(tab, "tbody .badge") == "Still in use"
+}
+
+test "Settings says what the days to spare can't do, once the number is said" {
+  owned = each(Owned.all)
+  tab = open_with(monthly(owned), "/?screen=settings")
+  expect tab.screen().contains("can't bring a booking before the first day")
+    == (owned is not :not_said)
 }

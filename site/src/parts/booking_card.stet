@@ -4,6 +4,7 @@ import ../rules/booking { Advice, Gap }
 import ../rules/days
 import ../rules/dealer
 import ../rules/diary { Diary }
+import ../rules/exchange { NextEmpty }
 import ../rules/outlook { Outlook, WaitingPeriod }
 import ../rules/settings { Settings }
 import ../today
@@ -13,11 +14,14 @@ import ./reminder { ReminderButton }
 pub view BookingCard(book: Diary, ahead: Outlook) {
   <section class="booking-card panel" aria-label="The next refill">
     match ahead.step {
-      :book(advice) => <WhenToBook advice={advice}/>
+      :book(advice) => <WhenToBook advice={advice} ahead={ahead}/>
       :await_refill(booked) => <WhenToExpect booked={booked} ahead={ahead}/>
     }
     <ul class="reasons">
       <li><Icon name={icons.flame}/><span>{about_the_gas(ahead)}</span></li>
+      if ahead.step is :book(_) and ahead.next_empty is some(empty) and not empty.is_in_hand {
+        <li><Icon name={icons.refresh_cw}/><span>{about_the_empty(empty, ahead)}</span></li>
+      }
       <li><Icon name={icons.truck}/><span>{about_the_dealer(ahead)}</span></li>
       if ahead.step is :book(_)
           and ahead.waiting is some(waiting)
@@ -34,8 +38,9 @@ pub view BookingCard(book: Diary, ahead: Outlook) {
   </section>
 }
 
-view WhenToBook(advice: Advice) {
+view WhenToBook(advice: Advice, ahead: Outlook) {
   is_today = advice.book_on == today.day
+  home = ahead.kitchen
 
   <h2 class="eyebrow">"Book the next refill"</h2>
   <div class="date">
@@ -51,6 +56,22 @@ view WhenToBook(advice: Advice) {
       :before_a_trip => "It's early, so that the refill comes before your trip."
       :waiting_period => "Sooner would be safer, but the waiting period rules it out."
       :running_late => "Don't put it off."
+      :after_a_trip => "It's after your trip, so that somebody is home for the refill."
+      :booking_opens => "It's the first day that the waiting period allows."
+      :has_an_empty => "You have an empty to hand over, so there's no need to wait."
+      :awaits_an_empty if home.owned is :one => "Any sooner, and the refill could come before you have an empty."
+      :awaits_an_empty => "You have no empty to hand over yet."
+      :empty_in_time => "You should have an empty by the time that it comes, so don't put it off."
+    }
+    if home.has_no_empty() and home.owned is :two {
+      if home.connected_since() is none {
+        " Book only once you've changed over from one full cylinder to the other."
+      } else {
+        " Book only once you've changed over."
+      }
+    }
+    if home.has_no_empty() and not is_today {
+      " You can book sooner if the flame dies sooner, waiting period permitting."
     }
   </p>
 }
@@ -84,6 +105,15 @@ fn about_the_gas(ahead: Outlook) -> Text {
   }
 
   "With {spares.with_noun("spare", "spares")}, you could be out as early as {first_day}."
+}
+
+fn about_the_empty(empty: NextEmpty, ahead: Outlook) -> Text {
+  when = if empty.day == today.day { "today" } else { "on {words.date(empty.day, today.day)}" }
+  condition = if ahead.kitchen.connected_since() is none { ", if you connect a full one today" } else { "" }
+  expected = "You'll most likely have an empty {when}{condition}."
+  if ahead.kitchen.owned is not :one { return expected }
+  if ahead.delays.quickest == 0 { return "{expected} A refill could come on the day that it's booked." }
+  "{expected} The dealer's quickest is {words.day_count(ahead.delays.quickest)}."
 }
 
 fn about_the_dealer(ahead: Outlook) -> Text {

@@ -3,7 +3,17 @@ import ./days { Day }
 import ./dealer { Delays }
 import ./spells { Spell, cooking_on }
 
-pub type Reason = in_good_time | before_a_trip | waiting_period | running_late
+// Those after the first four are for a family that has to exchange an empty.
+pub type Reason =
+  | in_good_time
+  | before_a_trip
+  | waiting_period
+  | running_late
+  | after_a_trip
+  | booking_opens
+  | has_an_empty
+  | awaits_an_empty
+  | empty_in_time
 
 pub data Advice { book_on: Int, reason: Reason }
 
@@ -65,6 +75,7 @@ pub spec fn Advice.is_true_to(
       and every day in @book_on + 1..=ideal { not is_home_for(plans, day, delays) }
     :waiting_period => @book_on == opens and ideal < opens and today < opens
     :running_late => @book_on == today and ideal < today
+    else => false
   }
 }
 
@@ -75,7 +86,7 @@ pub spec fn is_home_for(plans: [Spell], booked: Int, delays: Delays) -> Bool {
   }
 }
 
-fn is_away_during(plans: [Spell], first: Int, last: Int) -> Bool {
+pub fn is_away_during(plans: [Spell], first: Int, last: Int) -> Bool {
   plans.any(spell => spell.kind is :away and spell.first <= last and first <= spell.last)
 }
 

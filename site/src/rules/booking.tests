@@ -1,6 +1,6 @@
 import ./fixtures { day, spell }
 
-const delays = Delays { usual: 3, slowest: 5, refills_used: 3 }
+const delays = Delays { quickest: 2, usual: 3, slowest: 5, refills_used: 3 }
 
 // The advice on day 0, with a margin of two days.
 fn advice(needed_by: Int, opens: Int, plans: [Spell] = []) -> (Int, Reason) {

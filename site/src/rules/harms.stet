@@ -58,6 +58,23 @@ pub proof fn no_cylinder_is_gained_or_lost(book: Diary, today: Day) {
   }
 }
 
+// Nobody is told to book a refill that would take away a cylinder with gas in it. If all that they
+// own are full or connected, a usual one can't last through the day that the dealer could first
+// come, at the pace of any of the last six deliveries or, with none timed, on the day of booking.
+pub proof fn no_refill_comes_before_an_empty(book: Diary, today: Day, delay: Int) {
+  spec so_far = book.log.entries.filter(it => it.day <= today)
+  spec delays = dealer_delays(so_far, book.settings.owned)
+
+  require reading.has_no_empty(so_far, book.settings.owned)
+  require (delays.is_empty() and delay == 0) or any i in max(0, delays.size - 6)..delays.size { delay == delays[i] }
+
+  claim if outlook(book, today) returns ahead and ahead.step is :book(advice) {
+    (holds, cost) = (ahead.usage.capacity.typical, ahead.usage.busy_cost)
+    gone = burned(book.spells, cost, in_use_since(so_far) else today, today)
+    burned(book.spells, cost, today, advice.book_on + delay + 1) > max(0, holds - gone)
+  }
+}
+
 // A family that logs nothing but changeovers and flame-outs always has a booking date, and is never
 // sent to the dealer within the waiting period of a changeover, whichever day it counts from.
 pub proof fn changeovers_alone_keep_the_wait(book: Diary, today: Day) {

@@ -4,7 +4,8 @@ import ./booking { Advice, Arrival, Gap, Miss, days_home, is_the_gap, is_the_mis
 import ./days { Day }
 import ./dealer { Delays }
 import ./diary { Diary }
-import ./forecast { Range, Supply }
+import ./exchange { NextEmpty }
+import ./forecast { Range, Supply, runs_out_on }
 import ./kitchen { Kitchen, Latest }
 import ./measure { Measurement }
 import ./settings { Settings }
@@ -26,6 +27,8 @@ pub data Outlook {
   // When the connected cylinder will run out, and when it and all the spares will have.
   flame: Range,
   all_gas: Range,
+  // There's none if the family hasn't said how many cylinders it owns.
+  next_empty: NextEmpty?,
   waiting: WaitingPeriod?,
   step: NextStep,
   arrival: Arrival,
@@ -98,6 +101,22 @@ pub fn outlook(diary: Diary, today: Day) -> Outlook {
     today,
   )
 
+  // The next empty is today if there's one. Otherwise it's when the flame is likeliest to die, or
+  // would be if a full cylinder were connected today.
+  claim (result.next_empty is none) == (owned is :not_said)
+  claim if result.next_empty is some(empty) {
+    if not reading.has_no_empty(so_far, owned) {
+      empty.is_in_hand and empty.day == today
+    } else if in_use_since(so_far) is not none {
+      not empty.is_in_hand and empty.day == result.flame.likely
+    } else {
+      not empty.is_in_hand
+        and runs_out_on(
+          empty.day, result.usage.capacity.typical, diary.spells, result.usage.busy_cost, today,
+        )
+    }
+  }
+
   // The booking date keeps the family's waiting period after every booking or delivery that they
   // logged, whichever it's counted from, and even if it's dated after today. With no waiting
   // period, there's none to keep.
@@ -148,12 +167,12 @@ pub fn outlook(diary: Diary, today: Day) -> Outlook {
   // The booking leaves the family's days to spare, unless it's as early as it can be.
   claim if result.step is :book(advice) {
     advice.book_on + result.delays.slowest + diary.settings.margin_days <= result.all_gas.earliest
-      or advice.book_on == today
-      or advice.book_on == result.waiting?.opens
+      or result.is_as_early_as_can_be(advice.book_on, today)
   }
 
-  // And it's no earlier than that, except to have somebody in for the refill.
-  claim if result.step is :book(advice) {
+  // With no empty to think of, it's no earlier than that, except to have somebody in for the
+  // refill.
+  claim if result.step is :book(advice) and owned is :not_said {
     advice.is_true_to(
       result.all_gas.earliest - result.delays.slowest - diary.settings.margin_days,
       result.waiting?.opens else today,
@@ -161,6 +180,18 @@ pub fn outlook(diary: Diary, today: Day) -> Outlook {
       diary.spells,
       today,
     )
+  }
+
+  // Otherwise it's as soon as the next empty allows, or later to have somebody in for the refill.
+  claim if result.step is :book(advice) and result.next_empty is some(empty) {
+    opening = result.waiting?.opens else today
+    exchange.is_the_date(
+      advice.book_on,
+      exchange.first_day(empty, owned, opening, result.delays, today),
+      result.all_gas.earliest - result.delays.slowest - diary.settings.margin_days,
+      result.delays,
+      diary.spells,
+    ) and exchange.is_the_reason(advice, empty, owned, opening, result.delays, today)
   }
 
   // The gaps run from those days to the refill, so none is shown that isn't there.
@@ -173,9 +204,9 @@ pub fn outlook(diary: Diary, today: Day) -> Outlook {
     result.worst_gap is some(gap) and gap.first <= day <= gap.last
   }
 
-  // The advice never causes a gap. If there's one, the dealer would have taken no earlier booking.
+  // The advice never causes a gap. If there's one, no earlier booking could have been advised.
   claim if result.step is :book(advice) and result.worst_gap is not none {
-    advice.book_on == today or advice.book_on == result.waiting?.opens
+    result.is_as_early_as_can_be(advice.book_on, today)
   }
 
   // The refill can be missed on any day away from today or its booking until its slowest delivery.
@@ -204,13 +235,20 @@ pub fn outlook(diary: Diary, today: Day) -> Outlook {
   gas_in_connected = forecast.left_in_connected(home, diary.spells, learned, today)
   gas_in_house = gas_in_connected.with_spares(home.full_count(), learned.capacity)
   all_gas = forecast.range(gas_in_house, diary.spells, learned.busy_cost, today)
+  flame = forecast.range(gas_in_connected, diary.spells, learned.busy_cost, today)
+  next_empty = exchange.next_empty(home, flame, learned, diary.spells, today)
 
   waiting = waiting_to_come(diary, today) else waiting_period(home, diary.settings)
   opens = waiting?.opens else today
   margin = diary.settings.margin_days
-  step: NextStep = match home.open_booking {
-    some(booked) => :await_refill(booked)
-    none => :book(booking.advise(all_gas.earliest, opens, delays, margin, diary.spells, today))
+  step: NextStep = match (home.open_booking, next_empty) {
+    (some(booked), _) => :await_refill(booked)
+    (none, some(empty)) => {
+      last = all_gas.earliest - margin - delays.slowest
+      :book(exchange.advise(empty, home.owned, opens, last, delays, diary.spells, today))
+    }
+    (none, none) =>
+      :book(booking.advise(all_gas.earliest, opens, delays, margin, diary.spells, today))
   }
 
   arrival = booking.arrival(ordered_on(step), delays, today)
@@ -223,8 +261,9 @@ pub fn outlook(diary: Diary, today: Day) -> Outlook {
     usage: learned,
     delays,
     gas_in_connected,
-    flame: forecast.range(gas_in_connected, diary.spells, learned.busy_cost, today),
+    flame,
     all_gas,
+    next_empty,
     waiting,
     step,
     arrival,
@@ -269,6 +308,11 @@ fn waiting_to_come(diary: Diary, today: Day) -> WaitingPeriod? {
     from: Latest { day: last.day, is_logged: true },
     opens: last.day + diary.settings.waiting_days,
   }
+}
+
+spec fn Outlook.is_as_early_as_can_be(self, book_on: Int, today: Day) -> Bool {
+  empty = @next_empty else return book_on == today or book_on == @waiting?.opens
+  book_on == exchange.first_day(empty, @kitchen.owned, @waiting?.opens else today, @delays, today)
 }
 
 spec fn starts_the_wait(entry: Entry, chosen: Settings) -> Bool {

@@ -7,6 +7,7 @@ import ../rules/diary { Diary }
 import ../rules/history
 import ../rules/kitchen { Refill }
 import ../rules/outlook { Outlook }
+import ../rules/settings { Owned }
 import ../rules/spells { in_ordinary_days, ordinary_cost }
 import ../rules/usage { Usage }
 import ../today
@@ -30,7 +31,7 @@ pub view Findings(book: Diary, ahead: Outlook) {
       </p>
       <LifeChart lives={@lives} typical={@typical}/>
     </section>
-    <Deliveries refills={dealer.recent(ahead.kitchen.refills).reversed()}/>
+    <Deliveries refills={dealer.recent(ahead.kitchen.refills).reversed()} owned={book.settings.owned}/>
   </div>
   <section class="panel">
     <h2>"Every cylinder"</h2>
@@ -72,13 +73,18 @@ view Figure(title: Str, figure: Str, children: view()) {
   </div>
 }
 
-view Deliveries(refills: List<Refill>) {
+view Deliveries(refills: List<Refill>, owned: Owned) {
   live slowest = refills.map(dealer.delay_of).max() else 0
 
   <section class="deliveries panel">
     <h2>"How long the dealer took"</h2>
     if refills.is_empty() {
       <p class="muted">"Log a booking and its delivery, and the delay will show here."</p>
+    } else if owned is not :not_said {
+      <p class="muted">
+        "From each booking. Any gap allows for the slowest of these"
+        if owned is :one { ", and the booking date for the quickest." } else { "." }
+      </p>
     } else {
       <p class="muted">"From each booking. The booking date allows for the slowest of these."</p>
     }

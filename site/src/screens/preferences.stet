@@ -37,6 +37,10 @@ view SettingsForm(saved: Settings) {
       <small class="muted">
         "The refill is planned to come with this many days to spare. Your guess at the delivery "
         "counts until three have been timed."
+        if @chosen.owned is not :not_said {
+          " The days to spare can't bring a booking before the first day that your next empty and "
+          "the waiting period allow."
+        }
       </small>
     </div>
     <h2>"Cylinders"</h2>
