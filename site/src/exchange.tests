@@ -267,3 +267,14 @@ test "Settings says what the days to spare can't do, once the number is said" {
   expect tab.screen().contains("can't bring a booking before the first day")
     == (owned is not :not_said)
 }
+
+test "a refill that's due before there's an empty is warned of, with both dates" {
+  tab = open_with(monthly(:one, more: refills + [(:booked, "2027-01-08")]))
+  expect answers(tab) == "11 Jan – 13 Jan | no gap | Connected, On order"
+  expect text_of(tab, ".too-soon strong, .too-soon p")
+    == "You may have no empty to hand over. | The refill may come on 11 Jan, and you'll most "
+      + "likely have no empty until 28 Jan. Ask the dealer to bring it later."
+
+  change_setting(tab, owned_label, each("Two", "Not said"))
+  expect tab.count(css(".too-soon")) == 0
+}

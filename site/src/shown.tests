@@ -60,6 +60,8 @@ fn expect_the_outlook_on_screen(book: Diary) {
     none => ""
   }
 
+  expect tab.count(css(".too-soon")) == if ahead.is_booked_too_soon { 1 } else { 0 }
+
   // Usage lists the newest cylinder first.
   tab.click("Usage")
   in_use = tab.texts(css("tbody .badge")).map(verdict => verdict == "Still in use")

@@ -15,3 +15,19 @@ pub view UnexchangedNotice(ahead: Outlook) {
     </div>
   </div>
 }
+
+pub view TooSoonWarning(ahead: Outlook) {
+  empty = ahead.next_empty else return
+  if not ahead.is_booked_too_soon { return }
+
+  <div class="too-soon callout tone-gap" role="status">
+    <Icon name={icons.triangle_alert}/>
+    <div>
+      <strong>"You may have no empty to hand over."</strong>
+      <p>
+        "The refill may come on {words.date(ahead.arrival.usual, today.day)}, and you'll most "
+        "likely have no empty until {words.date(empty.day, today.day)}. Ask the dealer to bring it later."
+      </p>
+    </div>
+  </div>
+}

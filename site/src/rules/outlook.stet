@@ -32,6 +32,8 @@ pub data Outlook {
   waiting: WaitingPeriod?,
   step: NextStep,
   arrival: Arrival,
+  // The refill that's on order may come when there's no empty to hand over.
+  is_booked_too_soon: Bool,
   // The first is for early gas and a slow dealer, and the second for the usual of each.
   worst_gap: Gap?,
   likely_gap: Gap?,
@@ -199,6 +201,12 @@ pub fn outlook(diary: Diary, today: Day) -> Outlook {
   claim is_the_gap(result.worst_gap, result.all_gas.earliest, result.arrival.latest, diary.spells)
   claim is_the_gap(result.likely_gap, result.all_gas.likely, result.arrival.usual, diary.spells)
 
+  // A refill on order is too soon just when it's first due before the next empty.
+  claim result.is_booked_too_soon
+    == (reading.open_booking(so_far, owned) is not none
+      and result.next_empty is some(empty)
+      and result.arrival.usual < empty.day)
+
   // No day between the earliest end of the gas and the slowest delivery goes without a warning.
   claim every day in result.all_gas.earliest..ordered_on(result.step) + result.delays.slowest {
     result.worst_gap is some(gap) and gap.first <= day <= gap.last
@@ -267,6 +275,9 @@ pub fn outlook(diary: Diary, today: Day) -> Outlook {
     waiting,
     step,
     arrival,
+    is_booked_too_soon: step is :await_refill(_)
+      and next_empty is some(empty)
+      and arrival.usual < empty.day,
     worst_gap,
     likely_gap: booking.gap(all_gas.likely, arrival.usual, diary.spells),
     miss,

@@ -1,5 +1,6 @@
 import ./fixtures { day, history, log_of, spell }
 import ./logbook { Event }
+import ./settings { Owned }
 import ./spells { Spell, SpellKind }
 
 fn outlook_on(
@@ -64,6 +65,17 @@ test "a delivery that's dated after today is no spare, but the waiting period co
   expect found.kitchen == outlook_on(10).kitchen and found.all_gas.earliest == day(28)
   expect found.step == :book(Advice { book_on: day(32), reason: :waiting_period })
   expect found.worst_gap == Gap { first: day(28), last: day(36), cold_days: 9 }
+}
+
+test "a refill is too soon only if it's first due before the day of the empty" {
+  one = Settings { owned: :one }
+  expect outlook_on(26, more: [(:booked, 26)], chosen: one).is_booked_too_soon
+  expect not outlook_on(27, more: [(:booked, 27)], chosen: one).is_booked_too_soon
+
+  // One that's overdue is taken to come tomorrow.
+  expect outlook_on(28, more: [(:booked, 10)], chosen: one).is_booked_too_soon
+  expect not outlook_on(29, more: [(:booked, 10)], chosen: one).is_booked_too_soon
+  expect not outlook_on(20, more: [(:booked, 16), (:ran_out, 20)], chosen: one).is_booked_too_soon
 }
 
 type Offset = Int where -60 <= it <= 60
@@ -132,4 +144,42 @@ test "a family that follows the advice never has a cold stove, and its habits ar
   expect learned.capacity.low <= life * 100 <= learned.capacity.high
   expect (learned.busy_cost - busy_cost).abs() <= 10
   expect learned.verdicts.all(verdict => verdict is :usual | :too_old)
+}
+
+// Each cylinder lasts 35 days, and the dealer takes from 2 to 4.
+test "a family that follows the advice always has an empty for the dealer" {
+  (owned, count) = each((Owned.one, 1), (Owned.two, 2))
+  book = Diary { settings: Settings { owned }, log: log_of([(:changed, 0)]), spells: [] }
+  var house = Household { book, gas: 35 }, deliveries = 0, cold_days = 0
+
+  for today in day(0)..day(330) {
+    if house.refill_due == today {
+      expect house.spares + min(1, house.gas) < count
+      house.note(:delivered, today)
+      (house.spares, deliveries) = (house.spares + 1, deliveries + 1)
+    }
+
+    if house.gas == 0 and house.spares > 0 {
+      house.note(:changed, today)
+      (house.spares, house.gas) = (house.spares - 1, 35)
+    } else if house.gas == 0 and outlook(house.book, today).kitchen.connected_since() is not none {
+      house.note(:ran_out, today)
+    }
+
+    ahead = outlook(house.book, today)
+    expect ahead.kitchen.unexchanged is none and not ahead.is_booked_too_soon
+    if ahead.step is :book(advice) and advice.book_on == today {
+      house.note(:booked, today)
+      house.refill_due = today + 2 + deliveries % 3
+    }
+
+    if house.gas > 0 {
+      house.gas -= 1
+    } else {
+      expect ahead.worst_gap is some(gap) and gap.first <= today <= gap.last
+      cold_days += 1
+    }
+  }
+
+  expect deliveries >= 8 and (cold_days > 0) == (owned is :one)
 }

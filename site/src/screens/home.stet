@@ -2,7 +2,7 @@
 import ../parts/booking_card { BookingCard, GapWarning, MissedRefillWarning }
 import ../parts/flame_card { FlameCard }
 import ../parts/log_buttons { LogButtons }
-import ../parts/no_empty { UnexchangedNotice }
+import ../parts/no_empty { TooSoonWarning, UnexchangedNotice }
 import ../parts/odd_cylinder { OddCylinder }
 import ../parts/shelf { Shelf }
 import ../parts/timeline { Timeline }
@@ -19,6 +19,7 @@ pub view Home(book: Diary, ahead: Outlook) {
   </div>
   <GapWarning ahead={ahead}/>
   <MissedRefillWarning ahead={ahead}/>
+  <TooSoonWarning ahead={ahead}/>
   <UnexchangedNotice ahead={ahead}/>
   if history.lives(book, ahead, today.day).last_where(life => life.until is not none)
       is some(last) {
