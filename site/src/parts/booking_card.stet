@@ -59,7 +59,8 @@ view WhenToBook(advice: Advice, ahead: Outlook) {
       :after_a_trip => "It's after your trip, so that somebody is home for the refill."
       :booking_opens => "It's the first day that the waiting period allows."
       :has_an_empty => "You have an empty to hand over, so there's no need to wait."
-      :awaits_an_empty if home.owned is :one => "Any sooner, and the refill could come before you have an empty."
+      :awaits_an_empty
+        if home.owned is :one => "Any sooner, and the refill could come before you have an empty."
       :awaits_an_empty => "You have no empty to hand over yet."
       :empty_in_time => "You should have an empty by the time that it comes, so don't put it off."
     }
@@ -109,10 +110,18 @@ fn about_the_gas(ahead: Outlook) -> Text {
 
 fn about_the_empty(empty: NextEmpty, ahead: Outlook) -> Text {
   when = if empty.day == today.day { "today" } else { "on {words.date(empty.day, today.day)}" }
-  condition = if ahead.kitchen.connected_since() is none { ", if you connect a full one today" } else { "" }
+  condition = if ahead.kitchen.connected_since() is none {
+    ", if you connect a full one today"
+  } else {
+    ""
+  }
+
   expected = "You'll most likely have an empty {when}{condition}."
   if ahead.kitchen.owned is not :one { return expected }
-  if ahead.delays.quickest == 0 { return "{expected} A refill could come on the day that it's booked." }
+  if ahead.delays.quickest == 0 {
+    return "{expected} A refill could come on the day that it's booked."
+  }
+
   "{expected} The dealer's quickest is {words.day_count(ahead.delays.quickest)}."
 }
 

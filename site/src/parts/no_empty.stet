@@ -18,6 +18,7 @@ pub view UnexchangedNotice(ahead: Outlook) {
 
 pub view TooSoonWarning(ahead: Outlook) {
   empty = ahead.next_empty else return
+
   if not ahead.is_booked_too_soon { return }
 
   <div class="too-soon callout tone-gap" role="status">

@@ -3,10 +3,12 @@
 import ./booking { days_home }
 import ./days { Day }
 import ./diary { Diary }
-import ./forecast { burned }
+import ./forecast { burned, burned_on }
 import ./logbook { Entry, Logbook }
 import ./outlook { ordered_on, outlook }
-import ./reading { dealer_delays, in_use_since, last_booking, last_delivery, open_booking, spares }
+import ./reading {
+  dealer_delays, in_use_since, last_booking, last_delivery, open_booking, spares, unexchanged,
+}
 import ./settings { Owned }
 import ./spells { BusyCost, Spell, cooking_on }
 import ./stock
@@ -28,11 +30,13 @@ pub proof fn no_spare_is_imagined(book: Diary, today: Day) {
   claim if outlook(book, today) returns ahead {
     any from in 0..=so_far.size {
       ahead.kitchen.full_count() <= surplus(so_far[from..])
-        and (book.settings.owned is not :not_said or ahead.kitchen.full_count() == surplus(so_far[from..]))
+        and (book.settings.owned is not :not_said
+          or ahead.kitchen.full_count() == surplus(so_far[from..]))
     }
   }
 
   spares_are_a_surplus(so_far)
+  a_limit_adds_no_spare(so_far, book.settings.owned)
 }
 
 // How many more cylinders were delivered than were connected.
@@ -43,7 +47,36 @@ spec fn surplus(entries: [Entry]) -> Int {
 proof fn spares_are_a_surplus(entries: [Entry]) {
   claim any from in 0..=entries.size { spares(entries, :not_said) == surplus(entries[from..]) }
 
-  if spares(entries, :not_said) > 0 { spares_are_a_surplus(entries[..entries.size - 1]) }
+  if spares(entries, :not_said) > 0 {
+    earlier = entries[..entries.size - 1]
+    spares_are_a_surplus(earlier)
+    with_no_limit_all_are_exchanged(earlier)
+  }
+}
+
+proof fn with_no_limit_all_are_exchanged(entries: [Entry]) {
+  claim unexchanged(entries, :not_said) is none
+
+  if entries.size > 0 { with_no_limit_all_are_exchanged(entries[..entries.size - 1]) }
+}
+
+proof fn a_limit_adds_no_spare(entries: [Entry], owned: Owned) {
+  require every later in 0..entries.size {
+    every earlier in 0..later { entries[earlier].is_before(entries[later]) }
+  }
+
+  claim spares(entries, owned) <= spares(entries, :not_said)
+
+  // While a changeover could still find a delivery its empty, there's that one to spare.
+  claim if unexchanged(entries, owned) is some(day) {
+    entries.last() is some(last)
+      and day <= last.day
+      and (day < last.day
+        or last.event is :changed | :booked
+        or spares(entries, owned) < spares(entries, :not_said))
+  }
+
+  if entries.size > 0 { a_limit_adds_no_spare(entries[..entries.size - 1], owned) }
 }
 
 // A family that has said how many cylinders it owns finds just that many on the shelf, whatever it
@@ -54,25 +87,50 @@ pub proof fn no_cylinder_is_gained_or_lost(book: Diary, today: Day) {
     (book.settings.owned is not :one or shelf.size == 1)
       and (book.settings.owned is not :two or shelf.size == 2)
       and shelf.count(it => it is :numbered(_, :full(_))) == spares(so_far, book.settings.owned)
-      and shelf.count(it => it is :numbered(_, :connected(_))) == if in_use_since(so_far) is none { 0 } else { 1 }
+      and shelf.count(it => it is :numbered(_, :connected(_)))
+        == if in_use_since(so_far) is none { 0 } else { 1 }
   }
 }
 
-// Nobody is told to book a refill that would take away a cylinder with gas in it. If all that they
-// own are full or connected, a usual one can't last through the day that the dealer could first
-// come, at the pace of any of the last six deliveries or, with none timed, on the day of booking.
-pub proof fn no_refill_comes_before_an_empty(book: Diary, today: Day, delay: Int) {
+// A family with no empty isn't sent to hand back gas. If its cylinder holds the usual amount, that
+// can't last through the day that the advised refill `comes`, whether the dealer is as quick as on
+// any of the last six deliveries or, with none timed, comes the same day.
+pub proof fn no_refill_comes_before_an_empty(book: Diary, today: Day, delay: Int, comes: Int) {
   spec so_far = book.log.entries.filter(it => it.day <= today)
   spec delays = dealer_delays(so_far, book.settings.owned)
 
   require reading.has_no_empty(so_far, book.settings.owned)
-  require (delays.is_empty() and delay == 0) or any i in max(0, delays.size - 6)..delays.size { delay == delays[i] }
+  require (delays.is_empty() and delay == 0)
+    or any i in max(0, delays.size - 6)..delays.size { delay == delays[i] }
 
-  claim if outlook(book, today) returns ahead and ahead.step is :book(advice) {
+  claim if outlook(book, today) returns ahead
+      and ahead.step is :book(advice)
+      and comes == advice.book_on + delay {
     (holds, cost) = (ahead.usage.capacity.typical, ahead.usage.busy_cost)
     gone = burned(book.spells, cost, in_use_since(so_far) else today, today)
-    burned(book.spells, cost, today, advice.book_on + delay + 1) > max(0, holds - gone)
+    burned(book.spells, cost, today, comes) + burned_on(book.spells, cost, comes)
+      > max(0, holds - gone)
   }
+
+  if outlook(book, today) returns ahead
+      and ahead.step is :book(advice)
+      and ahead.next_empty is some(empty) {
+    prove ahead.delays.quickest <= delay
+    prove empty.day <= advice.book_on + delay
+    prove burned(book.spells, ahead.usage.busy_cost, today, today) == 0
+    gas_stays_gone(book.spells, ahead.usage.busy_cost, today, empty.day, comes)
+  }
+}
+
+proof fn gas_stays_gone(plans: [Spell], cost: BusyCost, since: Int, ends: Int, later: Int) {
+  claim if since <= ends <= later {
+    burned(plans, cost, since, ends) + burned_on(plans, cost, ends)
+      <= burned(plans, cost, since, later) + burned_on(plans, cost, later)
+  }
+
+  decreases max(0, later - ends)
+
+  if ends < later { gas_stays_gone(plans, cost, since, ends, later - 1) }
 }
 
 // A family that logs nothing but changeovers and flame-outs always has a booking date, and is never
@@ -104,7 +162,9 @@ proof fn each_changeover_brings_one(entries: [Entry], owned: Owned) {
     }
   }
 
-  if entries.size > 0 { each_changeover_brings_one(entries[..entries.size - 1], owned) }
+  if entries.size > 0 {
+    each_changeover_brings_one(entries[..entries.size - 1], owned)
+  }
 }
 
 // The stove never goes cold without a warning, so long as no cylinder holds less than the low end
@@ -117,13 +177,16 @@ pub proof fn no_cold_day_is_a_surprise(book: Diary, today: Day, holds: Int, dela
 
   claim if outlook(book, today) returns ahead and holds >= ahead.usage.capacity.low {
     if today <= day < ordered_on(ahead.step) + delay
-        and is_out_of_gas(so_far, book.settings.owned, book.spells, holds, ahead.usage.busy_cost, today, day) {
+        and is_out_of_gas(
+          so_far, book.settings.owned, book.spells, holds, ahead.usage.busy_cost, today, day,
+        ) {
       ahead.worst_gap is some(gap) and gap.first <= day <= gap.last
     }
   }
 
   if outlook(book, today) returns ahead and holds >= ahead.usage.capacity.low {
-    prove spares(so_far, book.settings.owned) * holds >= spares(so_far, book.settings.owned) * ahead.usage.capacity.low
+    prove spares(so_far, book.settings.owned) * holds
+      >= spares(so_far, book.settings.owned) * ahead.usage.capacity.low
     more_days_burn_more(book.spells, ahead.usage.busy_cost, today, ahead.all_gas.earliest)
   }
 }
@@ -147,14 +210,17 @@ pub proof fn no_cold_homecoming_is_a_surprise(
   claim if outlook(book, today) returns ahead and holds >= ahead.usage.capacity.low {
     if ordered_on(ahead.step) <= missed_on <= ahead.arrival.latest
         and day < back + ahead.delays.slowest
-        and is_out_of_gas(so_far, book.settings.owned, book.spells, holds, ahead.usage.busy_cost, today, day) {
+        and is_out_of_gas(
+          so_far, book.settings.owned, book.spells, holds, ahead.usage.busy_cost, today, day,
+        ) {
       (ahead.worst_gap is some(gap) and gap.first <= day <= gap.last)
         or (ahead.missed_gap is some(gap) and gap.first <= day <= gap.last)
     }
   }
 
   if outlook(book, today) returns ahead and holds >= ahead.usage.capacity.low {
-    prove spares(so_far, book.settings.owned) * holds >= spares(so_far, book.settings.owned) * ahead.usage.capacity.low
+    prove spares(so_far, book.settings.owned) * holds
+      >= spares(so_far, book.settings.owned) * ahead.usage.capacity.low
     more_days_burn_more(book.spells, ahead.usage.busy_cost, today, ahead.all_gas.earliest)
     prove cooking_on(book.spells, missed_on) is :away
     if ahead.miss is some(miss) and ordered_on(ahead.step) <= missed_on <= ahead.arrival.latest {

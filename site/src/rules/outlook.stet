@@ -196,6 +196,11 @@ pub fn outlook(diary: Diary, today: Day) -> Outlook {
     ) and exchange.is_the_reason(advice, empty, owned, opening, result.delays, today)
   }
 
+  // Even at the dealer's quickest, the refill that's advised doesn't come before the next empty.
+  claim if result.step is :book(advice) and result.next_empty is some(empty) {
+    advice.book_on + result.delays.quickest >= empty.day
+  }
+
   // The gaps run from those days to the refill, so none is shown that isn't there.
   claim result.arrival.is_due_for(ordered_on(result.step), result.delays, today)
   claim is_the_gap(result.worst_gap, result.all_gas.earliest, result.arrival.latest, diary.spells)

@@ -15,11 +15,12 @@ pub table CylinderSize | label: Str | grams: Int {
   kg_19                | "19 kg"    | 19_000
 }
 
-// How many cylinders the family owns. The dealer leaves a full one only in exchange for one of them.
+// How many cylinders the family owns. The dealer leaves a full one only in exchange for one of
+// them.
 pub table Owned | label: Str | count: Int? {
-  not_said | "Not said" | none
-  one | "One" | 1
-  two | "Two" | 2
+  not_said      | "Not said" | none
+  one           | "One"      | 1
+  two           | "Two"      | 2
 }
 
 pub data Settings {

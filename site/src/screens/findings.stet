@@ -31,7 +31,10 @@ pub view Findings(book: Diary, ahead: Outlook) {
       </p>
       <LifeChart lives={@lives} typical={@typical}/>
     </section>
-    <Deliveries refills={dealer.recent(ahead.kitchen.refills).reversed()} owned={book.settings.owned}/>
+    <Deliveries
+      refills={dealer.recent(ahead.kitchen.refills).reversed()}
+      owned={book.settings.owned}
+    />
   </div>
   <section class="panel">
     <h2>"Every cylinder"</h2>

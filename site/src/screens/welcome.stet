@@ -66,7 +66,11 @@ view SetupForm() {
     if @may_have_spare {
       <label><input type="checkbox" checked={edit @has_spare}/>"We have a full spare"</label>
       if @has_spare {
-        <DateField label="When did the spare arrive?" date={edit @spare_arrived} latest={today.day}/>
+        <DateField
+          label="When did the spare arrive?"
+          date={edit @spare_arrived}
+          latest={today.day}
+        />
       }
     }
     <DateField
