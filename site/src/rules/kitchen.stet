@@ -76,6 +76,8 @@ pub fn replay(log: Logbook, owned: Owned = :not_said) -> Kitchen {
     invariant kitchen.last_delivery == reading.last_delivery(log.entries[..at], owned)
     invariant kitchen.last_booking == reading.last_booking(log.entries[..at], owned)
     invariant kitchen.open_booking == reading.open_booking(log.entries[..at], owned)
+
+    // The prover finds this one by itself, but it completes the list.
     invariant kitchen.refills.map(it => it.delivered - it.booked)
       == reading.dealer_delays(log.entries[..at], owned)
 

@@ -1,5 +1,6 @@
 import ./fixtures { day }
 import ./kitchen { Latest, Refill }
+import ./settings { Owned }
 
 test "a spare stays a spare, whether it came before the changeover, with it or after" {
   spare_arrived = day(each(-3, 0, 3))
@@ -21,9 +22,10 @@ test "whatever the order of the dates, the diary says just what the family said"
   (has_spare, has_booked) = (each(false, true), each(false, true))
   spare_arrived: Day? = if has_spare { day(each(-2..=2)) } else { none }
   last_booked: Day? = if has_booked { day(each(-4..=3)) } else { none }
-  answers = Answers { connected: day(0), spare_arrived, last_booked, settings: Settings {} }
-  home = kitchen.replay(first_diary(answers).log)
-  expect home.connected_since() == day(0) and home.empty_count == 0
+  owned = each(Owned.not_said, Owned.two)
+  answers = Answers { connected: day(0), spare_arrived, last_booked, settings: Settings { owned } }
+  home = kitchen.replay(first_diary(answers).log, owned: owned)
+  expect home.connected_since() == day(0) and home.empty_count == 0 and home.unexchanged is none
   expect home.full_count() == if has_spare { 1 } else { 0 }
   if spare_arrived is some(arrived) {
     expect home.last_delivery == Latest { day: arrived, is_logged: true }
