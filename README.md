@@ -33,27 +33,41 @@ so none rules out a panic. An entry counts once its day has come, except where t
 **Every cylinder is exactly one of full, connected or empty.** Its type allows nothing else. It's
 proved that at most one is connected, that this is the one from the last changeover unless the gas
 has run out since, and that each changeover accounts for just one connected or empty cylinder. The
-number of full ones is proved too: each delivery adds one, and each changeover takes one if it can.
+number of full ones is proved too: each delivery adds one unless there was no empty for it, and each
+changeover takes one if it can. So is which delivery with no empty is to be pointed out.
+
+**The shelf has as many cylinders as you own,** if you've said how many. That's proved of the list that
+the shelf is drawn from, for any diary, and so are the numbers of full and connected ones in it. Which
+dates the empty ones have is only tested.
+
+**No refill is advised that would come before the next empty,** at the dealer's quickest, if you've said
+how many you own. It's proved that the day of the next empty, the quickest delay, the booking date, the
+choice of its reason and "Booked too soon" are just as "Exchanging an empty" says. That day is only the
+likeliest, so a refill can still find no empty if the gas lasts longer, or the dealer is quicker than
+on any of the last six.
 
 **The booking date respects the waiting period.** It's proved that there's a date unless a booking is
 open, and that it's never in the past. It's at least the waiting period after every logged booking or
-delivery, whichever the family counts from, even one that's dated after today. It also waits after
-the last one that went unlogged, so a family that logs changeovers alone waits after every changeover.
+delivery, whichever the family counts from, even one that's dated after today, unless the period is 0.
+It also waits after the last one that went unlogged, so a family that logs changeovers alone waits
+after every changeover.
 
 **Any gap is shown.** It's proved that the gap is just the days from the earliest end of the gas until
 the slowest delivery, or until tomorrow if the refill is overdue. That end is proved from the cylinder
 in use, the spares, and the guests and trips. The slowest delivery is proved from the last six that were
 logged with their bookings, and the family's guess until there are three. If the advised date leaves a
-gap, it's today or the day that booking opens.
+gap, it's today or the day that booking opens, or the first day to book if you've said how many
+cylinders you own.
 
 The gap that a missed refill would leave is proved to be just as "A missed refill" says. It's also
 proved that on whichever of its days the refill is missed, each day at home without gas until it comes
 again is in one of the two gaps. The proofs stop at the diary and the estimates. A day without gas can
 still come unwarned if the diary is wrong, a cylinder holds less than the low end of the range, a busy
-day costs more than was fitted, the dealer is slower than was allowed for, or the refill is missed twice.
+day costs more than was fitted, the dealer is slower than was allowed for or leaves no refill for want
+of an empty, or the refill is missed twice.
 
 **A cylinder in use is never a finished measurement.** It's proved that there's one measurement for
-each empty cylinder and no other. Each runs from a changeover to the very next changeover or
+each cylinder whose end was logged, and no other. Each runs from a changeover to the very next changeover or
 flame-out, which is no later than today, and its ordinary, busy and away days are counted rightly. The
 usage is learned from just those and the family's first guess. In the rows that Usage is drawn from,
 the cylinder in use has no end and no verdict.
@@ -67,8 +81,8 @@ These are proved too:
 - Given what a busy day costs, a cylinder is left out as short-lived or too long just as "Odd
   cylinders" says. The latest finished one is marked short-lived whenever "A leak that goes on" says so,
   and the one in use never is.
-- The booking date leaves the days to spare, unless it's as early as it can be. It's earlier than that
-  needs only so that somebody is home for the refill.
+- The booking date leaves the days to spare, unless it's as early as it can be. If you haven't said how
+  many you own, it's earlier than that needs only so that somebody is home for the refill.
 - The logbook stays in order, with no event twice on a day. A change to an entry or a spell does just
   what it says, or is refused and alters nothing. It's refused only if it's there already, is an entry
   for a day that's still to come, is a flame-out with nothing connected, or replaces something that
@@ -82,7 +96,8 @@ settings within their limits. One that isn't is refused whole.
 These are only tested:
 
 - The cost of a busy day, the usual life of a cylinder and the width of the range, against plain models
-  and worked examples. One test has a made-up family follow the advice for eleven months.
+  and worked examples. Made-up families follow the advice for eleven months, with one cylinder, with
+  two, and with the number not said.
 - All that's drawn, including the warnings. For generated diaries, the booking date, the gap's warning
   and the cylinders on the screen are compared with the outlook, and the warnings of a missed refill,
   of a leak and of entries after today with plain models.
@@ -132,9 +147,9 @@ many cylinders it owns.
   booking from before the changeover. If the waiting period starts from something that wasn't logged,
   it's counted from the latest day that could have been, and the page says so. A second booking
   replaces an open one.
-- **Spares.** Every delivery adds one, so the form says how many that makes if it wasn't on order. The
-  first screen may log an "Already in the house" delivery for the cylinder in use. Correct its date
-  in place of logging that delivery again.
+- **Spares.** Every delivery adds one, unless there was no empty for it, so the form says how many that
+  makes if it wasn't on order. The first screen may log an "Already in the house" delivery for the
+  cylinder in use. Correct its date in place of logging that delivery again.
 - **Entries dated after today** can't be typed in, but a backup or a clock that's put back can bring
   them, and such a backup is accepted. They're kept and pointed out, and count from their day. Only the
   waiting period counts from such a booking or delivery at once, since it may be the device's clock
@@ -158,7 +173,8 @@ With one, the first screen offers no spare.
 - **A delivery with no empty,** when all your cylinders were full or connected, adds no cylinder. The
   connected one counts as empty if there's a changeover that same day. Such a delivery still closes a
   booking, times the dealer and starts the waiting period. The form says so and accepts it, and Today
-  names the latest one until there's a changeover on a later day.
+  names the latest one until there's a changeover on a later day. If that changeover finds no full
+  cylinder, one is taken to have come, as "Missing entries" says, and the waiting period starts again.
 - **The day of the next empty** is today if you have one. Otherwise it's the likeliest day for the flame
   to die or, with nothing connected, the likeliest end of a full one that's connected today.
 - **The first day to book** is never before today or inside the waiting period. With one cylinder, it's
