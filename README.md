@@ -34,17 +34,17 @@ so none rules out a panic. An entry counts once its day has come, except where t
 proved that at most one is connected, that this is the one from the last changeover unless the gas
 has run out since, and that each changeover accounts for just one connected or empty cylinder. The
 number of full ones is proved too: each delivery adds one unless there was no empty for it, and each
-changeover takes one if it can. So is which delivery with no empty is to be pointed out.
+changeover takes one if it can. It's also proved that the right delivery is named as having no empty.
 
 **The shelf has as many cylinders as you own,** if you've said how many. That's proved of the list that
 the shelf is drawn from, for any diary, and so are the numbers of full and connected ones in it. Which
 dates the empty ones have is only tested.
 
 **No refill is advised that would come before the next empty,** at the dealer's quickest, if you've said
-how many you own. It's proved that the day of the next empty, the quickest delay, the booking date, the
-choice of its reason and "Booked too soon" are just as "Exchanging an empty" says. That day is only the
-likeliest, so a refill can still find no empty if the gas lasts longer, or the dealer is quicker than
-on any of the last six.
+how many you own. It's proved that the day of the next empty, the quickest delay, the booking date and
+"Booked too soon" are just as "Exchanging an empty" says, and that the reason chosen for the date is
+true. The next empty's day is only the likeliest, so a refill can still find no empty if the gas lasts
+longer, or the dealer is quicker than on any of the last six.
 
 **The booking date respects the waiting period.** It's proved that there's a date unless a booking is
 open, and that it's never in the past. It's at least the waiting period after every logged booking or
