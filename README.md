@@ -21,7 +21,7 @@ Say when you connected the cylinder that's in use, or look round the example fam
 - **Diary** has a calendar and every entry. Press an entry to correct or delete it.
 - **Usage** shows what an ordinary day and a busy day burn, what each cylinder gave, which were
   short-lived, and how long the dealer takes.
-- **Settings** has the waiting period, how many cylinders you own, and backups.
+- **Settings** has the waiting period, the dealer's day off, how many cylinders you own, and backups.
 
 ## The rules that it keeps
 
@@ -110,7 +110,7 @@ Nothing has been compared with a real kitchen, so the range is an estimate and n
 ## How it decides
 
 The brief leaves these open. "Exchanging an empty" says what changes for a family that has said how
-many cylinders it owns.
+many cylinders it owns, and "The dealer's day off" when the booking date is moved.
 
 - **Days.** Guests and festivals make busy days, which all cost the same. A day away burns nothing,
   even if it's also a festival. The day of a changeover belongs to the new cylinder.
@@ -188,6 +188,25 @@ With one, the first screen offers no spare.
 - **Booked too soon.** If a refill on order is first due before the day of the next empty, Today warns
   of it, with both dates. It's first due after the dealer's usual delay, or tomorrow if it's overdue.
   The gaps still take that refill to be left with you.
+
+## The dealer's day off
+
+Settings asks which day of the week the dealer is shut, and the first screen doesn't. It starts as none,
+as do older diaries and backups, and it's kept in backups. The booking date is first chosen as above.
+Only if that's the day off does it move, and Today then says that the dealer is shut on that day.
+
+- **It moves to** the first of these that there is:
+  1. The latest earlier day that's open, with nobody away from the booking until the slowest delivery.
+  2. The earliest such later day that still leaves the days to spare.
+  3. The day before, even though you may be away.
+  4. The day after, even if that leaves a gap, which is then shown.
+- **It never moves** into the past or the waiting period, nor before "The first day to book" if you've
+  said how many cylinders you own. Those outrank the wish for the day before. So a family that has said
+  how many it owns usually gets the day after.
+- **"You can book sooner"** is left out if the only sooner day is today, and the dealer is shut today.
+- **Nothing else skips that day.** Delays and the waiting period are in calendar days, so a refill may be
+  due on it, and the waiting period may end on it. A booking or delivery that's logged on it counts as
+  any other.
 
 ## Stet's parts
 
