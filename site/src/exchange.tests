@@ -7,7 +7,7 @@ import ./rules/diary { Diary }
 import ./rules/fixtures { diary_of }
 import ./rules/logbook { Event }
 import ./rules/settings { Owned, Settings }
-import ./visits { open_with, text_of }
+import ./visits { backup_from, change_setting, open_with, restored_from, text_of }
 
 with Clock = FakeClock { ms: 1_799_398_800_000 }
 with test_tabs
@@ -24,32 +24,12 @@ fn monthly(owned: Owned, more: List<(Event, Str)> = []) -> Diary {
   owning(owned, diary_of(["2026-09-30", "2026-10-30", "2026-11-29", "2026-12-29"], more: more))
 }
 
-fn change_setting(tab: BrowserTab, label: Str, value: Str) {
-  tab.click("Settings")
-  tab.type(label, value)
-  tab.click("Save settings")
-  tab.click(css("nav a", text: "Today"))
-}
-
-fn backup_from(tab: BrowserTab) -> Text {
-  tab.click("Settings")
-  tab.click("Download a backup")
-  tab.downloads()[0].text()
-}
-
 fn start_with_two() -> BrowserTab {
   tab = open_tab("/")
   tab.type(connected_label, "2027-01-01")
   tab.type(owned_label, "Two")
   tab.click("Start the diary")
   tab
-}
-
-fn restored_from(backup: Str) -> BrowserTab {
-  phone = open_tab("/", browser: "phone")
-  phone.add_file("backup.json", "application/json", backup.bytes)
-  phone.type(css("input[type=file]"), "backup.json")
-  phone
 }
 
 // The booking date, the gap and the shelf.

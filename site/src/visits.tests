@@ -26,3 +26,23 @@ pub fn open_with(book: Diary, address: Str = "/") -> BrowserTab {
 
 // The texts of the elements that match, with a bar between them.
 pub fn text_of(tab: BrowserTab, selector: Str) -> Text { tab.texts(css(selector)).join(" | ") }
+
+pub fn change_setting(tab: BrowserTab, label: Str, value: Str) {
+  tab.click("Settings")
+  tab.type(label, value)
+  tab.click("Save settings")
+  tab.click(css("nav a", text: "Today"))
+}
+
+pub fn backup_from(tab: BrowserTab) -> Text {
+  tab.click("Settings")
+  tab.click("Download a backup")
+  tab.downloads()[0].text()
+}
+
+pub fn restored_from(backup: Str) -> BrowserTab {
+  phone = open_tab("/", browser: "phone")
+  phone.add_file("backup.json", "application/json", backup.bytes)
+  phone.type(css("input[type=file]"), "backup.json")
+  phone
+}

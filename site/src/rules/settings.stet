@@ -23,6 +23,18 @@ pub table Owned | label: Str | count: Int? {
   two           | "Two"      | 2
 }
 
+// The day of the week on which the dealer takes no bookings. Monday is weekday 1.
+pub table DayOff | label: Str | weekday: Int? {
+  no_day | "None" | none
+  monday | "Monday" | 1
+  tuesday | "Tuesday" | 2
+  wednesday | "Wednesday" | 3
+  thursday | "Thursday" | 4
+  friday | "Friday" | 5
+  saturday | "Saturday" | 6
+  sunday | "Sunday" | 7
+}
+
 pub data Settings {
   waiting_days: WaitingDays = 21,
   waiting_from: WaitingFrom = :delivery,
@@ -32,6 +44,7 @@ pub data Settings {
   guessed_delay: FewDays = 4,
   size: CylinderSize = :kg_14_2,
   owned: Owned = :not_said,
+  day_off: DayOff = :no_day,
 }
 
 pub Settings is Json

@@ -3,7 +3,7 @@ import widgets/dialog
 import ../parts/backup { RestoreButton }
 import ../parts/fields { OwnedField, WaitingFields }
 import ../rules/diary { Diary }
-import ../rules/settings { CylinderSize, Settings }
+import ../rules/settings { CylinderSize, DayOff, Settings }
 import ../store
 
 pub view Preferences(book: Diary) {
@@ -43,6 +43,7 @@ view SettingsForm(saved: Settings) {
         }
       </small>
     </div>
+    <DayOffField day_off={edit @chosen.day_off}/>
     <h2>"Cylinders"</h2>
     <OwnedField owned={edit @chosen.owned}/>
     <div class="field-pair">
@@ -61,6 +62,18 @@ view SettingsForm(saved: Settings) {
     </div>
     <button class="primary">"Save settings"</button>
   </form>
+}
+
+view DayOffField(edit day_off: DayOff) {
+  label = "Which day of the week is the dealer shut?"
+
+  <label>
+    {label}
+    <select aria-label={label} value={edit @day_off}>
+      for choice in DayOff.all { <option value={choice.name}>{choice.label}</option> }
+    </select>
+    <small>"The booking date is never that day."</small>
+  </label>
 }
 
 view Safekeeping(book: Diary) {
