@@ -6,7 +6,8 @@ import ../rules/dealer
 import ../rules/diary { Diary }
 import ../rules/exchange { NextEmpty }
 import ../rules/outlook { Outlook, WaitingPeriod }
-import ../rules/settings { Settings }
+import ../rules/settings { DayOff, Settings }
+import ../rules/shut_day
 import ../today
 import ../words
 import ./reminder { ReminderButton }
@@ -14,7 +15,7 @@ import ./reminder { ReminderButton }
 pub view BookingCard(book: Diary, ahead: Outlook) {
   <section class="booking-card panel" aria-label="The next refill">
     match ahead.step {
-      :book(advice) => <WhenToBook advice={advice} ahead={ahead}/>
+      :book(advice) => <WhenToBook advice={advice} ahead={ahead} day_off={book.settings.day_off}/>
       :await_refill(booked) => <WhenToExpect booked={booked} ahead={ahead}/>
     }
     <ul class="reasons">
@@ -38,9 +39,10 @@ pub view BookingCard(book: Diary, ahead: Outlook) {
   </section>
 }
 
-view WhenToBook(advice: Advice, ahead: Outlook) {
+view WhenToBook(advice: Advice, ahead: Outlook, day_off: DayOff) {
   is_today = advice.book_on == today.day
   home = ahead.kitchen
+  first_open = if shut_day.is_shut(day_off, today.day) { today.day + 1 } else { today.day }
 
   <h2 class="eyebrow">"Book the next refill"</h2>
   <div class="date">
@@ -51,6 +53,9 @@ view WhenToBook(advice: Advice, ahead: Outlook) {
   </div>
   <p class="detail">
     if not is_today { "That's {words.relative(advice.book_on, today.day)}. " }
+    if ahead.step != ahead.planned {
+      "The dealer is shut on {day_off.label}s, so the date has moved. "
+    }
     match advice.reason {
       :in_good_time => "It leaves time for a slow delivery."
       :before_a_trip => "It's early, so that the refill comes before your trip."
@@ -63,6 +68,8 @@ view WhenToBook(advice: Advice, ahead: Outlook) {
         if home.owned is :one => "Any sooner, and the refill could come before you have an empty."
       :awaits_an_empty => "You have no empty to hand over yet."
       :empty_in_time => "You should have an empty by the time that it comes, so don't put it off."
+      :shut_today => "Book as soon as the dealer opens."
+      :shut_as_booking_opens => "The waiting period rules out an earlier day."
     }
     if home.has_no_empty() and home.owned is :two {
       if home.connected_since() is none {
@@ -71,7 +78,7 @@ view WhenToBook(advice: Advice, ahead: Outlook) {
         " Book only once you've changed over."
       }
     }
-    if home.has_no_empty() and not is_today {
+    if home.has_no_empty() and advice.book_on > first_open {
       " You can book sooner if the flame dies sooner, waiting period permitting."
     }
   </p>

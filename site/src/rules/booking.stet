@@ -3,7 +3,8 @@ import ./days { Day }
 import ./dealer { Delays }
 import ./spells { Spell, cooking_on }
 
-// Those after the first four are for a family that has to exchange an empty.
+// The five after the first four are for a family that has to exchange an empty, and the last two
+// are for a date that the dealer's day off has put off.
 pub type Reason =
   | in_good_time
   | before_a_trip
@@ -14,6 +15,8 @@ pub type Reason =
   | has_an_empty
   | awaits_an_empty
   | empty_in_time
+  | shut_today
+  | shut_as_booking_opens
 
 pub data Advice { book_on: Int, reason: Reason }
 

@@ -54,17 +54,7 @@ pub fn advise(
   )
   claim is_the_reason(result, empty, owned, opens, delays, today)
 
-  // With one, the stove is cold until the refill comes, so it's booked ahead. With two there's a
-  // spare to cook on, so the family can wait until it's sure of an empty.
-  ready = if owned is :one {
-    empty.day - delays.quickest
-  } else if empty.is_in_hand {
-    empty.day
-  } else {
-    max(empty.day, today + 1)
-  }
-
-  first = max(ready, max(opens, today))
+  first = first_to_book(empty, owned, opens, delays, today)
   if is_away_during(plans, first, first + delays.slowest) {
     for day in first + 1..=last {
       if not is_away_during(plans, day, day + delays.slowest) {
@@ -80,6 +70,26 @@ pub fn advise(
   }
 
   Advice { book_on: first, reason }
+}
+
+pub fn first_to_book(
+  empty: NextEmpty,
+  owned: Owned,
+  opens: Int,
+  delays: Delays,
+  today: Day,
+) -> Int {
+  // With one, the stove is cold until the refill comes, so it's booked ahead. With two there's a
+  // spare to cook on, so the family can wait until it's sure of an empty.
+  ready = if owned is :one {
+    empty.day - delays.quickest
+  } else if empty.is_in_hand {
+    empty.day
+  } else {
+    max(empty.day, today + 1)
+  }
+
+  max(ready, max(opens, today))
 }
 
 // The soonest that a booking is advised for.

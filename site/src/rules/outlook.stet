@@ -8,7 +8,8 @@ import ./exchange { NextEmpty }
 import ./forecast { Range, Supply, runs_out_on }
 import ./kitchen { Kitchen, Latest }
 import ./measure { Measurement }
-import ./settings { Settings }
+import ./settings { DayOff, Settings }
+import ./shut_day { Limits, falls_on }
 import ./logbook { Entry, Event }
 import ./reading { changeovers, in_use_since, is_borne_out, spares }
 import ./usage { Usage }
@@ -30,6 +31,8 @@ pub data Outlook {
   // There's none if the family hasn't said how many cylinders it owns.
   next_empty: NextEmpty?,
   waiting: WaitingPeriod?,
+  // The step differs from the `planned` one only if that's a booking on the dealer's day off.
+  planned: NextStep,
   step: NextStep,
   arrival: Arrival,
   // The refill that's on order may come when there's no empty to hand over.
@@ -46,6 +49,7 @@ pub data Outlook {
 pub fn outlook(diary: Diary, today: Day) -> Outlook {
   spec so_far = diary.log.entries.filter(it => it.day <= today)
   spec owned = diary.settings.owned
+  spec day_off = diary.settings.day_off
 
   // The cylinders that are shown are the logbook's.
   claim result.kitchen.connected_since() == in_use_since(so_far)
@@ -169,12 +173,12 @@ pub fn outlook(diary: Diary, today: Day) -> Outlook {
   // The booking leaves the family's days to spare, unless it's as early as it can be.
   claim if result.step is :book(advice) {
     advice.book_on + result.delays.slowest + diary.settings.margin_days <= result.all_gas.earliest
-      or result.is_as_early_as_can_be(advice.book_on, today)
+      or result.is_as_early_as_can_be(advice.book_on, day_off, today)
   }
 
-  // With no empty to think of, it's no earlier than that, except to have somebody in for the
-  // refill.
-  claim if result.step is :book(advice) and owned is :not_said {
+  // With no empty to think of, it's planned no earlier than that, except to have somebody in for
+  // the refill.
+  claim if result.planned is :book(advice) and owned is :not_said {
     advice.is_true_to(
       result.all_gas.earliest - result.delays.slowest - diary.settings.margin_days,
       result.waiting?.opens else today,
@@ -185,7 +189,7 @@ pub fn outlook(diary: Diary, today: Day) -> Outlook {
   }
 
   // Otherwise it's as soon as the next empty allows, or later to have somebody in for the refill.
-  claim if result.step is :book(advice) and result.next_empty is some(empty) {
+  claim if result.planned is :book(advice) and result.next_empty is some(empty) {
     opening = result.waiting?.opens else today
     exchange.is_the_date(
       advice.book_on,
@@ -194,6 +198,28 @@ pub fn outlook(diary: Diary, today: Day) -> Outlook {
       result.delays,
       diary.spells,
     ) and exchange.is_the_reason(advice, empty, owned, opening, result.delays, today)
+  }
+
+  // What's planned stands, unless it's a booking on the dealer's day off. That one is moved.
+  claim if result.planned is :book(plan) and falls_on(day_off, plan.book_on) {
+    soonest = result.first_day(today)
+    latest = result.all_gas.earliest - result.delays.slowest - diary.settings.margin_days
+    result.step is :book(advice)
+      and shut_day.is_the_move(
+        advice.book_on, plan.book_on, day_off, soonest, latest, result.delays, diary.spells,
+      )
+      and shut_day.is_the_reason(
+        advice,
+        plan.book_on,
+        soonest,
+        latest,
+        result.waiting?.opens else today,
+        result.delays,
+        diary.spells,
+        today,
+      )
+  } else {
+    result.step == result.planned
   }
 
   // Even at the dealer's quickest, the refill that's advised doesn't come before the next empty.
@@ -219,7 +245,7 @@ pub fn outlook(diary: Diary, today: Day) -> Outlook {
 
   // The advice never causes a gap. If there's one, no earlier booking could have been advised.
   claim if result.step is :book(advice) and result.worst_gap is not none {
-    result.is_as_early_as_can_be(advice.book_on, today)
+    result.is_as_early_as_can_be(advice.book_on, day_off, today)
   }
 
   // The refill can be missed on any day away from today or its booking until its slowest delivery.
@@ -254,14 +280,26 @@ pub fn outlook(diary: Diary, today: Day) -> Outlook {
   waiting = waiting_to_come(diary, today) else waiting_period(home, diary.settings)
   opens = waiting?.opens else today
   margin = diary.settings.margin_days
-  step: NextStep = match (home.open_booking, next_empty) {
+  last = all_gas.earliest - margin - delays.slowest
+  planned: NextStep = match (home.open_booking, next_empty) {
     (some(booked), _) => :await_refill(booked)
-    (none, some(empty)) => {
-      last = all_gas.earliest - margin - delays.slowest
+    (none, some(empty)) =>
       :book(exchange.advise(empty, home.owned, opens, last, delays, diary.spells, today))
-    }
     (none, none) =>
       :book(booking.advise(all_gas.earliest, opens, delays, margin, diary.spells, today))
+  }
+
+  step: NextStep = match planned {
+    :await_refill(_) => planned
+    :book(advice) => {
+      first = match next_empty {
+        some(empty) => exchange.first_to_book(empty, home.owned, opens, delays, today)
+        none => max(opens, today)
+      }
+
+      limits = Limits { first, last, opens }
+      :book(shut_day.avoid(advice, diary.settings.day_off, limits, delays, diary.spells, today))
+    }
   }
 
   arrival = booking.arrival(ordered_on(step), delays, today)
@@ -278,6 +316,7 @@ pub fn outlook(diary: Diary, today: Day) -> Outlook {
     all_gas,
     next_empty,
     waiting,
+    planned,
     step,
     arrival,
     is_booked_too_soon: step is :await_refill(_)
@@ -326,9 +365,16 @@ fn waiting_to_come(diary: Diary, today: Day) -> WaitingPeriod? {
   }
 }
 
-spec fn Outlook.is_as_early_as_can_be(self, book_on: Int, today: Day) -> Bool {
-  empty = @next_empty else return book_on == today or book_on == @waiting?.opens
-  book_on == exchange.first_day(empty, @kitchen.owned, @waiting?.opens else today, @delays, today)
+// The soonest that a booking could be advised for, if the dealer were never shut.
+spec fn Outlook.first_day(self, today: Day) -> Int {
+  opens = @waiting?.opens else today
+  empty = @next_empty else return max(today, opens)
+  exchange.first_day(empty, @kitchen.owned, opens, @delays, today)
+}
+
+spec fn Outlook.is_as_early_as_can_be(self, book_on: Int, day_off: DayOff, today: Day) -> Bool {
+  first = @first_day(today)
+  book_on == if falls_on(day_off, first) { first + 1 } else { first }
 }
 
 spec fn starts_the_wait(entry: Entry, chosen: Settings) -> Bool {
