@@ -5,7 +5,7 @@ import ./rules/diary { Diary }
 import ./rules/fixtures { day, log_of, spell }
 import ./rules/logbook { Event }
 import ./rules/outlook { ordered_on, outlook }
-import ./rules/settings { Owned, Settings, WaitingFrom }
+import ./rules/settings { DayOff, Owned, Settings, WaitingFrom }
 import ./rules/spells { Spell, SpellKind }
 import ./visits { household, open_with, text_of }
 import ./words
@@ -77,6 +77,32 @@ test "any family sees its booking date, its gap and its cylinders" (family: Fami
 test "so does any family that has said how many it owns" (family: Family, has_two: Bool) {
   set_time_limit(120s)
   expect_the_outlook_on_screen(family.diary(owned: if has_two { :two } else { :one }))
+}
+
+// The dealer is shut on the very day that the family would have booked, or within a day of it.
+type Nearby = Int where -1 <= it <= 1
+
+test "any family is told of the day off just when its date has moved, and is never sent on it" (
+  family: Family,
+  owned: Owned,
+  nearby: Nearby,
+) {
+  set_time_limit(120s)
+  var book = family.diary(owned: owned)
+  step = outlook(book, day(0)).step
+  weekday = days.to_date(ordered_on(step) + nearby).weekday()
+  book.settings.day_off = DayOff.all[weekday]
+  name = book.settings.day_off.label
+
+  tab = open_with(book)
+  has_moved = step is :book(_) and nearby == 0
+  expect tab.has_text(css(".booking-card"), "The dealer is shut on {name}s") == has_moved
+
+  // Today is a Monday.
+  headline = text_of(tab, ".booking-card .headline").replace("Today", "Mon")
+  expect not headline.starts_with(name.first_bytes(3))
+  tab.close()
+  expect_the_outlook_on_screen(book)
 }
 
 test "a gap is shown even with a spare in the house, or a refill on its way" {

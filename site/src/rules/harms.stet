@@ -1,5 +1,6 @@
 // What must never happen to a family, in its own terms. These stand beside the claims of `outlook`,
 // so that a rule that's wrong in both the code and reading.stet is still noticed.
+import time
 import ./booking { days_home }
 import ./days { Day }
 import ./diary { Diary }
@@ -9,7 +10,8 @@ import ./outlook { ordered_on, outlook }
 import ./reading {
   dealer_delays, in_use_since, last_booking, last_delivery, open_booking, spares, unexchanged,
 }
-import ./settings { Owned }
+import ./settings { Owned, Settings }
+import ./shut_day { falls_on }
 import ./spells { BusyCost, Spell, cooking_on }
 import ./stock
 
@@ -131,6 +133,53 @@ proof fn gas_stays_gone(plans: [Spell], cost: BusyCost, since: Int, ends: Int, l
   decreases max(0, later - ends)
 
   if ends < later { gas_stays_gone(plans, cost, since, ends, later - 1) }
+}
+
+// A family is never sent to ring a dealer who's shut, going by the calendar on its wall.
+pub proof fn nobody_rings_a_shut_dealer(book: Diary, today: Day, date: time.Date) {
+  claim if outlook(book, today) returns ahead
+      and ahead.step is :book(advice)
+      and advice.book_on == date.day_number() {
+    book.settings.day_off.weekday != date.weekday()
+  }
+}
+
+// Nor does saying when the dealer is shut upset anything else. Unless the family would have been
+// sent on that day, it sees every date, reason and gap that it would have with no day off.
+pub proof fn a_day_off_changes_no_other_advice(book: Diary, never_shut: Diary, today: Day) {
+  require identical(never_shut, Diary {
+    ..book,
+    settings: Settings { ..book.settings, day_off: :no_day },
+  })
+
+  claim if outlook(book, today) returns ahead and outlook(never_shut, today) returns otherwise {
+    ahead.planned == otherwise.step
+      and (ahead == otherwise
+        or (otherwise.step is :book(advice) and falls_on(book.settings.day_off, advice.book_on)))
+  }
+
+  // The two outlooks agree part by part, in the order that they're worked out.
+  if outlook(book, today) returns ahead and outlook(never_shut, today) returns otherwise {
+    prove ahead.kitchen == otherwise.kitchen
+    prove ahead.measurements == otherwise.measurements
+    prove ahead.usage == otherwise.usage
+    prove ahead.delays == otherwise.delays
+    prove ahead.all_gas == otherwise.all_gas
+    prove ahead.flame == otherwise.flame
+    prove ahead.next_empty == otherwise.next_empty
+    prove ahead.waiting == otherwise.waiting
+    prove ahead.planned == otherwise.planned
+    prove ahead.gas_in_connected == otherwise.gas_in_connected
+    prove otherwise.step == otherwise.planned
+    if ahead.step == ahead.planned {
+      prove ahead.arrival == otherwise.arrival
+      prove ahead.worst_gap == otherwise.worst_gap
+      prove ahead.likely_gap == otherwise.likely_gap
+      prove ahead.miss == otherwise.miss
+      prove ahead.missed_gap == otherwise.missed_gap
+      prove ahead == otherwise
+    }
+  }
 }
 
 // A family that logs nothing but changeovers and flame-outs always has a booking date, and is never

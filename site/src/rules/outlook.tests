@@ -1,6 +1,6 @@
 import ./fixtures { day, history, log_of, spell }
 import ./logbook { Event }
-import ./settings { Owned }
+import ./settings { DayOff, Owned }
 import ./spells { Spell, SpellKind }
 
 fn outlook_on(
@@ -104,6 +104,7 @@ fn Household.note(edit self, event: Event, today: Day) {
 
 test "a family that follows the advice never has a cold stove, and its habits are learned" {
   (life, busy_cost) = (each(32, 40), each(120, 180, 220))
+  day_off = each(DayOff.no_day, DayOff.wednesday, DayOff.sunday)
   plans = [
     spell(:guests, 50, 57),
     spell(:away, 100, 109),
@@ -112,7 +113,7 @@ test "a family that follows the advice never has a cold stove, and its habits ar
     spell(:festival, 270, 275),
   ]
   book = Diary {
-    settings: Settings { waiting_days: 15 },
+    settings: Settings { waiting_days: 15, day_off },
     log: log_of([(:changed, 0)]),
     spells: plans,
   }
@@ -121,6 +122,7 @@ test "a family that follows the advice never has a cold stove, and its habits ar
 
   for today in day(0)..day(330) {
     if outlook(house.book, today).step is :book(advice) and advice.book_on == today {
+      expect day_off.weekday != days.to_date(today).weekday()
       house.note(:booked, today)
       house.refill_due = today + 1 + today % 4
     }
@@ -149,7 +151,8 @@ test "a family that follows the advice never has a cold stove, and its habits ar
 // Each cylinder lasts 35 days, and the dealer takes from 2 to 4.
 test "a family that follows the advice always has an empty for the dealer" {
   (owned, count) = each((Owned.one, 1), (Owned.two, 2))
-  book = Diary { settings: Settings { owned }, log: log_of([(:changed, 0)]), spells: [] }
+  day_off = each(DayOff.all)
+  book = Diary { settings: Settings { owned, day_off }, log: log_of([(:changed, 0)]), spells: [] }
   var house = Household { book, gas: 35 }, deliveries = 0, cold_days = 0
 
   for today in day(0)..day(330) {
@@ -169,6 +172,7 @@ test "a family that follows the advice always has an empty for the dealer" {
     ahead = outlook(house.book, today)
     expect ahead.kitchen.unexchanged is none and not ahead.is_booked_too_soon
     if ahead.step is :book(advice) and advice.book_on == today {
+      expect day_off.weekday != days.to_date(today).weekday()
       house.note(:booked, today)
       house.refill_due = today + 2 + deliveries % 3
     }

@@ -24,15 +24,15 @@ pub table Owned | label: Str | count: Int? {
 }
 
 // The day of the week on which the dealer takes no bookings. Monday is weekday 1.
-pub table DayOff | label: Str | weekday: Int? {
-  no_day | "None" | none
-  monday | "Monday" | 1
-  tuesday | "Tuesday" | 2
-  wednesday | "Wednesday" | 3
-  thursday | "Thursday" | 4
-  friday | "Friday" | 5
-  saturday | "Saturday" | 6
-  sunday | "Sunday" | 7
+pub table DayOff | label: Str  | weekday: Int? {
+  no_day         | "None"      | none
+  monday         | "Monday"    | 1
+  tuesday        | "Tuesday"   | 2
+  wednesday      | "Wednesday" | 3
+  thursday       | "Thursday"  | 4
+  friday         | "Friday"    | 5
+  saturday       | "Saturday"  | 6
+  sunday         | "Sunday"    | 7
 }
 
 pub data Settings {
