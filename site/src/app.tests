@@ -62,6 +62,20 @@ test "every screen fits a small phone" {
   }
 }
 
+test "on a phone, a new diary opens at the top of Today" {
+  tab = open_tab(each("/", "/?screen=settings"))
+  tab.resize(390, 800)
+  tab.type(connected_label, "2027-02-22")
+  tab.scroll_by(css("form h2"), 0, 2000)
+  expect tab.bounding_box(css(".welcome")).y < 0
+  tab.click("Start the diary")
+  expect tab.bounding_box(css(".shell")).y == 0
+  for card in [".flame-card", ".booking-card"] {
+    headline = tab.bounding_box(css("{card} .headline"))
+    expect headline.y >= 0 and headline.y + headline.height <= 800
+  }
+}
+
 test "a family with a spare and an open booking sees both" {
   tab = open_tab("/")
   tab.type(connected_label, "2027-02-01")

@@ -1,4 +1,5 @@
 // The first screen, which asks just enough to make a forecast.
+import browser
 import router
 import time
 import ../parts/backup { RestoreButton }
@@ -42,7 +43,11 @@ view SetupForm() {
       settings: @chosen,
     }
 
-    if store.start(setup.first_diary(answers)) { router.replace("/") }
+    if not store.start(setup.first_diary(answers)) { return }
+    router.replace("/")
+
+    // On a phone this form ends far down the page, and Today would open just as far down.
+    window.scroll_to(top: 0)
   }
 
   <form class="stack" on.submit={start()}>
