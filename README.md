@@ -42,9 +42,9 @@ dates the empty ones have is only tested.
 
 **No refill is advised that would come before the next empty,** at the dealer's quickest, if you've said
 how many you own. It's proved that the day of the next empty, the quickest delay, the booking date and
-"Booked too soon" are just as "Exchanging an empty" says, and that the reason chosen for the date is
-true. The next empty's day is only the likeliest, so a refill can still find no empty if the gas lasts
-longer, or the dealer is quicker than on any of the last six.
+"Booked too soon" are just as "Exchanging an empty" says, apart from a move off the dealer's day off,
+and that the reason chosen for the date is true. The next empty's day is only the likeliest, so a refill
+can still find no empty if the gas lasts longer, or the dealer is quicker than on any of the last six.
 
 **The booking date respects the waiting period.** It's proved that there's a date unless a booking is
 open, and that it's never in the past. It's at least the waiting period after every logged booking or
@@ -52,12 +52,18 @@ delivery, whichever the family counts from, even one that's dated after today, u
 It also waits after the last one that went unlogged, so a family that logs changeovers alone waits
 after every changeover.
 
+**The booking date is never the dealer's day off.** That's proved against the calendar's own weekdays.
+It's also proved that a date on that day moves just as "The dealer's day off" says, that the reason
+chosen for it is true, and that the rules above still hold of it. If the date wouldn't have been that
+day, it's proved that the whole outlook is the same as with no day off. What Today says about the move,
+and when it leaves out "You can book sooner", are only tested.
+
 **Any gap is shown.** It's proved that the gap is just the days from the earliest end of the gas until
 the slowest delivery, or until tomorrow if the refill is overdue. That end is proved from the cylinder
 in use, the spares, and the guests and trips. The slowest delivery is proved from the last six that were
 logged with their bookings, and the family's guess until there are three. If the advised date leaves a
 gap, it's today or the day that booking opens, or the first day to book if you've said how many
-cylinders you own.
+cylinders you own. If the dealer is shut on that day, it's the next.
 
 The gap that a missed refill would leave is proved to be just as "A missed refill" says. It's also
 proved that on whichever of its days the refill is missed, each day at home without gas until it comes
@@ -82,7 +88,8 @@ These are proved too:
   cylinders" says. The latest finished one is marked short-lived whenever "A leak that goes on" says so,
   and the one in use never is.
 - The booking date leaves the days to spare, unless it's as early as it can be. If you haven't said how
-  many you own, it's earlier than that needs only so that somebody is home for the refill.
+  many you own, it's earlier than that needs only so that somebody is home for the refill, or the
+  dealer is open.
 - The logbook stays in order, with no event twice on a day. A change to an entry or a spell does just
   what it says, or is refused and alters nothing. It's refused only if it's there already, is an entry
   for a day that's still to come, is a flame-out with nothing connected, or replaces something that
@@ -97,7 +104,7 @@ These are only tested:
 
 - The cost of a busy day, the usual life of a cylinder and the width of the range, against plain models
   and worked examples. Made-up families follow the advice for eleven months, with one cylinder, with
-  two, and with the number not said.
+  two, and with the number not said, with a day off and without.
 - All that's drawn, including the warnings. For generated diaries, the booking date, the gap's warning
   and the cylinders on the screen are compared with the outlook, and the warnings of a missed refill,
   of a leak and of entries after today with plain models.
@@ -204,6 +211,7 @@ Only if that's the day off does it move, and Today then says that the dealer is 
   said how many cylinders you own. Those outrank the wish for the day before. So a family that has said
   how many it owns usually gets the day after.
 - **"You can book sooner"** is left out if the only sooner day is today, and the dealer is shut today.
+  That goes for a date that hasn't moved too.
 - **Nothing else skips that day.** Delays and the waiting period are in calendar days, so a refill may be
   due on it, and the waiting period may end on it. A booking or delivery that's logged on it counts as
   any other.
