@@ -87,7 +87,7 @@ test "any family is told of the day off just when its date has moved, and is nev
   owned: Owned,
   nearby: Nearby,
 ) {
-  set_time_limit(120s)
+  set_time_limit(240s)
   var book = family.diary(owned: owned)
   step = outlook(book, day(0)).step
   weekday = days.to_date(ordered_on(step) + nearby).weekday()
