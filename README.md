@@ -25,77 +25,88 @@ Say when you connected the cylinder that's in use, or look round the example fam
 
 ## The rules that it keeps
 
-The rules are in site/src/rules, which has no vars or views. The page draws the result of `outlook`,
-whose claims tie it to the diary, for any diary on any day. reading.stet says what a logbook means,
-apart from the code, and harms.stet says what must never happen. Each proof is for calls that return,
-so none rules out a panic. An entry counts once its day has come, except where this says otherwise.
+The rules are in site/src/rules. There, `outlook` works out the forecast, the booking date and the gaps,
+reading.stet says what a diary means, and harms.stet says what must never happen. Names in quotes below,
+such as "A missed refill", are rules further down this page.
+
+What's proved holds for any diary on any day, within these limits:
+
+- The proofs cover what's worked out. What the screens draw and say is only tested, and no proof rules
+  out a crash.
+- They go by the diary, which may not match your kitchen. An entry counts once its day has come. One
+  day's entries are always read in the order ran out, delivered, changed over, booked.
+- They take the estimates as given. So a day without gas can come unwarned if a cylinder holds less than
+  the low end of the range, a busy day costs more than was learned, or the dealer is slower than was
+  allowed for.
+
+REVIEWS.md has cases that the page gets wrong.
 
 **Every cylinder is exactly one of full, connected or empty.** Its type allows nothing else. It's
 proved that at most one is connected, that this is the one from the last changeover unless the gas
 has run out since, and that each changeover accounts for just one connected or empty cylinder. The
 number of full ones is proved too: each delivery adds one unless there was no empty for it, and each
-changeover takes one if it can. It's also proved that the right delivery is named as having no empty.
+changeover takes one if it can. So is which delivery had no empty. It isn't proved that the spare from
+the first screen stays one spare when you correct or add an earlier changeover.
 
-**The shelf has as many cylinders as you own,** if you've said how many. That's proved of the list that
-the shelf is drawn from, for any diary, and so are the numbers of full and connected ones in it. Which
-dates the empty ones have is only tested.
+**The shelf has as many cylinders as you own,** if you've said how many. That's proved, and so are the
+numbers of full and connected ones on it. Which dates the empty ones have is only tested.
 
 **No refill is advised that would come before the next empty,** at the dealer's quickest, if you've said
-how many you own. It's proved that the day of the next empty, the quickest delay, the booking date and
-"Booked too soon" are just as "Exchanging an empty" says, apart from a move off the dealer's day off,
-and that the reason chosen for the date is true. The next empty's day is only the likeliest, so a refill
-can still find no empty if the gas lasts longer, or the dealer is quicker than on any of the last six.
+how many you own. That's proved. So is that the day of the next empty, the quickest delay, the booking
+date and "Booked too soon" follow "Exchanging an empty", apart from a move off the dealer's day off.
+The next empty's day is only the likeliest, so a refill can still find no empty if the gas lasts longer,
+or the dealer is quicker than on any of the last six deliveries.
 
-**The booking date respects the waiting period.** It's proved that there's a date unless a booking is
-open, and that it's never in the past. It's at least the waiting period after every logged booking or
-delivery, whichever the family counts from, even one that's dated after today, unless the period is 0.
-It also waits after the last one that went unlogged, so a family that logs changeovers alone waits
-after every changeover.
+**The booking date respects the waiting period.** It's proved that there's a date unless a refill is on
+order, that it's never in the past, and that it's at least the waiting period after every logged booking
+or delivery, whichever you count from. That includes one dated after today, unless the period is 0. It
+also waits after the last one that went unlogged, so if you log only changeovers, it waits after each.
 
-**The booking date is never the dealer's day off.** That's proved against the calendar's own weekdays.
-It's also proved that a date on that day moves just as "The dealer's day off" says, that the reason
-chosen for it is true, and that the rules above still hold of it. If the date wouldn't have been that
-day, it's proved that the whole outlook is the same as with no day off. What Today says about the move,
-and when it leaves out "You can book sooner", are only tested.
+**The booking date is never the dealer's day off.** That's proved. So is that a date on that day moves
+as "The dealer's day off" says, and still keeps the rules above. If the date wouldn't have been that
+day, it's proved that every date, reason and gap is the same as with no day off.
 
-**Any gap is shown.** It's proved that the gap is just the days from the earliest end of the gas until
-the slowest delivery, or until tomorrow if the refill is overdue. That end is proved from the cylinder
-in use, the spares, and the guests and trips. The slowest delivery is proved from the last six that were
-logged with their bookings, and the family's guess until there are three. If the advised date leaves a
-gap, it's today or the day that booking opens, or the first day to book if you've said how many
-cylinders you own. If the dealer is shut on that day, it's the next.
+**Any gap is shown,** from today until the next refill. It's proved that the gap is just the days from
+the earliest end of the gas until the slowest delivery, or until tomorrow if the refill is overdue.
+It's also proved that:
 
-The gap that a missed refill would leave is proved to be just as "A missed refill" says. It's also
-proved that on whichever of its days the refill is missed, each day at home without gas until it comes
-again is in one of the two gaps. The proofs stop at the diary and the estimates. A day without gas can
-still come unwarned if the diary is wrong, a cylinder holds less than the low end of the range, a busy
-day costs more than was fitted, the dealer is slower than was allowed for or leaves no refill for want
-of an empty, or the refill is missed twice.
+- The end of the gas follows from the cylinder in use, the spares, and the guests and trips.
+- The slowest delivery is the slowest of the last six that were logged with their bookings. Your guess
+  counts too, until there are three.
+- The advised date leaves a gap only if it's as early as it can be. That's the first day, from today on,
+  that the waiting period, the next empty and the dealer's day off allow.
+
+The gap takes it that the dealer leaves the refill, even if you have no empty. A gap after that refill
+isn't shown until it has come.
+
+**A refill that's missed during a trip has its gap shown too.** It's proved that this gap follows "A
+missed refill", and that each day at home without gas, until the refill comes again, is in one of the
+two gaps. That covers just one miss, today or later. It doesn't cover a miss on a day that has passed,
+and the page drops this warning once you're home.
 
 **A cylinder in use is never a finished measurement.** It's proved that there's one measurement for
-each cylinder whose end was logged, and no other. Each runs from a changeover to the very next changeover or
-flame-out, which is no later than today, and its ordinary, busy and away days are counted rightly. The
-usage is learned from just those and the family's first guess. In the rows that Usage is drawn from,
-the cylinder in use has no end and no verdict.
+each cylinder whose end was logged, and no other. Each runs from a changeover to the very next
+changeover or flame-out, and its ordinary, busy and away days are counted rightly. The usage is learned
+from just those and your first guess. The cylinder in use gets no end date and no verdict.
 
 These are proved too:
 
-- Given what a cylinder holds and a busy day costs, each forecast day is the first that the gas that's
-  left can't cover. That's never in the past, nor during a trip.
+- Each date in the forecast is the first day that the gas that's left can't cover. That's never in the
+  past, nor during a trip.
 - The range covers every cylinder that's counted. Its early end never counts on a cylinder giving more
   than the last one did, if that was lit.
-- Given what a busy day costs, a cylinder is left out as short-lived or too long just as "Odd
-  cylinders" says. The latest finished one is marked short-lived whenever "A leak that goes on" says so,
-  and the one in use never is.
-- The booking date leaves the days to spare, unless it's as early as it can be. If you haven't said how
-  many you own, it's earlier than that needs only so that somebody is home for the refill, or the
-  dealer is open.
-- The logbook stays in order, with no event twice on a day. A change to an entry or a spell does just
-  what it says, or is refused and alters nothing. It's refused only if it's there already, is an entry
-  for a day that's still to come, is a flame-out with nothing connected, or replaces something that
-  has changed since it was seen. A correction never adds an entry.
-- Undoing a change puts the entries and spells back just as they were. It's refused only if they've
-  changed since.
+- A cylinder is marked short-lived or too long just as "Odd cylinders" says. The latest finished one is
+  also marked short-lived whenever "A leak that goes on" says so, and the one in use never is. That odd
+  cylinders are left out of the estimate is only tested.
+- The booking date leaves the days to spare, unless it's as early as it can be, and the reason chosen
+  for it is true. If you haven't said how many you own, it's earlier than it needs to be only so that
+  somebody is home for the refill, or the dealer is open.
+- The entries stay in order, with no event twice on a day. A change to an entry, or to guests, a festival
+  or a trip, does just what it says, or is refused and alters nothing. It's refused only if it's there
+  already, is an entry for a day that's still to come, is a flame-out with nothing connected, or replaces
+  something that has changed since it was seen. A correction never adds an entry.
+- Undoing a change puts the entries, guests, festivals and trips back just as they were. It's refused
+  only if they've changed since.
 
 These are checked as the page runs: that a saved diary or a backup is in order, with its dates and
 settings within their limits. One that isn't is refused whole.
