@@ -71,3 +71,64 @@ These could hurt a family, but may be meant. Points that a ticket has settled ar
   "Booking opens on 19 Jan", a Tuesday, under the advised Wed 20 Jan.
 - **On a phone, Today opens scrolled down after "Restore a backup"** on the first screen, with the
   forecast and the booking date out of sight. The ticket named only "Start the diary".
+
+## 8 January 2027, a second review, at 934e02e
+
+The code is the same as above, so those bugs are still open. Everything here was seen in the released
+site, in Chromium, with the same date, settings and monthly diary.
+
+**Tried, and found right.** Dates typed key by key or left half typed, and odd numbers in a field. Four
+clocks, which covered both sides of midnight in India and a leap day. Turning the calendar from the 31st,
+and sorting and paging 60 cylinders. An empty diary, a cylinder that was never lit, and one that saw only
+guests. Killing the browser a second after a save or an erase, and storage that's blocked or really full.
+Choosing a backup twice, and one with a byte order mark. Leaving the example, tapping Save twice, and a
+long note in a window 320 wide. I also looked for diaries that mislead the cost of a busy day, by making
+up families whose true usage was known, and that found bug 1.
+
+### Bugs, worst first
+
+**1. With guests logged, one forgotten changeover puts the booking after the gas has ended.**
+- *Input:* Changeovers on 5 Sep, 4 Nov, 1 Dec and 29 Dec. The family forgot one on 5 Oct. Guests from 6 to
+  11 Nov, and from 24 to 27 Dec. So the diary has cylinders of 60, 27 and 28 days.
+- *Right:* No. 1 is pointed out and left out, and the booking is on about 20 Jan. README.md says that a
+  cylinder over 150% "probably hides a missed entry", and is "pointed out and left out of the estimate".
+  Without the guests the page does that, and says 19 Jan. With 5 Oct logged, each cylinder gives 30
+  ordinary days, the flame dies 26 Jan – 29 Jan, and it says 20 Jan.
+- *Seen:* The flame dies "5 Feb – 28 Feb", and book on Sat 30 Jan, with no gap and no warning on Today or
+  Usage. The refill is due on 3 Feb, about six days after the gas ends. Usage counts No. 1, and says that
+  a cylinder lasts 48 days and a busy day burns 4.0 ordinary ones.
+- *It can raise a false alarm too.* Changeovers on 3 Sep, 2 Nov, 29 Nov and 29 Dec, and guests from 6 to
+  11 Nov. The 60-day cylinder is counted, and Today calls the sound one short-lived, at 30 days "against
+  your usual 53", and says to have the hose checked.
+
+**2. On a small phone, the last entry's Undo covers the next form's Save.**
+- *Input:* The monthly diary, on a touch screen of 360 by 640. Log Changed over, and then press Delivered
+  straight away. Guests does the same.
+- *Right:* Save and Cancel can be seen and pressed. A changeover and a delivery are often logged together,
+  and README.md expects most readers to be on a phone.
+- *Seen:* "Saved: Changed over, 8 Jan" hides both buttons for 5 to 10 seconds, with Undo where Save is. A
+  tap there deletes the changeover with no message, saves nothing, and leaves the form open. It's the same
+  at 360 by 600 and 375 by 629. At 375 by 667 and 390 by 664 the tap does nothing, and 390 by 800 is fine.
+
+### For the owner to decide
+
+- **A forgotten changeover leaves a spare that isn't there, months later,** if deliveries are logged and
+  the number owned isn't said. Changeovers on 1 Aug, 31 Aug, 30 Sep, 30 Oct, 29 Nov and 29 Dec, each
+  booked five days before and delivered two days before, give Thu 21 Jan. Leave out just the changeover of
+  30 Sep, and it's "With 1 spare" and Fri 19 Feb, with no gap, though the gas ends by 29 Jan. Today has no
+  warning. Usage says that a changeover may be missing, "so the forecast leaves it out", which sounds as
+  if no harm is done.
+- **Guests on one cylinder can hide a leak in another, and then count for nothing.** Changeovers on 16 Oct,
+  15 Nov, 11 Dec and 1 Jan, and guests from 20 to 27 Nov. At the starting cost of a busy day, those gave
+  30, 30 and 21 days. Nothing is pointed out, and a busy day is said to burn 1.0 ordinary ones. Ten days
+  of guests from 9 Jan then leave the likeliest end on 26 Jan.
+- **A second cylinder is never pointed out, however short.** After 35 days and then 10, there's no word of
+  a leak. README.md says that it takes three.
+- **The dealer is blamed for the family's trip.** Changeovers on 31 Aug, 30 Sep, 19 Nov and 19 Dec. Bookings
+  on 26 Aug, 25 Sep and 14 Dec each took 3 days. One on 25 Oct came on 16 Nov, after a trip from 26 Oct to
+  14 Nov. Today allows "22 at the slowest", and warns of 14 days without gas, though no trip is planned.
+- **A tab whose save failed stays cut off once another tab saves.** With storage full, log Booked. Make
+  room, and log Changed over in a second tab. The first doesn't show that, and can't save its next entry.
+  It does warn, but no tab has both entries, and nothing says that the two differ.
+- **The address /index.html says "There's nothing at this address",** with a link to the diary. That
+  matters only on a host that needs the file's name.
