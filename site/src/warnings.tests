@@ -101,6 +101,50 @@ test "there's no warning of a leak at 80%, or if the shorter middle one is as sh
   expect not tab.screen().contains("leaks")
 }
 
+test "guests don't hide a forgotten changeover, or make a sound cylinder look short-lived" {
+  november = ("2026-11-06", "2026-11-11")
+  tab = open_with(
+    each(
+      diary_of(["2026-09-05", "2026-11-04", "2026-12-01", "2026-12-29"], guests: [
+        november,
+        ("2026-12-24", "2026-12-27"),
+      ]),
+      diary_of(["2026-09-03", "2026-11-02", "2026-11-29", "2026-12-29"], guests: [november]),
+    )
+  )
+
+  expect text_of(tab, ".headline") == "25 Jan – 30 Jan | Tue 19 Jan"
+  expect tab.count(css(".odd-cylinder")) == 0
+  tab.click("Usage")
+  expect tab.texts(css(".figures .headline"))[0] == "30 days"
+  expect text_of(tab, "tbody .badge") == "Still in use | Counted | Counted | Too long to trust"
+  expect not tab.screen().contains("leaks")
+}
+
+test "guests don't hide a leak" {
+  changeovers = ["2026-09-16", "2026-10-16", "2026-11-15", "2026-12-15", "2026-12-30"]
+  tab = open_with(diary_of(changeovers, guests: [("2026-12-20", "2026-12-24")]))
+  heading = "No. 4 (15 Dec – 30 Dec) was unusually short-lived."
+  expect text_of(tab, ".odd-cylinder strong") == heading
+  expect text_of(tab, ".headline, .gap-warning strong")
+    == "16 Jan – 30 Jan | Wed 20 Jan | You could be without gas for 8 days (16 Jan – 23 Jan)."
+  tab.click("Usage")
+  expect text_of(tab, ".odd-cylinder strong") == heading
+  expect tab.has_text(css(".figures"), "or 1.5 ordinary days")
+}
+
+test "cylinders that guests have shortened are still counted, and learned from" {
+  changeovers = ["2026-09-12", "2026-10-12", "2026-11-05", "2026-12-05", "2026-12-29"]
+  tab = open_with(diary_of(changeovers, guests: [
+    ("2026-10-20", "2026-10-25"), ("2026-12-20", "2026-12-25"),
+  ]))
+
+  expect text_of(tab, ".booking-card .headline") == "Wed 20 Jan"
+  tab.click("Usage")
+  expect text_of(tab, "tbody .badge") == "Still in use | Counted | Counted | Counted | Counted"
+  expect tab.has_text(css(".figures"), "or 1.9 ordinary days")
+}
+
 const until_29_december: [Str] = ["2026-10-30", "2026-11-29", "2026-12-29"]
 
 test "the notice names an entry after today that the waiting period is counted from" {

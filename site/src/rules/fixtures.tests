@@ -30,11 +30,13 @@ pub fn diary_of(
   changeovers: [Str],
   more: List<(Event, Str)> = [],
   trips: List<(Str, Str)> = [],
+  guests: List<(Str, Str)> = [],
 ) -> Diary {
   var log = Logbook()
   for date in changeovers { log.add(Entry { day: on(date), event: :changed }) }
   for (event, date) in more { log.add(Entry { day: on(date), event }) }
   plans = trips.map(((first, last)) => Spell { kind: :away, first: on(first), last: on(last) })
+    + guests.map(((first, last)) => Spell { kind: :guests, first: on(first), last: on(last) })
   Diary { settings: Settings {}, log, spells: plans }
 }
 
