@@ -119,6 +119,29 @@ test "any history gives a range that's drawn from the cylinders that are called 
   if usage.verdicts.any(verdict => verdict is :short | :long) { expect usage.cylinders_used > 0 }
 }
 
+// Cylinders hold 30 ordinary days, and each visit is two busy days that burn three of them.
+type Visits = Int where 0 <= it <= 7
+type SoundOnes = List<Visits> where 2 <= it.size <= 7
+type OddLife = Int where 1 <= it <= 90
+
+test "whoever came to stay, one odd cylinder is pointed out and teaches nothing" (
+  sound: SoundOnes,
+  odd_visits: Visits,
+  odd_life: OddLife,
+) {
+  if 24 <= odd_life <= 45 { return }
+  place = each(0..=sound.size)
+  visits = min(odd_visits, odd_life / 3)
+  var cylinders = sound.map(it => (30 - 3 * it, 2 * it, 0))
+  cylinders.insert(place, (odd_life - 3 * visits, 2 * visits, 0))
+
+  var verdicts = List.filled(sound.size, Verdict.usual)
+  verdicts.insert(place, if odd_life < 30 { :short } else { :long })
+  usage = learned_from(cylinders)
+  expect usage.verdicts == verdicts
+  expect usage.busy_cost == 150 and usage.capacity.typical == 3000
+}
+
 test "the range is the counted cylinders', with the margins that the README gives" (
   cylinders: History,
 ) {
