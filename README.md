@@ -133,7 +133,10 @@ many cylinders it owns, and "The dealer's day off" when the booking date is move
 - **Days.** Guests and festivals make busy days, which all cost the same. A day away burns nothing,
   even if it's also a festival. The day of a changeover belongs to the new cylinder.
 - **Learning** uses the last eight finished cylinders. A busy day starts at one and a half ordinary
-  days, and is then fitted by least squares, between one and four.
+  days, and is then fitted by least squares, between one and four. So that an odd cylinder can't explain
+  itself away, the first look for odd ones takes a busy day as one and a half. The cost is fitted to those
+  that passed, and then again to those that pass at that cost. Dates can't always settle this: very heavy
+  cooking can look like a leak.
 - **Odd cylinders.** Once there are three, one that gave under 80% of the middle one is short-lived.
   Of two in the middle, the shorter counts. One over 150% probably hides a missed entry. Both are
   pointed out and left out of the estimate, but the range stretches to cover a short one while it's

@@ -206,10 +206,11 @@ fn fit_busy_cost(cylinders: [Tally]) -> BusyCost {
   cost.clamp(ordinary_cost, max_busy_cost)
 }
 
-// An odd cylinder distorts the cost of a busy day, which can make a sound one look odd. A second
-// look, with the cost fitted to the rest, lets the sound one back in.
+// A cost that's fitted to an odd cylinder explains it away, so the first look goes by the guess.
+// That can make a sound one look odd, and a second look, with the cost fitted to those that passed,
+// lets it back in.
 fn without_odd_ones(cylinders: [Tally]) -> List<Tally> {
-  at_first_look = usual_ones(cylinders, fit_busy_cost(cylinders))
+  at_first_look = usual_ones(cylinders, guessed_busy_cost)
   usual_ones(cylinders, fit_busy_cost(at_first_look))
 }
 

@@ -65,8 +65,10 @@ test "a short-lived cylinder doesn't distort the cost of a busy day" {
   expect usage.verdicts == [:usual, :short, :usual, :usual] and usage.busy_cost == 198
 }
 
-test "a cylinder that fed a wedding isn't short-lived" {
-  expect learned_from([(40, 0, 0), (41, 0, 0), (4, 12, 0)]).verdicts == [:usual, :usual, :usual]
+test "a cylinder that fed a wedding looks short-lived, unless others show what a busy day burns" {
+  expect learned_from([(40, 0, 0), (41, 0, 0), (4, 12, 0)]).verdicts == [:usual, :usual, :short]
+  expect learned_from([(40, 0, 0), (41, 0, 0), (40, 0, 0), (25, 5, 0), (4, 12, 0)]).verdicts
+    == List.filled(5, Verdict.usual)
 }
 
 test "if the last cylinder was short-lived, the range allows for another" {
