@@ -1,0 +1,72 @@
+// The spare that a family gives on the first screen, as its diary is corrected and filled in. Today
+// is Friday 8 January 2027.
+import clock { FakeClock }
+import test_tabs { BrowserTab, css, open_tab }
+import ./rules/settings { Owned }
+import ./visits { backup_from, restored_from, text_of }
+
+with Clock = FakeClock { ms: 1_799_398_800_000 }
+with test_tabs
+
+fn start(connected: Str, spare: Str?, owned: Owned = :not_said) -> BrowserTab {
+  tab = open_tab("/")
+  tab.type("When did you connect the cylinder you're using?", connected)
+  tab.type("How many cylinders do you own?", owned.label)
+  if spare is some(arrived) {
+    tab.click("We have a full spare")
+    tab.type("When did the spare arrive?", arrived)
+  }
+
+  tab.click("Start the diary")
+  tab
+}
+
+// Leaves the form open, with the new date in it.
+fn redate(tab: BrowserTab, entry: Str, date: Str) {
+  tab.click(css("nav a", text: "Diary"))
+  tab.click(css(".entry", showing: entry))
+  tab.type("Date", date)
+}
+
+// The booking date and the shelf, once the open form is saved.
+fn saved(tab: BrowserTab) -> Text {
+  tab.click("Save")
+  tab.click(css("nav a", text: "Today"))
+  text_of(tab, ".booking-card .headline, .shelf b")
+}
+
+test "moving the first screen's date earlier adds no spare" {
+  tab = start("2026-12-20", "2026-12-20")
+  redate(tab, "Changed over", "2026-12-18")
+  expect saved(tab) == "Tue 2 Feb | Connected | Full"
+}
+
+test "with two owned, it leaves no delivery without an empty" {
+  tab = start("2026-12-20", "2026-12-20", owned: :two)
+  redate(tab, "Changed over", "2026-12-18")
+  expect saved(tab).ends_with("Connected | Full") and tab.count(css(".unexchanged")) == 0
+}
+
+test "moving it later loses none, even on another phone" {
+  first = start("2026-12-18", "2026-12-20")
+  tab = if each(false, true) { restored_from(backup_from(first)) } else { first }
+  redate(tab, "Changed over", "2026-12-22")
+  expect saved(tab) == "Sat 6 Feb | Connected | Full"
+  redate(tab, "Changed over", "2026-12-18")
+  expect saved(tab) == "Tue 2 Feb | Connected | Full"
+}
+
+test "nor does correcting the day that the spare came" {
+  tab = start("2026-12-22", "2026-12-25")
+  redate(tab, "Delivered", "2026-12-20")
+  expect saved(tab) == "Sat 6 Feb | Connected | Full"
+}
+
+test "an earlier changeover leaves the spare, and the next one uses it" {
+  tab = start("2026-12-20", "2026-11-10", owned: each(Owned.not_said, Owned.two))
+  tab.click("Changed over")
+  tab.type("Date", each("2026-11-15", "2026-11-05"))
+  expect saved(tab).ends_with("Connected | Full")
+  tab.click("Changed over")
+  expect not saved(tab).contains("Full")
+}
