@@ -97,3 +97,23 @@ test "any delivery that had no empty is said to, however old, and no other is" (
   expect said.contains("There was no empty") == had_no_empty
   expect not (had_no_empty and said.contains("adds a full cylinder"))
 }
+
+test "any changeover that's corrected or filled in says so, if it changes today's spares" (
+  events: List<(Event, Offset)>,
+  offset: Offset,
+  is_correction: Bool,
+) {
+  log = log_of(events.map(((event, at)) => (event, Int(at))))
+  var book = Diary { settings: Settings { owned: each(Owned.all) }, log, spells: [] }
+  changeover = entry(:changed, offset)
+  replacing = log.entries.first_where(it => is_correction and it.event is :changed)
+  is_the_next =
+    replacing is none and not log.entries.any(it => it.event is :changed and it.day > day(offset))
+  said = about(changeover, replacing, book, day(0)) else ""
+
+  before = outlook.outlook(book, day(0)).kitchen.full_count()
+  book.apply(:entry(replacing, changeover), day(0)) catch :already_logged { return }
+  after = outlook.outlook(book, day(0)).kitchen.full_count()
+  left = if after == 0 { "no spare" } else { after.with_noun("spare", "spares") }
+  expect said.contains("This leaves you with {left} today") == (after != before and not is_the_next)
+}

@@ -1,5 +1,6 @@
-import ./fixtures { day }
-import ./kitchen { Latest, Refill }
+import ./fixtures { day, entry }
+import ./kitchen { Kitchen, Latest, Refill }
+import ./logbook { Event }
 import ./settings { Owned }
 
 test "a spare stays a spare, whether it came before the changeover, with it or after" {
@@ -40,4 +41,67 @@ test "whatever the order of the dates, the diary says just what the family said"
     (some(booked), some(delivered)) if booked <= delivered => [Refill { booked, delivered }]
     else => []
   }
+}
+
+type Offset = Int where -6 <= it <= 0
+
+data Family { connected: Offset, spare_arrived: Offset?, last_booked: Offset?, has_two: Bool }
+
+fn Family.diary(self) -> Diary {
+  first_diary(Answers {
+    connected: day(@connected),
+    spare_arrived: @spare_arrived.map(it => day(it)),
+    last_booked: @last_booked.map(it => day(it)),
+    settings: Settings { owned: if @has_two { :two } else { :not_said } },
+  })
+}
+
+fn kitchen_of(book: Diary) -> Kitchen { kitchen.replay(book.log, owned: book.settings.owned) }
+
+fn move_changeover(edit book: Diary, from: Offset, to: Offset) {
+  seen = book.log.entries.first_where(it => it.is_same_as(entry(:changed, from)))
+    else panic("it isn't logged")
+  book.apply(:entry(seen, Entry { ..seen, day: day(to) }), day(0))
+}
+
+test "a date that's corrected leaves the kitchen that it would have, had it been typed at first" (
+  family: Family,
+  corrected: Offset,
+) {
+  var book = family.diary()
+  move_changeover(edit book, family.connected, corrected)
+  expect kitchen_of(book) == kitchen_of(Family { ..family, connected: corrected }.diary())
+}
+
+test "earlier changeovers leave the spares that the family gave" (
+  family: Family,
+  earlier: List<Offset>,
+) {
+  var book = family.diary()
+  for offset in earlier.filter(it => it < family.connected) {
+    book.log.add(entry(:changed, offset))
+  }
+
+  (home, given) = (kitchen_of(book), kitchen_of(family.diary()))
+  expect home.full_count() == given.full_count() and home.unexchanged is none
+}
+
+// The family had no other spare when it answered, so a delivery that the new date passes was the
+// cylinder that it connected.
+test "whatever has been logged since, a correction adds no spare and uses up none but that" (
+  family: Family,
+  since: List<(Event, Offset)>,
+  corrected: Offset,
+) {
+  var book = family.diary(), passes_a_delivery = false
+  for (event, offset) in since {
+    if book.log.add(entry(event, offset)) and event is :delivered {
+      if family.connected < offset <= corrected { passes_a_delivery = true }
+    }
+  }
+
+  before = kitchen_of(book).full_count()
+  move_changeover(edit book, family.connected, corrected) catch _ { return }
+  after = kitchen_of(book).full_count()
+  expect after == before or (after < before and passes_a_delivery)
 }
