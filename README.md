@@ -45,8 +45,15 @@ REVIEWS.md has cases that the page gets wrong.
 proved that at most one is connected, that this is the one from the last changeover unless the gas
 has run out since, and that each changeover accounts for just one connected or empty cylinder. The
 number of full ones is proved too: each delivery adds one unless there was no empty for it, and each
-changeover takes one if it can. So is which delivery had no empty. It isn't proved that the spare from
-the first screen stays one spare when you correct or add an earlier changeover.
+changeover takes one if it can, apart from what "The first screen's spare" says. So is which delivery had
+no empty.
+
+**The first screen's spare stays** until there's a later changeover, unless you've since said that you own
+just one. That's proved, whatever its dates are corrected to and whatever is added before them. That the
+first screen marks its entries, and that the form keeps the marks, is only tested.
+
+**Correcting the first screen's changeover adds no spare,** and takes none away unless it passes a delivery
+that you logged afterwards. That's checked on every correction, and one that would is refused.
 
 **The shelf has as many cylinders as you own,** if you've said how many. That's proved, and so are the
 numbers of full and connected ones on it. Which dates the empty ones have is only tested.
@@ -103,8 +110,9 @@ These are proved too:
   somebody is home for the refill, or the dealer is open.
 - The entries stay in order, with no event twice on a day. A change to an entry, or to guests, a festival
   or a trip, does just what it says, or is refused and alters nothing. It's refused only if it's there
-  already, is an entry for a day that's still to come, is a flame-out with nothing connected, or replaces
-  something that has changed since it was seen. A correction never adds an entry.
+  already, is an entry for a day that's still to come, is a flame-out with nothing connected, replaces
+  something that has changed since it was seen, or corrects the first screen's changeover in a way that
+  would upset the spares. A correction never adds an entry.
 - Undoing a change puts the entries, guests, festivals and trips back just as they were. It's refused
   only if they've changed since.
 
@@ -169,8 +177,10 @@ many cylinders it owns, and "The dealer's day off" when the booking date is move
   it's counted from the latest day that could have been, and the page says so. A second booking
   replaces an open one.
 - **Spares.** Every delivery adds one, unless there was no empty for it, so the form says how many that
-  makes if it wasn't on order. The first screen may log an "Already in the house" delivery for the
-  cylinder in use. Correct its date in place of logging that delivery again.
+  makes if it wasn't on order. So does the form of a changeover that's corrected, or filled in before
+  another, if it changes the number. **A forgotten changeover, or a delivery that's dated after its
+  changeover, can leave a spare that isn't there,** and put the booking off by a whole cylinder. Today
+  may not warn of that, so compare the shelf with your kitchen.
 - **Entries dated after today** can't be typed in, but a backup or a clock that's put back can bring
   them, and such a backup is accepted. They're kept and pointed out, and count from their day. Only the
   waiting period counts from such a booking or delivery at once, since it may be the device's clock
@@ -180,6 +190,24 @@ many cylinders it owns, and "The dealer's day off" when the booking date is move
   cylinders that come together need two dates, and a later one puts the waiting period off. All
   cylinders are taken to be one size, and to be empty when they're taken off. So one that's handed
   back with gas in it is still measured as finished.
+
+## The first screen's spare
+
+The first screen's answers were all true on the day that they were given, so the diary marks those entries,
+and keeps the marks through corrections and in backups.
+
+- **Its changeover leaves its spare,** whichever is dated first, and even if an earlier changeover that
+  you add would have taken it. If there's a spare, that changeover doesn't close its booking either.
+- **Correcting that changeover's date** gives what typing that date at first would have. It's refused if
+  it would still change the spares, by passing another changeover or the delivery of its own cylinder.
+  Correct that entry first.
+- **The one exception** is a later date that passes a delivery which you logged afterwards. You had only
+  the spares that you gave, so that delivery is taken to be the cylinder in use. The form says so first.
+- **Diaries that were started before these marks can't be put right by the page,** since nothing in them
+  says which entries came from the first screen. They read as they did, and a correction can still add or
+  lose a spare, though the form now says so first. For one too many, delete the delivery that says
+  "Already in the house". For one too few, log a delivery on or before the changeover's day. A first
+  changeover that's deleted and typed in again has lost its mark, and is treated in the same way.
 
 ## Exchanging an empty
 

@@ -4,8 +4,8 @@ import clock { FakeClock }
 import json
 import test_tabs { BrowserTab, css, open_tab }
 import ./rules/diary { Diary }
-import ./rules/fixtures { diary_of }
-import ./rules/logbook { Event }
+import ./rules/fixtures { diary_of, on }
+import ./rules/logbook { Entry, Event }
 import ./rules/settings { Owned, Settings }
 import ./visits { backup_from, change_setting, open_with, restored_from, text_of }
 
@@ -87,7 +87,9 @@ test "with one cylinder, the first screen offers no spare, and drops one that wa
   tab.type(owned_label, "One")
   expect not tab.screen().contains("spare")
   tab.click("Start the diary")
-  expect json.try_decode<Diary>(backup_from(tab)) == owning(:one, diary_of(["2027-01-01"]))
+  var book = owning(:one, diary_of([]))
+  book.log.add(Entry { day: on("2027-01-01"), event: :changed, given: :cylinder_in_use })
+  expect json.try_decode<Diary>(backup_from(tab)) == book
 }
 
 test "a delivery with no empty is accepted after a warning, and named until a later changeover" {

@@ -70,3 +70,52 @@ test "an earlier changeover leaves the spare, and the next one uses it" {
   tab.click("Changed over")
   expect not saved(tab).contains("Full")
 }
+
+fn log(tab: BrowserTab, button: Str, date: Str) {
+  tab.click(button)
+  tab.type("Date", date)
+  tab.click("Save")
+}
+
+test "the date can't be moved to before its own cylinder came, which would make that a spare" {
+  tab = start("2026-12-20", none)
+  log(tab, "Delivered", "2026-12-20")
+  redate(tab, "Changed over", "2026-12-18")
+  tab.click("Save")
+  expect tab.has_text(css("dialog [role=alert]"), "That would change your spares")
+
+  tab.click("Cancel")
+  redate(tab, "Delivered", "2026-12-18")
+  tab.click("Save")
+  redate(tab, "Changed over", "2026-12-18")
+  expect saved(tab).ends_with("Connected | No spare")
+}
+
+test "moving it past a delivery that was logged afterwards leaves the spares that were given" {
+  tab = start("2026-12-18", none)
+  log(tab, "Delivered", "2026-12-20")
+  redate(tab, "Changed over", "2026-12-22")
+  expect text_of(tab, ".hint").starts_with("This leaves you with no spare today")
+  expect saved(tab).ends_with("Connected | No spare")
+}
+
+test "a changeover that's deleted and typed in again says that it takes the spare" {
+  tab = start("2026-12-20", "2026-11-10")
+  redate(tab, "Changed over", "2026-12-20")
+  tab.click("Delete")
+  tab.click("Changed over")
+  tab.type("Date", "2026-12-18")
+  expect text_of(tab, ".hint").starts_with("This leaves you with no spare today")
+}
+
+test "a diary from before the answers were marked reads as it did, and its form gives warning" {
+  tab = restored_from(
+    `{"settings":{},"spells":[],"log":{"entries":[`
+      + `{"day":20806,"event":"delivered","note":"Already in the house"},`
+      + `{"day":20807,"event":"delivered","note":""},{"day":20807,"event":"changed","note":""}]}}`
+  )
+  expect text_of(tab, ".booking-card .headline, .shelf b") == "Thu 4 Feb | Connected | Full"
+  redate(tab, "Changed over", "2026-12-18")
+  expect text_of(tab, ".hint")
+    == "This leaves you with 2 spares today, where the diary now has 1. If that's wrong, check the dates of your deliveries."
+}

@@ -61,6 +61,7 @@ table explain(refusal: Refusal) -> Str {
   :already_logged    => "That's in the diary already."
   :nothing_connected => "No cylinder was connected then, so none could run out."
   :changed_since     => "Another tab has changed or deleted this. Cancel, and look at it again."
+  :upsets_spares     => "That would change your spares, as it passes a delivery or another changeover. Correct that entry first."
 }
 
 pub view Editor(book: Diary) {
@@ -78,7 +79,7 @@ view EntryForm(book: Diary, start: Entry, is_saved: Bool) {
   var date: time.Date? = days.to_date(start.day)
   var note = start.note
   live before: Entry? = if is_saved { start } else { none }
-  live after = day_in(@date).map(day => Entry { day, event: start.event, note: @note.trim() })
+  live after = day_in(@date).map(day => Entry { ..start, day, note: @note.trim() })
 
   fn save() {
     entry = @after else return

@@ -12,11 +12,12 @@ pub fn about(entry: Entry, replacing: Entry?, book: Diary, today: Day) -> Text? 
   if replacing is some(replaced) { log.remove(replaced) }
   home = kitchen.replay(log, owned: book.settings.owned)
   has_spare = home.full_count() > 0 or home.awaits_changeover_on(entry.day)
-  is_booked = home.open_booking is not none
+  is_booked = home.open_booking is not none and not home.keeps_booking_through(entry)
 
   match entry.event {
     :booked => about_booking(entry.day, home, book.settings, today)
     :delivered => about_delivery(entry, replacing, home, book, today)
+    :changed if about_spares(entry, replacing, book, today) is some(said) => said
     :changed if not has_spare and is_booked => "The refill that you booked will count as delivered. Log its delivery too, to time the dealer."
     :changed if not has_spare =>
       "No full cylinder is logged, so the diary will take it that one came."
@@ -24,6 +25,23 @@ pub fn about(entry: Entry, replacing: Entry?, book: Diary, today: Day) -> Text? 
       "You have a full cylinder. If you connected it the same day, just log the changeover."
     else => none
   }
+}
+
+// The next changeover is expected to take a spare, but one that's corrected or filled in isn't. Nor
+// is one that's typed in again after the first screen's was deleted.
+fn about_spares(changeover: Entry, replacing: Entry?, book: Diary, today: Day) -> Text? {
+  entries = book.log.entries
+  is_filled_in = entries.any(it => it.event is :changed and it.day > changeover.day)
+    or (entries.any(it => it.given is some(:spare)) and not entries.any(it => it.event is :changed))
+  if replacing is none and not is_filled_in { return none }
+
+  var changed = copy book
+  _ = changed.apply(:entry(replacing, changeover), today) catch _ { return none }
+  (before, after) = (book.spare_count(today), changed.spare_count(today))
+  if after == before { return none }
+
+  left = if after == 0 { "no spare" } else { after.with_noun("spare", "spares") }
+  "This leaves you with {left} today, where the diary now has {before}. If that's wrong, check the dates of your deliveries."
 }
 
 // `home` is the kitchen just before the delivery.

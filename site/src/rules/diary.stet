@@ -2,9 +2,9 @@
 import json { Json }
 import ./days { Day }
 import ./kitchen
-import ./logbook { Entry, Logbook }
-import ./reading { in_use_since }
-import ./settings { Settings }
+import ./logbook { Entry, Logbook, placed }
+import ./reading { in_use_since, spares }
+import ./settings { Owned, Settings }
 import ./spells { Spell }
 
 pub data Diary { settings: Settings, log: Logbook, spells: List<Spell> }
@@ -14,7 +14,12 @@ pub Diary is Json
 // Each takes out `before` and puts in `after`, so it can add, correct or delete.
 pub type Change = entry(before: Entry?, after: Entry?) | spell(before: Spell?, after: Spell?)
 
-pub type Refusal = in_the_future | already_logged | nothing_connected | changed_since
+pub type Refusal =
+  | in_the_future
+  | already_logged
+  | nothing_connected
+  | changed_since
+  | upsets_spares
 
 // A change that has been made, and the diary as it stood on each side of it.
 pub data Step { before: Diary, after: Diary }
@@ -39,7 +44,17 @@ pub fn Diary.apply(edit self, change: Change, today: Day) -> ignorable Step {
     others = without(old @log.entries, before)
     is_current = if before is some(seen) { old @log.entries.has(seen) } else { true }
     @spells == old @spells and match after {
-      some(entry) => succeeds == (is_current and may_log(entry, others, today))
+      some(entry) => succeeds
+          == (is_current
+            and may_log(entry, others, today)
+            and keeps_the_spares(
+              before,
+              entry,
+              old @log.entries,
+              placed(entry, others),
+              @settings.owned,
+              today,
+            ))
         and (fails or is_permutation(@log.entries, others + [entry]))
       none => succeeds == is_current and (fails or @log.entries == others)
     }
@@ -65,11 +80,35 @@ pub fn Diary.apply(edit self, change: Change, today: Day) -> ignorable Step {
   // The work is done on a copy, so that a refusal leaves the diary as it was.
   earlier = copy self
   match change {
-    :entry(before, after) => @log = with_entry(copy @log, before, after, today)
+    :entry(before, after) => {
+      log = with_entry(copy @log, before, after, today)
+      if before is some(seen) and after is some(entry) and @upsets_spares(seen, entry, log, today) {
+        fail Refusal.upsets_spares
+      }
+
+      @log = log
+    }
     :spell(before, after) => @spells = with_spell(copy @spells, before, after)
   }
 
   Step { before: earlier, after: self }
+}
+
+pub fn Diary.spare_count(self, today: Day) -> Size { spares_in(@log, @settings.owned, today) }
+
+fn spares_in(log: Logbook, owned: Owned, today: Day) -> Size {
+  kitchen.replay(log.as_of(today), owned: owned).full_count()
+}
+
+// The first screen's own answers stay true on any date, but what has been logged since may not.
+fn Diary.upsets_spares(self, seen: Entry, entry: Entry, corrected: Logbook, today: Day) -> Bool {
+  if seen.given is not some(:cylinder_in_use) { return false }
+  (before, after) = (@spare_count(today), spares_in(corrected, @settings.owned, today))
+  passes_a_delivery = @log.entries.any(
+    it => it.event is :delivered and it.given is none and seen.day < it.day <= entry.day
+  )
+
+  after > before or (after < before and not passes_a_delivery)
 }
 
 pub fn Diary.undo(edit self, step: Step) {
@@ -89,6 +128,26 @@ spec fn without(entries: [Entry], removed: Entry?) -> [Entry] {
   entries.filter(it => it.day != gone.day or it.event != gone.event)
 }
 
+// Correcting the first screen's changeover leaves today's spares as they were. The family had no
+// other spare when it answered, so a delivery that the new date passes may be the cylinder in use.
+spec fn keeps_the_spares(
+  replaced: Entry?,
+  entry: Entry,
+  was: [Entry],
+  now: [Entry],
+  owned: Owned,
+  today: Day,
+) -> Bool {
+  seen = replaced else return true
+  before = spares(was.filter(it => it.day <= today), owned)
+  after = spares(now.filter(it => it.day <= today), owned)
+  seen.given is not some(:cylinder_in_use)
+    or after == before
+    or (after < before and any other in was {
+      other.event is :delivered and other.given is none and seen.day < other.day <= entry.day
+    })
+}
+
 // The gas can only run out in a cylinder that was connected on an earlier day.
 spec fn may_log(entry: Entry, others: [Entry], today: Day) -> Bool {
   entry.day <= today
@@ -102,6 +161,7 @@ fn with_entry(take log: Logbook, before: Entry?, after: Entry?, today: Day) -> L
   claim match after {
     some(entry) => succeeds == may_log(entry, others, today)
       and (fails or is_permutation(result.entries, others + [entry]))
+      and (fails or result.entries == placed(entry, others))
     none => succeeds and result.entries == others
   }
 

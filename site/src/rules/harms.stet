@@ -8,7 +8,8 @@ import ./forecast { burned, burned_on }
 import ./logbook { Entry, Logbook }
 import ./outlook { ordered_on, outlook }
 import ./reading {
-  dealer_delays, in_use_since, last_booking, last_delivery, open_booking, spares, unexchanged,
+  changeovers, dealer_delays, given_spare, in_use_since, last_booking, last_delivery, open_booking,
+  spares, unexchanged,
 }
 import ./settings { Owned, Settings }
 import ./shut_day { falls_on }
@@ -25,15 +26,16 @@ pub proof fn nothing_is_logged_twice(log: Logbook) {
 }
 
 // One spare too many would put the booking off by a whole cylinder, and hide the gap. However
-// little was logged at first, the deliveries and changeovers since some point account for them all.
-// Only a delivery with no empty can make them fewer.
+// little was logged at first, the deliveries and changeovers since some point account for them all,
+// with the first screen's spare if that's the point. Only a delivery with no empty can make them
+// fewer.
 pub proof fn no_spare_is_imagined(book: Diary, today: Day) {
   spec so_far = book.log.entries.filter(it => it.day <= today)
   claim if outlook(book, today) returns ahead {
     any from in 0..=so_far.size {
-      ahead.kitchen.full_count() <= surplus(so_far[from..])
+      ahead.kitchen.full_count() <= given_at(so_far[..from]) + surplus(so_far[from..])
         and (book.settings.owned is not :not_said
-          or ahead.kitchen.full_count() == surplus(so_far[from..]))
+          or ahead.kitchen.full_count() == given_at(so_far[..from]) + surplus(so_far[from..]))
     }
   }
 
@@ -46,8 +48,17 @@ spec fn surplus(entries: [Entry]) -> Int {
   entries.count(it => it.event is :delivered) - entries.count(it => it.event is :changed)
 }
 
+// This is 1 if the entries end with the first screen's changeover, and have that screen's spare.
+spec fn given_at(entries: [Entry]) -> Int {
+  last = entries.last() else return 0
+  is_the_start = last.event is :changed and last.given is some(:cylinder_in_use)
+  if is_the_start and given_spare(entries) is not none { 1 } else { 0 }
+}
+
 proof fn spares_are_a_surplus(entries: [Entry]) {
-  claim any from in 0..=entries.size { spares(entries, :not_said) == surplus(entries[from..]) }
+  claim any from in 0..=entries.size {
+    spares(entries, :not_said) == given_at(entries[..from]) + surplus(entries[from..])
+  }
 
   if spares(entries, :not_said) > 0 {
     earlier = entries[..entries.size - 1]
@@ -79,6 +90,41 @@ proof fn a_limit_adds_no_spare(entries: [Entry], owned: Owned) {
   }
 
   if entries.size > 0 { a_limit_adds_no_spare(entries[..entries.size - 1], owned) }
+}
+
+// Nor is the first screen's spare lost, whatever the dates are corrected to and whatever is filled
+// in before them, until there's a later changeover.
+pub proof fn the_given_spare_stays(book: Diary, today: Day) {
+  spec so_far = book.log.entries.filter(it => it.day <= today)
+
+  require book.settings.owned is not :one
+  require any entry in so_far { entry.event is :delivered and entry.given is some(:spare) }
+  require changeovers(so_far).last() is some(last) and last.given is some(:cylinder_in_use)
+
+  claim if outlook(book, today) returns ahead { ahead.kitchen.full_count() >= 1 }
+
+  a_spare_is_given(so_far)
+  nothing_takes_the_given_spare(so_far, book.settings.owned)
+}
+
+proof fn a_spare_is_given(entries: [Entry]) {
+  claim (given_spare(entries) is not none)
+    == any entry in entries { entry.event is :delivered and entry.given is some(:spare) }
+
+  if entries.size > 0 { a_spare_is_given(entries[..entries.size - 1]) }
+}
+
+proof fn nothing_takes_the_given_spare(entries: [Entry], owned: Owned) {
+  claim if owned is not :one
+      and given_spare(entries) is not none
+      and changeovers(entries).last() is some(last)
+      and last.given is some(:cylinder_in_use) {
+    spares(entries, owned) >= 1
+  }
+
+  if entries.size > 0 {
+    nothing_takes_the_given_spare(entries[..entries.size - 1], owned)
+  }
 }
 
 // A family that has said how many cylinders it owns finds just that many on the shelf, whatever it

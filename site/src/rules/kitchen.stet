@@ -26,6 +26,9 @@ pub type Kitchen {
   pub readonly last_delivery: Latest? = none,
   // The latest delivery that had no empty to take away, until there's a changeover on a later day.
   pub readonly unexchanged: Day? = none,
+  // The days of the first screen's spare, and of the booking that was given with it.
+  given_spare: Day? = none,
+  given_booking: Day? = none,
 }
   // Cylinders are used in the order that they came: first the empty ones, then at most one that's
   // connected, and then the full ones.
@@ -76,6 +79,8 @@ pub fn replay(log: Logbook, owned: Owned = :not_said) -> Kitchen {
     invariant kitchen.last_delivery == reading.last_delivery(log.entries[..at], owned)
     invariant kitchen.last_booking == reading.last_booking(log.entries[..at], owned)
     invariant kitchen.open_booking == reading.open_booking(log.entries[..at], owned)
+    invariant kitchen.given_spare == reading.given_spare(log.entries[..at])
+    invariant kitchen.given_booking == reading.given_booking(log.entries[..at])
 
     // The prover finds this one by itself, but it completes the list.
     invariant kitchen.refills.map(it => it.delivered - it.booked)
@@ -117,17 +122,25 @@ pub fn Kitchen.awaits_changeover_on(self, day: Day) -> Bool {
   @unexchanged == day and @connected_since() is not none
 }
 
+// The first screen's booking wasn't for the cylinder in use, if the family had a spare as well.
+pub fn Kitchen.keeps_booking_through(self, changeover: Entry) -> Bool {
+  changeover.given is some(:cylinder_in_use)
+    and @open_booking is not none
+    and @open_booking == @given_booking
+}
+
 fn Kitchen.apply(edit self, entry: Entry) {
   match entry.event {
-    :booked => @book(entry.day)
-    :delivered => @receive(entry.day)
+    :booked => @book(entry)
+    :delivered => @receive(entry)
     :ran_out => @empty_the_connected(entry.day)
-    :changed => @change_over(entry.day)
+    :changed => @change_over(entry)
   }
 }
 
 // A new booking replaces one that's still open, which the dealer must have dropped.
-fn Kitchen.book(edit self, day: Day) {
+fn Kitchen.book(edit self, booking: Entry) {
+  day = booking.day
   if @had_unbooked_delivery_on(day) {
     // This is that delivery's booking, so the dealer came the same day.
     @refills.push(Refill { booked: day, delivered: day })
@@ -136,6 +149,7 @@ fn Kitchen.book(edit self, day: Day) {
   }
 
   @last_booking = Latest { day, is_logged: true }
+  if booking.given is some(:booking) { @given_booking = day }
 }
 
 pub fn Kitchen.had_unbooked_delivery_on(self, day: Day) -> Bool {
@@ -143,10 +157,12 @@ pub fn Kitchen.had_unbooked_delivery_on(self, day: Day) -> Bool {
     and @last_booking == Latest { day, is_logged: false }
 }
 
-fn Kitchen.receive(edit self, day: Day) {
+fn Kitchen.receive(edit self, delivery: Entry) {
+  day = delivery.day
   if @open_booking is some(booked) { @refills.push(Refill { booked, delivered: day }) }
   @note_delivery(Latest { day, is_logged: true })
   if @has_no_empty() { @unexchanged = day } else { @cylinders.push(:full(day)) }
+  if delivery.given is some(:spare) { @given_spare = day }
 }
 
 fn Kitchen.note_delivery(edit self, delivery: Latest) {
@@ -160,12 +176,20 @@ fn Kitchen.note_delivery(edit self, delivery: Latest) {
 
 // A day's delivery is taken before its changeover, so one that needs the cylinder that's taken off
 // has to wait until now.
-fn Kitchen.change_over(edit self, day: Day) {
+fn Kitchen.change_over(edit self, changeover: Entry) {
+  day = changeover.day
   is_awaited = @awaits_changeover_on(day)
   @empty_the_connected(day)
   if is_awaited { @cylinders.push(:full(day)) }
   if is_awaited or @unexchanged != day { @unexchanged = none }
-  @connect_the_next(day)
+  @connect_the_next(changeover)
+  if changeover.given is some(:cylinder_in_use) { @keep_the_given_spare() }
+}
+
+// The family still had this spare when it began the diary, so no changeover until then used it.
+fn Kitchen.keep_the_given_spare(edit self) {
+  arrived = @given_spare else return
+  if @cylinders.size == @empty_count + 1 and @owned is not :one { @cylinders.push(:full(arrived)) }
 }
 
 fn Kitchen.empty_the_connected(edit self, day: Day) {
@@ -176,9 +200,10 @@ fn Kitchen.empty_the_connected(edit self, day: Day) {
 
 // Changeover dates alone are enough. If no full cylinder is known of, one came without being
 // logged.
-fn Kitchen.connect_the_next(edit self, day: Day) {
+fn Kitchen.connect_the_next(edit self, changeover: Entry) {
+  day = changeover.day
   if @empty_count == @cylinders.size {
-    @note_delivery(Latest { day, is_logged: false })
+    if not @keeps_booking_through(changeover) { @note_delivery(Latest { day, is_logged: false }) }
     @cylinders.push(:full(day))
   }
 

@@ -5,7 +5,11 @@ import ./days { Day }
 // Things that happen on the same day are taken in this order, however they were logged.
 pub type Event = ran_out | delivered | changed | booked
 
-pub data Entry { day: Day, event: Event, note: Text = "" }
+// Which of the first screen's answers an entry is. Those were all true at once, whatever their
+// dates are corrected to. A booking is marked only if there was a spare too.
+pub type Given = cylinder_in_use | spare | booking
+
+pub data Entry { day: Day, event: Event, note: Text = "", given: Given? = none }
 
 pub fn Entry.is_before(self, other: Entry) -> Bool {
   @day < other.day or (@day == other.day and Int(@event) < Int(other.event))
@@ -30,13 +34,26 @@ pub fn Logbook.has(self, entry: Entry) -> Bool { @entries.any(it => it.is_same_a
 pub fn Logbook.add(edit self, entry: Entry) -> ignorable Bool {
   claim result == not old @has(entry)
   claim if result { is_permutation(@entries, old @entries + [entry]) }
+  claim if result { @entries == placed(entry, old @entries) }
   claim @entries.filter(it => it.is_before(entry)) == old @entries.filter(it => it.is_before(entry))
   claim if not result { identical(self, old self) }
 
   if @has(entry) { return false }
   place = @entries.find_where(it => entry.is_before(it)) else @entries.size
+  prove @entries.filter(it => it.is_before(entry)) == @entries[..place] by {
+    prove @entries == @entries[..place] + @entries[place..]
+  }
+
+  prove @entries.filter(it => entry.is_before(it)) == @entries[place..] by {
+    prove @entries == @entries[..place] + @entries[place..]
+  }
+
   @entries.insert(place, entry)
   true
+}
+
+pub spec fn placed(entry: Entry, others: [Entry]) -> [Entry] {
+  others.filter(it => it.is_before(entry)) + [entry] + others.filter(it => entry.is_before(it))
 }
 
 pub fn Logbook.remove(edit self, entry: Entry) {

@@ -19,7 +19,7 @@ pub spec fn in_use_since(entries: [Entry]) -> Day? {
 pub spec fn changeovers(entries: [Entry]) -> [Entry] { entries.filter(it => it.event is :changed) }
 
 // Each delivery adds a full cylinder if there was an empty for it, and each changeover takes one if
-// there's one to take.
+// there's one to take. The first screen's leaves the spare that was given with it.
 pub spec fn spares(entries: [Entry], owned: Owned) -> Int {
   claim result >= 0
 
@@ -28,9 +28,37 @@ pub spec fn spares(entries: [Entry], owned: Owned) -> Int {
   before = spares(earlier, owned)
   match last.event {
     :delivered => if has_no_empty(earlier, owned) { before } else { before + 1 }
-    :changed => if frees_an_empty(earlier, last.day, owned) { before } else { max(0, before - 1) }
+    :changed => max(
+      if leaves_the_given_spare(earlier, last, owned) { 1 } else { 0 },
+      if frees_an_empty(earlier, last.day, owned) { before } else { before - 1 },
+    )
     :booked | :ran_out => before
   }
+}
+
+// Whether `entry` is the first screen's changeover, and that screen's spare has come by then. A
+// family that now says it owns just one can't have had it.
+pub spec fn leaves_the_given_spare(earlier: [Entry], entry: Entry, owned: Owned) -> Bool {
+  entry.event is :changed
+    and entry.given is some(:cylinder_in_use)
+    and given_spare(earlier) is not none
+    and owned is not :one
+}
+
+pub spec fn given_spare(entries: [Entry]) -> Day? {
+  claim if result is some(day) {
+    any entry in entries { entry.event is :delivered and entry.day == day }
+  }
+
+  last = entries.last() else return none
+  if last.event is :delivered and last.given is some(:spare) { return last.day }
+  given_spare(entries[..entries.size - 1])
+}
+
+pub spec fn given_booking(entries: [Entry]) -> Day? {
+  last = entries.last() else return none
+  if last.event is :booked and last.given is some(:booking) { return last.day }
+  given_booking(entries[..entries.size - 1])
 }
 
 // All of the family's cylinders are full or connected.
@@ -76,11 +104,15 @@ pub spec fn is_borne_out(cylinder: Cylinder, entries: [Entry]) -> Bool {
 pub spec fn is_an_end(entry: Entry) -> Bool { entry.event is :changed | :ran_out }
 
 // Whether `entry` says that a cylinder came, or is a changeover that can only mean that one did.
+// The first screen's changeover doesn't answer a booking that was given with a spare.
 pub spec fn brings_a_cylinder(earlier: [Entry], entry: Entry, owned: Owned) -> Bool {
   entry.event is :delivered
     or (entry.event is :changed
       and spares(earlier, owned) == 0
-      and not frees_an_empty(earlier, entry.day, owned))
+      and not frees_an_empty(earlier, entry.day, owned)
+      and not (entry.given is some(:cylinder_in_use)
+        and open_booking(earlier, owned) is some(booked)
+        and given_booking(earlier) == booked))
 }
 
 pub spec fn last_delivery(entries: [Entry], owned: Owned) -> Latest? {
