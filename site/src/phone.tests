@@ -41,3 +41,69 @@ test "Save can be tapped straight after another entry was saved" {
   expect text_of(tab, ".entry b").starts_with("Changed over | Delivered | Changed over")
   expect tab.count(css(".entry")) == 6
 }
+
+// Each way that a message can come to be on the page together with a form.
+type Meeting =
+  | next_entry
+  | next_spell
+  | settings_after_an_entry
+  | question_after_an_entry
+  | entry_after_settings
+  | settings_saved
+  | backup_restored
+  | backup_refused
+  | backup_refused_at_first
+
+fn choose_file(tab: BrowserTab, text: Str) {
+  tab.add_file("backup.json", "application/json", text.bytes)
+  tab.type(css("input[type=file]"), "backup.json")
+}
+
+// Returns the message, if it's an answer to something that was done beside the form.
+fn Meeting.bring_about(self, tab: BrowserTab) -> Text? {
+  (today, settings) = (css("nav a", text: "Today"), css("nav a", text: "Settings"))
+  refusal = "That file isn't a Gas Diary backup, so nothing was changed."
+  match self {
+    :next_entry => tap(tab, ["Changed over", "Save", "Delivered"])
+    :next_spell => tap(tab, ["Changed over", "Save", "Guests"])
+    :settings_after_an_entry => tap(tab, ["Changed over", "Save", settings])
+    :question_after_an_entry => tap(tab, ["Changed over", "Save", settings, "Erase the diary"])
+    :entry_after_settings => tap(tab, [settings, "Save settings", today, "Booked"])
+    :settings_saved => {
+      tap(tab, [settings])
+      tab.type("Days to spare", "3")
+      tap(tab, ["Save settings"])
+      return "Your settings are saved."
+    }
+    :backup_restored => {
+      tap(tab, [settings, "Restore a backup"])
+      choose_file(tab, json.encode(diary_of(["2027-01-01"])))
+      tap(tab, ["Replace"])
+      return "Your diary is restored."
+    }
+    :backup_refused | :backup_refused_at_first => {
+      tap(tab, [settings])
+      if self is :backup_refused_at_first { tap(tab, ["Erase the diary", "Erase"]) }
+      tap(tab, ["Restore a backup"])
+      choose_file(tab, "[1]")
+      return refusal
+    }
+  }
+
+  none
+}
+
+// A form can be scrolled under anything that floats, whatever the window's size. So nothing may.
+test "no message floats over any form, and one that answers it is in sight and covers nothing" {
+  set_time_limit(240s)
+  (width, height) = each((360, 640), (740, 360))
+  tab = open_on_a_phone(width, height)
+  answer = each(Meeting.all).bring_about(tab)
+  expect tab.is_visible(css("form")) and not tab.is_visible(css(".toast"))
+
+  message = tab.bounding_box(css("[role=status], [role=alert]", text: answer else return))
+  expect message.y >= 0 and message.y + message.height <= F64(height)
+  for control in tab.bounding_boxes(css("button, select, label > input")) {
+    expect not message.overlaps(control)
+  }
+}
