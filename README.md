@@ -23,6 +23,9 @@ Say when you connected the cylinder that's in use, or look round the example fam
   short-lived, and how long the dealer takes.
 - **Settings** has the waiting period, the dealer's day off, how many cylinders you own, and backups.
 
+No message floats over a form. "Saved" and its Undo are hidden while one is open, as on Settings, and come
+back if it's closed within their ten seconds. Settings and the first screen answer beneath their buttons.
+
 ## The rules that it keeps
 
 The rules are in site/src/rules. There, `outlook` works out the forecast, the booking date and the gaps,
@@ -128,8 +131,8 @@ These are only tested:
   and the cylinders on the screen are compared with the outlook, and the warnings of a missed refill,
   of a leak and of entries after today with plain models.
 - Reading today's date, turning the first screen's answers into a diary, the forms and their hints,
-  the Undo button, saving and backups. That includes a tab that missed another's save, and a browser
-  with no room to save.
+  the Undo button, saving and backups. That includes a tab that missed another's save, a browser with
+  no room to save, and that no message covers a form on a phone.
 
 Nothing has been compared with a real kitchen, so the range is an estimate and not a promise.
 
@@ -263,6 +266,7 @@ Only if that's the day off does it move, and Today then says that the dealer is 
 It uses the starter's look, extra/data_table, dialogs, toasts, the file button of uploads, and icons.
 It leaves these:
 
+- widgets/toasts on Settings and the first screen, since a toast would lie over their forms.
 - widgets/tabs, since the screens are links, which lets Back work.
 - extra/undo, since that restores an earlier diary whatever has happened since, and would erase another
   tab's entries. Undo here takes back just the latest change, and checks first.

@@ -101,7 +101,7 @@ test "no message floats over any form, and one that answers it is in sight and c
   answer = each(Meeting.all).bring_about(tab)
   expect tab.is_visible(css("form")) and not tab.is_visible(css(".toast"))
 
-  message = tab.bounding_box(css("[role=status], [role=alert]", text: answer else return))
+  message = tab.bounding_box(css("[role=status] > p", text: answer else return))
   expect message.y >= 0 and message.y + message.height <= F64(height)
   for control in tab.bounding_boxes(css("button, select, label > input")) {
     expect not message.overlaps(control)

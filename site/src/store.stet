@@ -26,7 +26,7 @@ pub live is_unreadable = @saved.is_unreadable
 // The browser refused the latest save, so what's shown lasts only until the page is closed.
 pub live is_unsaved = @saved.has_failed and not @is_example
 
-const not_saved = "That change couldn't be saved."
+pub const not_saved = "That change couldn't be saved."
 
 // Announces a save that has just been made, unless it failed.
 pub fn announce(news: Str) {

@@ -3,11 +3,11 @@ import browser
 import json
 import uploads
 import widgets/dialog
-import widgets/toasts
 import ../rules/days
 import ../rules/diary { Diary }
 import ../store
 import ../today
+import ./reply { Reply, ReplyLine }
 
 // A century of entries is well under this.
 const max_backup_bytes = 1_000_000
@@ -22,21 +22,23 @@ fn read_backup(file: File) -> Diary? {
   json.try_decode<Diary>(text)
 }
 
-fn say_restored() { store.announce("Your diary is restored.") }
+const restored = "Your diary is restored."
 
 pub view RestoreButton() {
   // A backup that has been read, and is waiting for a yes.
   var offered: Diary? = none
+  var outcome: Reply? = none
 
   action open(file: File) {
     skip if running
 
+    @outcome = none
     book = await read_backup(file) else {
-      toasts.show("That file isn't a Gas Diary backup, so nothing was changed.", kind: :error)
+      @outcome = Reply { text: "That file isn't a Gas Diary backup, so nothing was changed.", is_error: true }
       return
     }
 
-    if store.has_own_diary { @offered = book } else if store.start(book) { say_restored() }
+    if store.has_own_diary { @offered = book } else if store.start(book) { store.announce(restored) }
   }
 
   <uploads.FileButton
@@ -46,13 +48,14 @@ pub view RestoreButton() {
   >
     "Restore a backup"
   </uploads.FileButton>
+  <ReplyLine id="restore-reply" shown={@outcome}/>
   if @offered is some(book) {
     <AskToReplace
       book={book}
       on.answer={
         if value {
           store.replace_with(book)
-          say_restored()
+          @outcome = reply.after_saving(restored)
         }
         @offered = none
       }

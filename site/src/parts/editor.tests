@@ -1,4 +1,4 @@
-import test_tabs { BrowserTab, css, open_tab, role }
+import test_tabs { BrowserTab, css, open_tab, role, wait }
 import ../rules/logbook { Event }
 import ../visits { household, open_with, text_of }
 
@@ -50,6 +50,17 @@ test "Undo takes back a changeover, and what it taught" {
   log(tab, "Changed over", "2027-03-01")
   tab.click("Undo")
   expect text_of(tab, ".flame-card .headline") == "19 Mar – 22 Mar"
+}
+
+test "Undo is out of the way while a form is open, and is back if that's cancelled in time" {
+  tab = open_with(household(10))
+  log(tab, "Changed over", "2027-03-01")
+  tab.click("Delivered")
+  expect not tab.is_visible("Undo")
+  is_slow = each(false, true)
+  wait(if is_slow { 11s } else { 2s })
+  tab.click("Cancel")
+  expect tab.is_visible("Undo") == not is_slow
 }
 
 test "guests who are still to come bring the flame-out forward" {

@@ -2,28 +2,34 @@
 import widgets/dialog
 import ../parts/backup { RestoreButton }
 import ../parts/fields { OwnedField, WaitingFields }
+import ../parts/reply { Reply, ReplyLine }
 import ../rules/diary { Diary }
 import ../rules/settings { CylinderSize, DayOff, Settings }
 import ../store
 
 pub view Preferences(book: Diary) {
+  var outcome: Reply? = none
+
   <h1 class="sr-only">"Settings"</h1>
   <div class="preferences">
-    // The key starts the form over when another tab or a backup changes the settings.
-    <SettingsForm key={book.settings} saved={book.settings}/>
+    <div class="stack">
+      // The key starts the form over when another tab or a backup changes the settings.
+      <SettingsForm key={book.settings} saved={book.settings} outcome={edit @outcome}/>
+      <ReplyLine id="settings-reply" shown={@outcome}/>
+    </div>
     if not store.is_example { <Safekeeping book={book}/> }
   </div>
 }
 
-view SettingsForm(saved: Settings) {
+view SettingsForm(saved: Settings, edit outcome: Reply?) {
   var chosen = saved
 
   fn save() {
     store.set_settings(@chosen)
-    store.announce("Your settings are saved.")
+    @outcome = reply.after_saving("Your settings are saved.")
   }
 
-  <form class="panel stack" on.submit={save()}>
+  <form class="panel stack" on.submit={save()} on.input={@outcome = none}>
     <h2>"Booking"</h2>
     <WaitingFields length={edit @chosen.waiting_days} from={edit @chosen.waiting_from}/>
     <div class="field-pair">
