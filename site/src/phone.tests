@@ -1,7 +1,7 @@
 // Forms on a small touch screen, where a message could lie over them. Today is 8 January 2027.
 import clock { FakeClock }
 import json
-import test_tabs { BrowserTab, css, open_blank_tab, wait }
+import test_tabs { BrowserTab, css, open_blank_tab, open_tab, wait }
 import ./rules/fixtures { diary_of }
 import ./visits { text_of }
 
@@ -106,4 +106,12 @@ test "no message floats over any form, and one that answers it is in sight and c
   for control in tab.bounding_boxes(css("button, select, label > input")) {
     expect not message.overlaps(control)
   }
+}
+
+test "the example opens at the top of Today" {
+  tab = open_tab("/")
+  tab.resize(390, 800)
+  tab.scroll_by(css("form h2"), 0, 200)
+  tab.click("Look round an example")
+  expect tab.bounding_box(css(".shell")).y == 0
 }
