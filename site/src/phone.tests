@@ -2,7 +2,9 @@
 import clock { FakeClock }
 import json
 import test_tabs { BrowserTab, css, open_blank_tab, open_tab, wait }
+import ./rules/diary { Diary }
 import ./rules/fixtures { diary_of }
+import ./rules/settings { Settings }
 import ./visits { text_of }
 
 with Clock = FakeClock { ms: 1_799_398_800_000 }
@@ -114,4 +116,27 @@ test "the example opens at the top of Today" {
   tab.scroll_by(css("form h2"), 0, 200)
   tab.click("Look round an example")
   expect tab.bounding_box(css(".shell")).y == 0
+}
+
+// Erasing a diary leaves the first screen at the address of Settings.
+test "every way out of the first screen opens Today at its top, from its foot and any address" {
+  set_time_limit(120s)
+  address = each("/", "/?screen=settings")
+  way = each("Start the diary", "Look round an example", "Restore a backup")
+  book = diary_of(["2026-08-18", "2026-09-27", "2026-11-06", "2026-12-16"])
+  book_owning_one = Diary { ..book, settings: Settings { owned: :one } }
+
+  tab = open_tab(address)
+  tab.resize(390, 800)
+  has_missed_a_save = each(false, true)
+  if has_missed_a_save {
+    tab.store(:unsent, "gas-diary", json.fill(`{"diary": ?}`, book), is_heard: false)
+  }
+
+  tab.type("When did you connect the cylinder you're using?", "2027-01-01")
+  tab.scroll_by(css("form h2"), 0, 2000)
+  expect tab.bounding_box(css(".welcome")).y < 0
+  tab.click(way)
+  if way == "Restore a backup" { choose_file(tab, json.encode(book_owning_one)) }
+  expect tab.is_visible(css(".flame-card")) and tab.bounding_box(css(".shell")).y == 0
 }
