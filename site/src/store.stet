@@ -1,5 +1,7 @@
 // Holds the diary, and keeps it in the browser.
+import browser
 import json { Json }
+import router
 import storage
 import tab
 import widgets/toasts
@@ -58,7 +60,14 @@ pub fn start(book: Diary) -> Bool {
     toasts.show("Another tab has started a diary here, so that one is kept.", kind: :warning)
   }
 
+  open_today()
   is_first
+}
+
+// On a phone the first screen ends far down the page, and Today would open just as far down.
+fn open_today() {
+  router.replace("/")
+  window.scroll_to(top: 0)
 }
 
 // This loses whatever is saved, so ask first.
@@ -70,6 +79,7 @@ pub fn replace_with(take next: Diary?) {
 pub fn open_example() {
   offer_undo.stop()
   @trial = example.household(today.day)
+  open_today()
 }
 
 pub fn leave_example() {

@@ -1,6 +1,4 @@
 // The first screen, which asks just enough to make a forecast.
-import browser
-import router
 import time
 import ../parts/backup { RestoreButton }
 import ../parts/cylinder { Cylinder, Level }
@@ -43,11 +41,7 @@ view SetupForm() {
       settings: @chosen,
     }
 
-    if not store.start(setup.first_diary(answers)) { return }
-    router.replace("/")
-
-    // On a phone this form ends far down the page, and Today would open just as far down.
-    window.scroll_to(top: 0)
+    _ = store.start(setup.first_diary(answers))
   }
 
   <form class="stack" on.submit={start()}>
