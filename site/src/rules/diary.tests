@@ -1,5 +1,7 @@
 import json
 import ./fixtures { day, entry, log_of, spell }
+import ./kitchen { Refill }
+import ./logbook { Event }
 import ./outlook { outlook }
 
 fn started() -> Diary {
@@ -77,4 +79,39 @@ test "a backup with any one byte damaged is refused, or has an outlook" {
   bytes[each(0..bytes.size)] = each(`09-"}`.bytes.list())
   book = json.try_decode<Diary>(bytes.utf8_lossy()) else return
   expect outlook(book, day(0)).flame.earliest >= day(0)
+}
+
+type Offset = Int where -3 <= it <= 0
+
+// The model lives through the days, and goes by the order in which the family logged things.
+test "each delivery answers the last booking that was made before it" (
+  logged: List<(Event, Offset)>,
+) {
+  var book = Diary { settings: Settings {}, log: Logbook(), spells: [] }
+  for (event, offset) in logged {
+    _ = book.apply(:entry(none, entry(event, offset)), day(0)) catch _ { continue }
+  }
+
+  var on_order: Day? = none, full = 0, refills = List<Refill>()
+  for offset in -3..=0 {
+    events = logged.filter(it => it.1 == offset).map(it => it.0)
+    var booking = events.find(:booked)
+    if events.find(:delivered) is some(delivery) {
+      if booking is some(at) and (at < delivery or on_order is none) {
+        (on_order, booking) = (day(offset), none)
+      }
+
+      if on_order is some(booked) { refills.push(Refill { booked, delivered: day(offset) }) }
+      (on_order, full) = (none, full + 1)
+    }
+
+    if events.has(:changed) {
+      if full > 0 { full -= 1 } else { on_order = none }
+    }
+
+    if booking is not none { on_order = day(offset) }
+  }
+
+  home = outlook(book, day(0)).kitchen
+  expect home.refills == refills and home.open_booking == on_order
 }
