@@ -37,7 +37,8 @@ What's proved holds for any diary on any day, within these limits:
 - The proofs cover what's worked out. What the screens draw and say is only tested, and no proof rules
   out a crash.
 - They go by the diary, which may not match your kitchen. An entry counts once its day has come. One
-  day's entries are always read in the order ran out, delivered, changed over, booked.
+  day's entries are read in the order ran out, delivered, changed over, booked, apart from "A booking and
+  a delivery on one day".
 - They take the estimates as given. So a day without gas can come unwarned if a cylinder holds less than
   the low end of the range, a busy day costs more than was learned, or the dealer is slower than was
   allowed for.
@@ -71,6 +72,10 @@ or the dealer is quicker than on any of the last six deliveries.
 order, that it's never in the past, and that it's at least the waiting period after every logged booking
 or delivery, whichever you count from. That includes one dated after today, unless the period is 0. It
 also waits after the last one that went unlogged, so if you log only changeovers, it waits after each.
+
+**Nobody waits for a refill that has come.** It's proved that a booking isn't on order if there's a delivery
+on a later day, or one on its own day that was logged after it. So is that the dealer is timed as "A booking
+and a delivery on one day" says, and that each new entry counts as logged after all the others.
 
 **The booking date is never the dealer's day off.** That's proved. So is that a date on that day moves
 as "The dealer's day off" says, and still keeps the rules above. If the date wouldn't have been that
@@ -179,6 +184,11 @@ many cylinders it owns, and "The dealer's day off" when the booking date is move
   booking from before the changeover. If the waiting period starts from something that wasn't logged,
   it's counted from the latest day that could have been, and the page says so. A second booking
   replaces an open one.
+- **A booking and a delivery on one day.** If the booking was logged first, or no other was open, the
+  delivery answers it, with a delay of 0 days. Otherwise the delivery answers the earlier booking, and this
+  one orders the next refill. The order of logging is kept through corrections and in backups. Older
+  entries don't have it, and are read with the delivery first. To put a pair in the other order, delete the
+  one that should come second, and log it again.
 - **Spares.** Every delivery adds one, unless there was no empty for it, so the form says how many that
   makes if it wasn't on order. So does the form of a changeover that's corrected, or filled in before
   another, if it changes the number. **A forgotten changeover, or a delivery that's dated after its

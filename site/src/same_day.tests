@@ -57,3 +57,31 @@ test "a diary that doesn't say which was logged first has the delivery first" {
   tab = open_with(booked_on_1_january(more: [(:booked, "2027-01-08"), (:delivered, "2027-01-08")]))
   expect_to_last(tab, "Your refill is due | 15 Jan | 1 Jan 7 days")
 }
+
+test "entries whose dates are corrected to one day keep the order in which they were logged" {
+  tab = open_with(booked_on_1_january(waiting_days: 0))
+  (first, second, expected) = each(
+    ("Booked", "Delivered", "Book the next refill | Sun 31 Jan | 8 Jan 0 days"),
+    ("Delivered", "Booked", "Your refill is due | 15 Jan | 1 Jan 7 days"),
+  )
+
+  is_first_misdated = each(true, false)
+  log(tab, [first], date: if is_first_misdated { "2027-01-07" } else { "2027-01-08" })
+  log(tab, [second], date: if is_first_misdated { "2027-01-08" } else { "2027-01-07" })
+  tab.click("Diary")
+  tab.click(css(".entry", showing: "Thu 7 Jan"))
+  tab.type("Date", "2027-01-08")
+  tab.click("Save")
+  expect answers(tab) == expected
+}
+
+test "a booking's form says which refill it's for, and without it the delivery answers the older one" {
+  tab = open_with(booked_on_1_january(), "/?screen=diary")
+  log(tab, ["Booked", "Delivered"])
+  tab.click(css(".entry:first-of-type"))
+  expect tab.has_text(css(".hint"), "the booking for the cylinder that came the same day")
+  tab.click("Delete")
+  expect tab.has_text(css(".entries"), "The dealer took 7 days.")
+  tab.click("Booked")
+  expect tab.has_text(css(".hint"), "The dealer takes no booking until 29 Jan")
+}

@@ -1,6 +1,7 @@
 import json
 import test_tabs { BrowserTab, css, open_tab, wait }
-import ./rules/fixtures { spell }
+import ./rules/fixtures { entry, spell }
+import ./rules/logbook { Entry }
 import ./visits { household, open_with }
 
 with test_tabs
@@ -12,6 +13,12 @@ fn save_unheard(tab: BrowserTab, book: Diary) {
 
 fn saved_by(tab: BrowserTab) -> Diary? {
   json.try_decode<Saved>(try tab.stored(:unsent, "gas-diary"))?.diary
+}
+
+fn booked_today() -> Diary {
+  var book = household(10)
+  book.log.add(Entry { ..entry(:booked, 0), turn: 1 })
+  book
 }
 
 fn start_a_diary(tab: BrowserTab) {
@@ -97,7 +104,7 @@ test "a change that the browser had no room for is still there to back up" {
   tab.show()
   tab.click("Settings")
   Errand.download.finish(tab)
-  expect json.try_decode<Diary>(tab.downloads()[0].text()) == household(10, more: [(:booked, 0)])
+  expect json.try_decode<Diary>(tab.downloads()[0].text()) == booked_today()
 }
 
 test "a diary can be started over one that can't be read, whose text is kept" {
@@ -116,7 +123,7 @@ test "an entry that the browser had no room for isn't called saved" {
   tab.set_storage_full(false)
   Errand.plan.finish(tab)
   expect tab.is_visible("Saved: Guests, 1 Mar") and tab.count(css(".unsaved")) == 0
-  expect saved_by(tab) == household(10, more: [(:booked, 0)], plans: [spell(:guests, 0, 0)])
+  expect saved_by(tab) == Diary { ..booked_today(), spells: [spell(:guests, 0, 0)] }
 }
 
 test "whatever is saved, the page says that it worked only if it did, and warns until it does" {

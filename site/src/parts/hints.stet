@@ -7,7 +7,8 @@ import ../rules/outlook
 import ../rules/settings { Settings }
 import ../words
 
-pub fn about(entry: Entry, replacing: Entry?, book: Diary, today: Day) -> Text? {
+pub fn about(typed: Entry, replacing: Entry?, book: Diary, today: Day) -> Text? {
+  entry = book.log.in_turn(typed, replacing)
   var log = book.log.up_to(entry)
   if replacing is some(replaced) { log.remove(replaced) }
   home = kitchen.replay(log, owned: book.settings.owned)
@@ -15,7 +16,7 @@ pub fn about(entry: Entry, replacing: Entry?, book: Diary, today: Day) -> Text? 
   is_booked = home.open_booking is not none and not home.keeps_booking_through(entry)
 
   match entry.event {
-    :booked => about_booking(entry.day, home, book.settings, today)
+    :booked => about_booking(entry, home, book.settings, today)
     :delivered => about_delivery(entry, replacing, home, book, today)
     :changed if about_spares(entry, replacing, book, today) is some(said) => said
     :changed if not has_spare and is_booked => "The refill that you booked will count as delivered. Log its delivery too, to time the dealer."
@@ -87,8 +88,8 @@ fn about_delivery(
   if said.is_empty() { none } else { said.join(" ") }
 }
 
-fn about_booking(day: Day, home: Kitchen, chosen: Settings, today: Day) -> Text? {
-  if home.had_unbooked_delivery_on(day) {
+fn about_booking(booking: Entry, home: Kitchen, chosen: Settings, today: Day) -> Text? {
+  if home.has_already_answered(booking) {
     return "This will count as the booking for the cylinder that came the same day."
   }
 
@@ -97,6 +98,6 @@ fn about_booking(day: Day, home: Kitchen, chosen: Settings, today: Day) -> Text?
   }
 
   waiting = try outlook.waiting_period(home, chosen)
-  if not waiting.from.is_logged or day >= waiting.opens { return none }
+  if not waiting.from.is_logged or booking.day >= waiting.opens { return none }
   "The dealer takes no booking until {words.date(waiting.opens, today)}, so check that this one went through."
 }

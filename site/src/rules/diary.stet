@@ -44,18 +44,14 @@ pub fn Diary.apply(edit self, change: Change, today: Day) -> ignorable Step {
     others = without(old @log.entries, before)
     is_current = if before is some(seen) { old @log.entries.has(seen) } else { true }
     @spells == old @spells and match after {
-      some(entry) => succeeds
-          == (is_current
-            and may_log(entry, others, today)
-            and keeps_the_spares(
-              before,
-              entry,
-              old @log.entries,
-              placed(entry, others),
-              @settings.owned,
-              today,
-            ))
-        and (fails or is_permutation(@log.entries, others + [entry]))
+      some(typed) => {
+        (was, entry) = (old @log.entries, (old @log).in_turn(typed, before))
+        now = placed(entry, others)
+        is_allowed = may_log(entry, others, today)
+          and keeps_the_spares(before, entry, was, now, @settings.owned, today)
+        succeeds == (is_current and is_allowed)
+          and (fails or is_permutation(@log.entries, others + [entry]))
+      }
       none => succeeds == is_current and (fails or @log.entries == others)
     }
   }
@@ -80,7 +76,8 @@ pub fn Diary.apply(edit self, change: Change, today: Day) -> ignorable Step {
   // The work is done on a copy, so that a refusal leaves the diary as it was.
   earlier = copy self
   match change {
-    :entry(before, after) => {
+    :entry(before, typed) => {
+      after = typed.map(it => @log.in_turn(it, before))
       log = with_entry(copy @log, before, after, today)
       if before is some(seen) and after is some(entry) and @upsets_spares(seen, entry, log, today) {
         fail Refusal.upsets_spares

@@ -8,7 +8,7 @@ import ./forecast { burned, burned_on }
 import ./logbook { Entry, Logbook }
 import ./outlook { ordered_on, outlook }
 import ./reading {
-  changeovers, dealer_delays, given_spare, in_use_since, last_booking, last_delivery, open_booking,
+  changeovers, dealer_delays, given_spare, in_use_since, last_booking, last_delivered, last_delivery, open_booking,
   spares, unexchanged,
 }
 import ./settings { Owned, Settings }
@@ -138,6 +138,43 @@ pub proof fn no_cylinder_is_gained_or_lost(book: Diary, today: Day) {
       and shelf.count(it => it is :numbered(_, :connected(_)))
         == if in_use_since(so_far) is none { 0 } else { 1 }
   }
+}
+
+// Nobody is left waiting for a refill that has come. No delivery follows the booking that's on
+// order, either by its date or, on one day, by the order in which the family logged them.
+pub proof fn nobody_waits_for_a_refill_that_came(book: Diary, today: Day, booking: Entry, delivery: Entry) {
+  spec so_far = book.log.entries.filter(it => it.day <= today)
+
+  require so_far.has(booking) and booking.event is :booked
+  require so_far.has(delivery) and delivery.event is :delivered
+  require booking.day < delivery.day
+    or (booking.day == delivery.day and (booking.turn else 0) < (delivery.turn else 0))
+
+  claim if outlook(book, today) returns ahead { ahead.step != :await_refill(booking.day) }
+
+  a_delivery_closes_it(so_far, book.settings.owned, booking, delivery)
+}
+
+proof fn a_delivery_closes_it(entries: [Entry], owned: Owned, booking: Entry, delivery: Entry) {
+  require every later in 0..entries.size {
+    every earlier in 0..later { entries[earlier].is_before(entries[later]) }
+  }
+
+  require booking.event is :booked and delivery.event is :delivered
+
+  claim if entries.has(delivery) {
+    last_delivered(entries) is some(last)
+      and entries.has(last)
+      and (last == delivery or delivery.day < last.day)
+  }
+
+  claim if entries.has(delivery) and open_booking(entries, owned) is some(day) {
+    delivery.day <= day
+      and (any entry in entries { entry.event is :booked and entry.day == day })
+      and not (entries.has(booking) and booking.day == day == delivery.day and (booking.turn else 0) < (delivery.turn else 0))
+  }
+
+  if entries.size > 0 { a_delivery_closes_it(entries[..entries.size - 1], owned, booking, delivery) }
 }
 
 // A family with no empty isn't sent to hand back gas. If its cylinder holds the usual amount, that

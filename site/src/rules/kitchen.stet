@@ -29,6 +29,7 @@ pub type Kitchen {
   // The days of the first screen's spare, and of the booking that was given with it.
   given_spare: Day? = none,
   given_booking: Day? = none,
+  last_delivered: Entry? = none,
 }
   // Cylinders are used in the order that they came: first the empty ones, then at most one that's
   // connected, and then the full ones.
@@ -79,6 +80,7 @@ pub fn replay(log: Logbook, owned: Owned = :not_said) -> Kitchen {
     invariant kitchen.last_delivery == reading.last_delivery(log.entries[..at], owned)
     invariant kitchen.last_booking == reading.last_booking(log.entries[..at], owned)
     invariant kitchen.open_booking == reading.open_booking(log.entries[..at], owned)
+    invariant kitchen.last_delivered == reading.last_delivered(log.entries[..at])
     invariant kitchen.given_spare == reading.given_spare(log.entries[..at])
     invariant kitchen.given_booking == reading.given_booking(log.entries[..at])
 
@@ -141,8 +143,9 @@ fn Kitchen.apply(edit self, entry: Entry) {
 // A new booking replaces one that's still open, which the dealer must have dropped.
 fn Kitchen.book(edit self, booking: Entry) {
   day = booking.day
-  if @had_unbooked_delivery_on(day) {
-    // This is that delivery's booking, so the dealer came the same day.
+  if @has_already_answered(booking) {
+    // The dealer came the same day, so any booking that the delivery seemed to answer was dropped.
+    if not @had_unbooked_delivery_on(day) { _ = @refills.pop() }
     @refills.push(Refill { booked: day, delivered: day })
   } else {
     @open_booking = day
@@ -152,7 +155,16 @@ fn Kitchen.book(edit self, booking: Entry) {
   if booking.given is some(:booking) { @given_booking = day }
 }
 
-pub fn Kitchen.had_unbooked_delivery_on(self, day: Day) -> Bool {
+// A day's delivery is taken before its booking. It answers that booking if it answered no other, or
+// if the family logged the booking first.
+pub fn Kitchen.has_already_answered(self, booking: Entry) -> Bool {
+  @had_unbooked_delivery_on(booking.day)
+    or (@last_delivered is some(delivery)
+      and delivery.day == booking.day
+      and booking.was_logged_before(delivery))
+}
+
+fn Kitchen.had_unbooked_delivery_on(self, day: Day) -> Bool {
   @last_delivery == Latest { day, is_logged: true }
     and @last_booking == Latest { day, is_logged: false }
 }
@@ -163,6 +175,7 @@ fn Kitchen.receive(edit self, delivery: Entry) {
   @note_delivery(Latest { day, is_logged: true })
   if @has_no_empty() { @unexchanged = day } else { @cylinders.push(:full(day)) }
   if delivery.given is some(:spare) { @given_spare = day }
+  @last_delivered = delivery
 }
 
 fn Kitchen.note_delivery(edit self, delivery: Latest) {

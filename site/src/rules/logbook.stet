@@ -2,14 +2,24 @@
 import json { Json }
 import ./days { Day }
 
-// Things that happen on the same day are taken in this order, however they were logged.
+// Things that happen on the same day are taken in this order. Only a booking can be known to have
+// come sooner, by its `turn`.
 pub type Event = ran_out | delivered | changed | booked
 
 // Which of the first screen's answers an entry is. Those were all true at once, whatever their
 // dates are corrected to. A booking is marked only if there was a spare too.
 pub type Given = cylinder_in_use | spare | booking
 
-pub data Entry { day: Day, event: Event, note: Text = "", given: Given? = none }
+pub data Entry {
+  day: Day,
+  event: Event,
+  note: Text = "",
+  given: Given? = none,
+  // Counts up as entries are added. Those of the first screen and of older diaries have none.
+  turn: Int? = none,
+}
+
+pub fn Entry.was_logged_before(self, other: Entry) -> Bool { (@turn else 0) < (other.turn else 0) }
 
 pub fn Entry.is_before(self, other: Entry) -> Bool {
   @day < other.day or (@day == other.day and Int(@event) < Int(other.event))
@@ -29,6 +39,19 @@ pub Logbook is Json
 pub fn Logbook.new() -> Logbook { Logbook {} }
 
 pub fn Logbook.has(self, entry: Entry) -> Bool { @entries.any(it => it.is_same_as(entry)) }
+
+// The entry as it's kept. A new one takes the next turn, and a correction keeps the one it had.
+pub fn Logbook.in_turn(self, entry: Entry, replacing: Entry?) -> Entry {
+  claim result == Entry { ..entry, turn: result.turn }
+  claim match replacing {
+    some(replaced) => result.turn == replaced.turn
+    none => every other in @entries { other.was_logged_before(result) }
+  }
+
+  if replacing is some(replaced) { return Entry { ..entry, turn: replaced.turn } }
+  latest = @entries.map(it => it.turn else 0).max() else 0
+  Entry { ..entry, turn: latest + 1 }
+}
 
 // Returns false, and changes nothing, if that event is already logged for that day.
 pub fn Logbook.add(edit self, entry: Entry) -> ignorable Bool {

@@ -146,7 +146,7 @@ pub spec fn last_booking(entries: [Entry], owned: Owned) -> Latest? {
 pub spec fn open_booking(entries: [Entry], owned: Owned) -> Day? {
   last = entries.last() else return none
   earlier = entries[..entries.size - 1]
-  if last.event is :booked and not came_unbooked(earlier, last.day, owned) { return last.day }
+  if last.event is :booked and not came_unbooked(earlier, last.day, owned) and not came_after(earlier, last) { return last.day }
   if brings_a_cylinder(earlier, last, owned) { none } else { open_booking(earlier, owned) }
 }
 
@@ -154,6 +154,17 @@ pub spec fn open_booking(entries: [Entry], owned: Owned) -> Day? {
 pub spec fn came_unbooked(entries: [Entry], day: Day, owned: Owned) -> Bool {
   last_delivery(entries, owned) == Latest { day, is_logged: true }
     and last_booking(entries, owned) == Latest { day, is_logged: false }
+}
+
+// So is this: the delivery was on the booking's day, and was logged after it.
+pub spec fn came_after(entries: [Entry], booking: Entry) -> Bool {
+  delivery = last_delivered(entries) else return false
+  delivery.day == booking.day and (booking.turn else 0) < (delivery.turn else 0)
+}
+
+pub spec fn last_delivered(entries: [Entry]) -> Entry? {
+  last = entries.last() else return none
+  if last.event is :delivered { last } else { last_delivered(entries[..entries.size - 1]) }
 }
 
 // The days from each booking to the delivery that answered it, where both were logged.
@@ -166,6 +177,12 @@ pub spec fn dealer_delays(entries: [Entry], owned: Owned) -> [Int] {
 
   if last.event is :booked and came_unbooked(earlier, last.day, owned) {
     return dealer_delays(earlier, owned) + [0]
+  }
+
+  // That delivery was timed from an older booking, which this one had replaced.
+  if last.event is :booked and came_after(earlier, last) {
+    timed = dealer_delays(earlier, owned)
+    return timed[..max(0, timed.size - 1)] + [0]
   }
 
   dealer_delays(earlier, owned)
