@@ -47,6 +47,27 @@ test "a refill that's only advised can be missed too, and both gaps are shown" {
     == "If nobody takes the refill in, you could be without gas for 5 days (8 Jan – 24 Jan)."
 }
 
+test "a family with no gas isn't told that its refill will be in time" {
+  tab = open_with(diary_of(every_30_days, more: [
+    (:booked, "2026-10-08"), (:delivered, "2026-10-10"),
+    (:booked, "2026-11-05"), (:delivered, "2026-11-10"),
+    (:booked, "2026-12-07"), (:delivered, "2026-12-10"),
+    (:ran_out, "2027-01-05"), (:booked, "2027-01-05"),
+  ]))
+
+  expect text_of(tab, ".gap-warning strong, .gap-warning p")
+    == "You could be without gas for 2 days (8 Jan – 9 Jan). | "
+      + "You have no gas until the refill comes. Line up another way to cook."
+}
+
+test "nor is it told to go easy on the gas" {
+  tab = open_with(diary_of(every_30_days, more: [(:ran_out, "2027-01-05")]))
+  expect text_of(tab, ".gap-warning strong, .gap-warning p")
+    == "You could be without gas for 4 days (8 Jan – 11 Jan). | "
+      + "You have no gas until the refill comes. Even if things go as usual, expect 4 days "
+      + "(8 Jan – 11 Jan). Line up another way to cook."
+}
+
 // Cylinders that lasted these numbers of days, of which the last ended on 5 January.
 fn diary_with(lives: [Int]) -> Diary {
   var log = Logbook()
