@@ -2,7 +2,7 @@
 import test_tabs { css, open_tab }
 import ./rules/days
 import ./rules/diary { Diary }
-import ./rules/fixtures { day, log_of, spell }
+import ./rules/fixtures { day, entry, log_of, spell }
 import ./rules/logbook { Event }
 import ./rules/outlook { ordered_on, outlook }
 import ./rules/settings { DayOff, Owned, Settings, WaitingFrom }
@@ -77,6 +77,38 @@ test "any family sees its booking date, its gap and its cylinders" (family: Fami
 test "so does any family that has said how many it owns" (family: Family, has_two: Bool) {
   set_time_limit(120s)
   expect_the_outlook_on_screen(family.diary(owned: if has_two { :two } else { :one }))
+}
+
+// The gas has run out in the last few days, and more may have been booked, delivered or connected.
+fn Family.diary_after_a_flame_out(self, ran_out: Offset, owned: Owned) -> Diary {
+  var book = @diary(owned: owned)
+  book.log.add(entry(:ran_out, min(0, ran_out)))
+  book
+}
+
+test "Today speaks of gas in the house only if there is some, and says so if there's none" (
+  family: Family,
+  ran_out: Offset,
+  owned: Owned,
+) {
+  set_time_limit(120s)
+  book = family.diary_after_a_flame_out(ran_out, owned)
+  tab = open_with(book)
+  has_gas = tab.texts(css(".shelf b")).any(state => state is "Connected" | "Full")
+
+  for warning in tab.texts(css(".gap-warning")) {
+    expect warning.contains("You have no gas until the refill comes.") == not has_gas
+  }
+
+  of_gas = [
+    "be in time",
+    "gas ends early",
+    "Go easy",
+    "could be out as early",
+    "flame dies",
+    "Left,",
+  ]
+  expect of_gas.any(phrase => tab.screen().contains(phrase)) == has_gas
 }
 
 // The dealer is shut on the very day that the family would have booked, or within a day of it.
