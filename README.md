@@ -172,6 +172,8 @@ many cylinders it owns, and "The dealer's day off" when the booking date is move
 - **The booking date** is the earliest end of all the gas in the house, less the slowest recent
   delivery and two days to spare, which can be changed. It moves earlier if nobody would be home for
   the refill, and later if the waiting period demands it. An overdue refill is taken to come tomorrow.
+- **With no gas,** when nothing is connected and none is full, the gap's warning says that you have none
+  until the refill comes. It leaves out the days that have passed.
 - **A missed refill.** If the family may be away when the refill comes, booked or only advised, the
   page takes the last day away on which it may come, and the first day at home after that. The refill
   then comes the dealer's slowest delay later. The gap runs from the earliest end of all the gas to the

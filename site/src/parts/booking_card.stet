@@ -105,7 +105,7 @@ view WhenToExpect(booked: Int, ahead: Outlook) {
 
 fn about_the_gas(ahead: Outlook) -> Text {
   spares = ahead.kitchen.full_count()
-  if spares == 0 and ahead.kitchen.connected_since() is none { return "You have no gas." }
+  if not ahead.kitchen.has_gas() { return "You have no gas." }
 
   first_day = words.date(ahead.all_gas.earliest, today.day)
   if spares == 0 {
@@ -149,8 +149,13 @@ fn about_the_wait(waiting: WaitingPeriod, chosen: Settings) -> Text {
   "{start} {from}. Log your last {chosen.waiting_from.name}, and it may be sooner."
 }
 
+const no_gas = "You have no gas until the refill comes."
+
+fn even_as_usual(likely: Gap) -> Text { "Even if things go as usual, expect {describe(likely)}." }
+
 pub view GapWarning(ahead: Outlook) {
   worst = ahead.worst_gap else return
+  has_gas = ahead.kitchen.has_gas()
 
   <div class="gap-warning callout tone-gap" role="status">
     <Icon name={icons.triangle_alert}/>
@@ -159,9 +164,13 @@ pub view GapWarning(ahead: Outlook) {
       <p>
         if ahead.arrival.is_overdue {
           "That's if the refill comes tomorrow, and the gap grows with each day that it doesn't."
+          if not has_gas { " {no_gas}" }
+        } else if not has_gas {
+          "{no_gas} "
+          if ahead.likely_gap is some(likely) { "{even_as_usual(likely)} " }
+          "Line up another way to cook."
         } else if ahead.likely_gap is some(likely) {
-          "Even if things go as usual, expect {describe(likely)}. "
-          "Go easy on the gas, and line up another way to cook."
+          "{even_as_usual(likely)} Go easy on the gas, and line up another way to cook."
         } else {
           "That's if the gas ends early and the dealer is slow. "
           "If things go as usual, the refill will be in time."

@@ -116,6 +116,8 @@ pub fn Kitchen.connected_since(self) -> Day? {
 
 pub fn Kitchen.full_count(self) -> Size { @cylinders.count(cylinder => cylinder is :full(_)) }
 
+pub fn Kitchen.has_gas(self) -> Bool { @connected_since() is not none or @full_count() > 0 }
+
 // This is never so if the family hasn't said how many cylinders it owns.
 pub fn Kitchen.has_no_empty(self) -> Bool { @cylinders.size - @empty_count == @owned.count }
 

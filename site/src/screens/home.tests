@@ -104,6 +104,7 @@ test "an overdue refill isn't counted on for today" {
   tab = open_with(household(30, more: [(:ran_out, -1), (:booked, -7)]))
   expect text_of(tab, ".gap-warning strong") == "You could be without gas for 1 day (1 Mar)."
   expect tab.has_text(css(".gap-warning p"), "the gap grows")
+  expect tab.has_text(css(".gap-warning p"), "You have no gas until the refill comes.")
 }
 
 test "a spare puts off the booking, but not the end of this cylinder" {
