@@ -150,6 +150,19 @@ test "a family isn't told that it can book sooner, if that could only be on the 
   expect advice(tab).contains(or_sooner) == (day_off is :sunday)
 }
 
+test "nor if every sooner day is in the waiting period, or the day off" {
+  (waiting_days, day_off, date, is_told) = each(
+    (21, DayOff.no_day, "Mon 25 Jan", true),
+    (60, DayOff.no_day, "Sun 14 Feb", false),
+    (39, DayOff.no_day, "Mon 25 Jan", true),
+    (39, DayOff.sunday, "Mon 25 Jan", false),
+  )
+
+  tab = open_with(family(chosen: Settings { owned: :one, waiting_days, day_off }))
+  expect text_of(tab, ".booking-card .headline") == date
+  expect advice(tab).contains(or_sooner) == is_told
+}
+
 test "a booking on the day off is accepted, and its refill may be due on one" {
   tab = open_with(family(chosen: Settings { day_off: :thursday }))
   tab.click("Booked")
