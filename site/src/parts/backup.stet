@@ -34,11 +34,19 @@ pub view RestoreButton() {
 
     @outcome = none
     book = await read_backup(file) else {
-      @outcome = Reply { text: "That file isn't a Gas Diary backup, so nothing was changed.", is_error: true }
+      @outcome = Reply {
+        text: "That file isn't a Gas Diary backup, so nothing was changed.",
+        is_error: true,
+      }
+
       return
     }
 
-    if store.has_own_diary { @offered = book } else if store.start(book) { store.announce(restored) }
+    if store.has_own_diary {
+      @offered = book
+    } else if store.start(book) {
+      store.announce(restored)
+    }
   }
 
   <uploads.FileButton

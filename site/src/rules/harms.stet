@@ -8,8 +8,8 @@ import ./forecast { burned, burned_on }
 import ./logbook { Entry, Logbook }
 import ./outlook { ordered_on, outlook }
 import ./reading {
-  changeovers, dealer_delays, given_spare, in_use_since, last_booking, last_delivered, last_delivery, open_booking,
-  spares, unexchanged,
+  changeovers, dealer_delays, given_spare, in_use_since, last_booking, last_delivered,
+  last_delivery, open_booking, spares, unexchanged,
 }
 import ./settings { Owned, Settings }
 import ./shut_day { falls_on }
@@ -142,7 +142,12 @@ pub proof fn no_cylinder_is_gained_or_lost(book: Diary, today: Day) {
 
 // Nobody is left waiting for a refill that has come. No delivery follows the booking that's on
 // order, either by its date or, on one day, by the order in which the family logged them.
-pub proof fn nobody_waits_for_a_refill_that_came(book: Diary, today: Day, booking: Entry, delivery: Entry) {
+pub proof fn nobody_waits_for_a_refill_that_came(
+  book: Diary,
+  today: Day,
+  booking: Entry,
+  delivery: Entry,
+) {
   spec so_far = book.log.entries.filter(it => it.day <= today)
 
   require so_far.has(booking) and booking.event is :booked
@@ -171,10 +176,14 @@ proof fn a_delivery_closes_it(entries: [Entry], owned: Owned, booking: Entry, de
   claim if entries.has(delivery) and open_booking(entries, owned) is some(day) {
     delivery.day <= day
       and (any entry in entries { entry.event is :booked and entry.day == day })
-      and not (entries.has(booking) and booking.day == day == delivery.day and (booking.turn else 0) < (delivery.turn else 0))
+      and not (entries.has(booking)
+        and booking.day == day == delivery.day
+        and (booking.turn else 0) < (delivery.turn else 0))
   }
 
-  if entries.size > 0 { a_delivery_closes_it(entries[..entries.size - 1], owned, booking, delivery) }
+  if entries.size > 0 {
+    a_delivery_closes_it(entries[..entries.size - 1], owned, booking, delivery)
+  }
 }
 
 // A family with no empty isn't sent to hand back gas. If its cylinder holds the usual amount, that

@@ -146,7 +146,12 @@ pub spec fn last_booking(entries: [Entry], owned: Owned) -> Latest? {
 pub spec fn open_booking(entries: [Entry], owned: Owned) -> Day? {
   last = entries.last() else return none
   earlier = entries[..entries.size - 1]
-  if last.event is :booked and not came_unbooked(earlier, last.day, owned) and not came_after(earlier, last) { return last.day }
+  if last.event is :booked
+      and not came_unbooked(earlier, last.day, owned)
+      and not came_after(earlier, last) {
+    return last.day
+  }
+
   if brings_a_cylinder(earlier, last, owned) { none } else { open_booking(earlier, owned) }
 }
 
