@@ -7,7 +7,6 @@ import ../rules/diary { Diary }
 import ../rules/exchange { NextEmpty }
 import ../rules/outlook { Outlook, WaitingPeriod }
 import ../rules/settings { DayOff, Settings }
-import ../rules/shut_day
 import ../today
 import ../words
 import ./reminder { ReminderButton }
@@ -42,7 +41,6 @@ pub view BookingCard(book: Diary, ahead: Outlook) {
 view WhenToBook(advice: Advice, ahead: Outlook, day_off: DayOff) {
   is_today = advice.book_on == today.day
   home = ahead.kitchen
-  first_open = if shut_day.is_shut(day_off, today.day) { today.day + 1 } else { today.day }
 
   <h2 class="eyebrow">"Book the next refill"</h2>
   <div class="date">
@@ -78,7 +76,7 @@ view WhenToBook(advice: Advice, ahead: Outlook, day_off: DayOff) {
         " Book only once you've changed over."
       }
     }
-    if home.has_no_empty() and advice.book_on > first_open {
+    if ahead.could_book_sooner(day_off, today.day) {
       " You can book sooner if the flame dies sooner, waiting period permitting."
     }
   </p>

@@ -329,6 +329,19 @@ pub fn outlook(diary: Diary, today: Day) -> Outlook {
   }
 }
 
+// Whether a family that's waiting for an empty could book before its date, should it get one
+// sooner.
+pub fn Outlook.could_book_sooner(self, day_off: DayOff, today: Day) -> Bool {
+  claim result
+    == (@kitchen.has_no_empty() and @step is :book(advice) and any day in today..advice.book_on {
+      not falls_on(day_off, day) and (@waiting?.opens else today) <= day
+    })
+
+  :book(advice) = @step else return false
+  first_open = if shut_day.is_shut(day_off, today) { today + 1 } else { today }
+  @kitchen.has_no_empty() and advice.book_on > first_open
+}
+
 pub fn ordered_on(step: NextStep) -> Int {
   claim if step is :book(advice) { result == advice.book_on }
   claim if step is :await_refill(booked) { result == booked }
