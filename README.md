@@ -43,7 +43,7 @@ What's proved holds for any diary on any day, within these limits:
   the low end of the range, a busy day costs more than was learned, or the dealer is slower than was
   allowed for.
 
-REVIEWS.md has cases that the page gets wrong.
+REVIEWS.md has cases in which the page can still mislead, and which the owner has chosen to leave.
 
 **Every cylinder is exactly one of full, connected or empty.** Its type allows nothing else. It's
 proved that at most one is connected, that this is the one from the last changeover unless the gas
@@ -80,6 +80,10 @@ and a delivery on one day" says, and that each new entry counts as logged after 
 **The booking date is never the dealer's day off.** That's proved. So is that a date on that day moves
 as "The dealer's day off" says, and still keeps the rules above. If the date wouldn't have been that
 day, it's proved that every date, reason and gap is the same as with no day off.
+
+**A sooner booking is offered only if there's a day for it.** It's proved that "You can book sooner" is
+chosen just when you have no empty, and there's an earlier day, from today on, that the waiting period and
+the day off allow.
 
 **Any gap is shown,** from today until the next refill. It's proved that the gap is just the days from
 the earliest end of the gas until the slowest delivery, or until tomorrow if the refill is overdue.
@@ -247,8 +251,9 @@ With one, the first screen offers no spare.
   there's no empty yet. The days to spare can't bring it forward, so one cylinder often leaves a gap.
 - **The booking date** is the earliest day, from that first day up to the last that leaves the days to
   spare, with nobody away from the booking until the slowest delivery. If there's none, it's the first
-  day. With no empty, Today adds that you can book sooner should the flame die sooner, unless the date
-  is today already. With two and no empty, it also says to book only once you've changed over.
+  day. With no empty, Today adds that you can book sooner should the flame die sooner, but only if there's
+  a sooner day, from today on, that's outside the waiting period and on which the dealer is open. With two
+  and no empty, it also says to book only once you've changed over.
 - **Booked too soon.** If a refill on order is first due before the day of the next empty, Today warns
   of it, with both dates. It's first due after the dealer's usual delay, or tomorrow if it's overdue.
   The gaps still take that refill to be left with you.
@@ -267,11 +272,9 @@ Only if that's the day off does it move, and Today then says that the dealer is 
 - **It never moves** into the past or the waiting period, nor before "The first day to book" if you've
   said how many cylinders you own. Those outrank the wish for the day before. So a family that has said
   how many it owns usually gets the day after.
-- **"You can book sooner"** is left out if the only sooner day is today, and the dealer is shut today.
-  That goes for a date that hasn't moved too.
 - **Nothing else skips that day.** Delays and the waiting period are in calendar days, so a refill may be
-  due on it, and the waiting period may end on it. A booking or delivery that's logged on it counts as
-  any other.
+  due on it, and the waiting period may end on it, in which case "Booking opens on" names it. A booking or
+  delivery that's logged on it counts as any other.
 
 ## Stet's parts
 

@@ -141,6 +141,17 @@ pub fn outlook(diary: Diary, today: Day) -> Outlook {
     advice.book_on >= last.day + diary.settings.waiting_days
   }
 
+  // Booking opens no sooner than that either, so no sooner day is offered inside the wait.
+  claim every entry in diary.log.entries {
+    if starts_the_wait(entry, diary.settings) {
+      result.waiting is some(waiting) and waiting.opens >= entry.day + diary.settings.waiting_days
+    }
+  }
+
+  claim if last_to_wait_from(so_far, diary.settings) is some(last) {
+    result.waiting is some(waiting) and waiting.opens >= last.day + diary.settings.waiting_days
+  }
+
   // Booking opens no later than it has to.
   claim if result.waiting is some(waiting) {
     waiting.opens == waiting.from.day + diary.settings.waiting_days
@@ -338,7 +349,9 @@ pub fn Outlook.could_book_sooner(self, day_off: DayOff, today: Day) -> Bool {
     })
 
   :book(advice) = @step else return false
-  first_open = if shut_day.is_shut(day_off, today) { today + 1 } else { today }
+  first = max(today, @waiting?.opens else today)
+  first_open = if shut_day.is_shut(day_off, first) { first + 1 } else { first }
+  prove not falls_on(day_off, first_open)
   @kitchen.has_no_empty() and advice.book_on > first_open
 }
 
