@@ -74,8 +74,9 @@ or delivery, whichever you count from. That includes one dated after today, unle
 also waits after the last one that went unlogged, so if you log only changeovers, it waits after each.
 
 **Nobody waits for a refill that has come.** It's proved that a booking isn't on order if there's a delivery
-on a later day, or one on its own day that was logged after it. So is that the dealer is timed as "A booking
-and a delivery on one day" says, and that each new entry counts as logged after all the others.
+on a later day, or one on its own day that was logged after it. So is that each new entry counts as logged
+after all the others, and that such a delivery on the booking's day is timed at 0 days. That the dealer's
+earlier delays are then left alone is only tested.
 
 **The booking date is never the dealer's day off.** That's proved. So is that a date on that day moves
 as "The dealer's day off" says, and still keeps the rules above. If the date wouldn't have been that
@@ -133,12 +134,14 @@ settings within their limits. One that isn't is refused whole.
 
 These are only tested:
 
+- That guests don't hide an odd cylinder, where a busy day burns one and a half ordinary ones.
 - The cost of a busy day, the usual life of a cylinder and the width of the range, against plain models
   and worked examples. Made-up families follow the advice for eleven months, with one cylinder, with
   two, and with the number not said, with a day off and without.
 - All that's drawn, including the warnings. For generated diaries, the booking date, the gap's warning
   and the cylinders on the screen are compared with the outlook, and the warnings of a missed refill,
-  of a leak and of entries after today with plain models.
+  of a leak and of entries after today with plain models. They also check that Today speaks of gas only
+  if there's some on the shelf.
 - Reading today's date, turning the first screen's answers into a diary, the forms and their hints,
   the Undo button, saving and backups. That includes a tab that missed another's save, a browser with
   no room to save, and that no message covers a form on a phone.

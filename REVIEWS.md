@@ -1,5 +1,9 @@
 # Reviews
 
+These are as they were written. Since then, the first review's bugs 1, 2 and 4 and both of the second's
+have been mended, as have guests hiding a leak and Today opening scrolled down. The owner has settled that
+everything else here stays as it is.
+
 ## 8 January 2027, at be60958
 
 Everything here was seen in Chromium. Today is Friday 8 Jan 2027 and the settings are as they start,

@@ -47,8 +47,8 @@ pub fn newest() -> Diary? {
   @current
 }
 
-// Saves the family's first diary. If there turns out to be one already, it says so and returns
-// false.
+// Saves the family's first diary, and opens Today. If there turns out to be one already, it says so
+// and returns false.
 pub fn start(book: Diary) -> Bool {
   is_first = @saved.change(it => {
     if it.diary is not none { return false }

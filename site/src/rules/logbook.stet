@@ -63,6 +63,8 @@ pub fn Logbook.add(edit self, entry: Entry) -> ignorable Bool {
 
   if @has(entry) { return false }
   place = @entries.find_where(it => entry.is_before(it)) else @entries.size
+
+  // The entries are in order, so those before the new one are just those before its place.
   prove @entries.filter(it => it.is_before(entry)) == @entries[..place] by {
     prove @entries == @entries[..place] + @entries[place..]
   }
