@@ -77,6 +77,12 @@ test "with nothing connected there's no forecast, and the gap has begun" {
     == "You could be without gas for 5 days (1 Mar – 5 Mar)."
 }
 
+test "with two owned and both empty, the warning says that there's no gas" {
+  chosen = Settings { owned: :two, waiting_days: 0, waiting_from: :booking }
+  tab = open_with(household(1, more: [(:ran_out, 0)], chosen: chosen))
+  expect text_of(tab, ".gap-warning p").starts_with("You have no gas until the refill comes.")
+}
+
 test "a waiting period that had to be guessed says so" {
   tab = open_with(Diary { ..household(0), log: log_of([(:changed, -3)]) })
   expect tab.has_text(
