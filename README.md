@@ -43,8 +43,6 @@ What's proved holds for any diary on any day, within these limits:
   the low end of the range, a busy day costs more than was learned, or the dealer is slower than was
   allowed for.
 
-REVIEWS.md has cases in which the page can still mislead, and which the owner has chosen to leave.
-
 **Every cylinder is exactly one of full, connected or empty.** Its type allows nothing else. It's
 proved that at most one is connected, that this is the one from the last changeover unless the gas
 has run out since, and that each changeover accounts for just one connected or empty cylinder. The
@@ -212,6 +210,12 @@ many cylinders it owns, and "The dealer's day off" when the booking date is move
   cylinders that come together need two dates, and a later one puts the waiting period off. All
   cylinders are taken to be one size, and to be empty when they're taken off. So one that's handed
   back with gas in it is still measured as finished.
+- **A trip can count as the dealer's delay.** A refill is timed from its booking to its delivery, even if
+  nobody was home to take it.
+- **A tab whose save failed** stays cut off once another tab saves. It doesn't show that tab's entries, and
+  can't save its own.
+- **The page is served at /.** The address /index.html isn't a screen, and only links to the diary.
+- **The largest backup** that's accepted is 1,000,000 bytes.
 
 ## The first screen's spare
 
