@@ -1,11 +1,15 @@
-// Opens the page with a diary already saved. Today is day 0 of the fixtures.
+// What page tests share. Today is day 0 of the fixtures, unless a file sets its own clock.
+import clock { FakeClock }
 import json
 import test_tabs { BrowserTab, css, open_tab }
 import ./rules/diary { Diary }
-import ./rules/fixtures { history, log_of }
+import ./rules/fixtures { history, log_of, on }
 import ./rules/logbook { Event }
 import ./rules/settings { Settings }
 import ./rules/spells { Spell }
+
+// A clock that starts at nine in the morning, UTC.
+pub fn clock_on(date: Str) -> FakeClock { FakeClock { ms: (24h * on(date) + 9h).ms() } }
 
 // The fixtures' history, with its last changeover `age` days ago, and then `more`.
 pub fn household(
