@@ -1,10 +1,11 @@
 // When to book or when to expect the refill, why, and any days that may be left without gas.
 import icons { Icon }
-import ../rules/booking { Advice, Gap }
+import ../rules/booking { Advice }
 import ../rules/days
 import ../rules/dealer
 import ../rules/diary { Diary }
 import ../rules/exchange { NextEmpty }
+import ../rules/gaps { Gap }
 import ../rules/outlook { Outlook, WaitingPeriod }
 import ../rules/settings { DayOff, Settings }
 import ../today

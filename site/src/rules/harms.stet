@@ -1,10 +1,10 @@
 // What must never happen to a family, in its own terms. These stand beside the claims of `outlook`,
 // so that a rule that's wrong in both the code and reading.stet is still noticed.
 import time
-import ./booking { days_home }
 import ./days { Day }
 import ./diary { Diary }
 import ./forecast { burned, burned_on }
+import ./gaps { days_home }
 import ./logbook { Entry, Logbook }
 import ./outlook { ordered_on, outlook }
 import ./reading {

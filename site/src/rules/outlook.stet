@@ -1,11 +1,12 @@
 // Puts the rules together: everything that the page says is worked out here, from the diary and
 // today's date.
-import ./booking { Advice, Arrival, Gap, Miss, days_home, is_the_gap, is_the_miss }
+import ./booking { Advice }
 import ./days { Day }
 import ./dealer { Delays }
 import ./diary { Diary }
 import ./exchange { NextEmpty }
 import ./forecast { Range, Supply, runs_out_on }
+import ./gaps { Arrival, Gap, Miss, days_home, is_the_gap, is_the_miss }
 import ./kitchen { Kitchen, Latest }
 import ./measure { Measurement }
 import ./settings { DayOff, Settings }
@@ -313,9 +314,9 @@ pub fn outlook(diary: Diary, today: Day) -> Outlook {
     }
   }
 
-  arrival = booking.arrival(ordered_on(step), delays, today)
-  worst_gap = booking.gap(all_gas.earliest, arrival.latest, diary.spells)
-  miss = booking.miss(max(today, ordered_on(step)), arrival.latest, delays, diary.spells)
+  arrival = gaps.arrival(ordered_on(step), delays, today)
+  worst_gap = gaps.gap(all_gas.earliest, arrival.latest, diary.spells)
+  miss = gaps.miss(max(today, ordered_on(step)), arrival.latest, delays, diary.spells)
 
   Outlook {
     kitchen: home,
@@ -334,9 +335,9 @@ pub fn outlook(diary: Diary, today: Day) -> Outlook {
       and next_empty is some(empty)
       and arrival.usual < empty.day,
     worst_gap,
-    likely_gap: booking.gap(all_gas.likely, arrival.usual, diary.spells),
+    likely_gap: gaps.gap(all_gas.likely, arrival.usual, diary.spells),
     miss,
-    missed_gap: booking.missed_gap(all_gas.earliest, miss, worst_gap, diary.spells),
+    missed_gap: gaps.missed_gap(all_gas.earliest, miss, worst_gap, diary.spells),
   }
 }
 
