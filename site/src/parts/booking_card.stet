@@ -77,7 +77,7 @@ view WhenToBook(advice: Advice, ahead: Outlook, day_off: DayOff) {
         " Book only once you've changed over."
       }
     }
-    if ahead.could_book_sooner(day_off, today.day) {
+    if ahead.could_book_sooner(day_off) {
       " You can book sooner if the flame dies sooner, waiting period permitting."
     }
   </p>

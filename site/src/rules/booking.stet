@@ -1,83 +1,94 @@
-// Chooses the day to book a refill.
+// The days within which a booking date is chosen, and the choice for a family that hasn't said how
+// many cylinders it owns. exchange.stet chooses for one that has, and shut_day.stet then moves
+// either date off the dealer's day off.
 import ./days { Day }
 import ./dealer { Delays }
 import ./spells { Spell }
 
-// The five after the first four are for a family that has to exchange an empty, and the last two
-// are for a date that the dealer's day off has put off.
+pub data Window {
+  today: Day,
+  // The first day, from today on, that's outside the waiting period.
+  opens: Int,
+  // The soonest that a booking may be advised for, which is later if it has to wait for an empty.
+  first: Int,
+  // The last day that leaves the days to spare. It's before `first` if there's no time for that.
+  last: Int,
+} where today <= opens <= first
+
+// `needed_by` is the first day on which the house may have no gas.
+pub fn Window.new(
+  today: Day,
+  wait_ends: Int?,
+  empty_allows: Int?,
+  needed_by: Int,
+  margin: Size,
+  delays: Delays,
+) -> Window {
+  opens = max(today, wait_ends else today)
+  Window {
+    today,
+    opens,
+    first: max(opens, empty_allows else today),
+    last: needed_by - margin - delays.slowest,
+  }
+}
+
 pub type Reason =
-  | in_good_time
-  | before_a_trip
-  | waiting_period
-  | running_late
-  | after_a_trip
-  | booking_opens
-  | has_an_empty
-  | awaits_an_empty
-  | empty_in_time
-  | shut_today
-  | shut_as_booking_opens
+  | in_good_time           // It's as late as the days to spare and the day off allow.
+  | before_a_trip          // It's earlier, so that somebody is home for the refill.
+  | after_a_trip           // It's later, for the same reason.
+  | waiting_period         // The waiting period ends too late to leave the days to spare.
+  | running_late           // The last day that left them has passed.
+  | booking_opens          // The empty would allow an earlier day, but the waiting period doesn't.
+  | has_an_empty           // It's today, as there's an empty in hand.
+  | empty_in_time          // It's today, as there should be one by the time that the refill comes.
+  | awaits_an_empty        // Any sooner, and there may be no empty.
+  | shut_today             // It would have been today, but for the day off.
+  | shut_as_booking_opens  // It would have been the end of the waiting period, but for the day off.
 
 pub data Advice { book_on: Int, reason: Reason }
 
-// `needed_by` is the first day on which the house may have no gas, and `opens` is the first on
-// which the dealer takes a booking.
-pub fn advise(
-  needed_by: Int,
-  opens: Int,
-  delays: Delays,
-  margin: Size,
-  plans: [Spell],
-  today: Day,
-) -> Advice {
-  claim result.book_on >= opens and result.book_on >= today
+pub fn advise(window: Window, delays: Delays, plans: [Spell]) -> Advice {
+  require window.first == window.opens  // There's no empty to wait for.
+  claim result.book_on >= window.first
 
-  // It's never later than it has to be for the slowest delivery to come with the margin to spare.
-  claim result.book_on + delays.slowest + margin <= needed_by or result.book_on == max(opens, today)
+  // It's never later than it has to be for the slowest delivery to come with the days to spare.
+  claim result.book_on <= window.last or result.book_on == window.first
 
   // It's earlier only so that somebody is in for the refill, and the reason that's given is true.
-  claim result.is_true_to(needed_by - margin - delays.slowest, opens, delays, plans, today)
+  claim result.is_true_to(window, delays, plans)
 
-  first = max(opens, today)
-  ideal = needed_by - margin - delays.slowest
-  if ideal < first {
+  if window.last < window.first {
     return Advice {
-      book_on: first,
-      reason: if opens > today { :waiting_period } else { :running_late },
+      book_on: window.first,
+      reason: if window.opens > window.today { :waiting_period } else { :running_late },
     }
   }
 
   // Somebody has to be in to take the cylinder.
-  for day in reverse first..=ideal {
+  for day in reverse window.first..=window.last {
     if not is_away_during(plans, day, day + delays.slowest) {
       return Advice {
         book_on: day,
-        reason: if day == ideal { :in_good_time } else { :before_a_trip },
+        reason: if day == window.last { :in_good_time } else { :before_a_trip },
       }
     }
   }
 
-  Advice { book_on: ideal, reason: :in_good_time }
+  Advice { book_on: window.last, reason: :in_good_time }
 }
 
-// `ideal` is the last day that leaves the margin to spare.
-pub spec fn Advice.is_true_to(
-  self,
-  ideal: Int,
-  opens: Int,
-  delays: Delays,
-  plans: [Spell],
-  today: Day,
-) -> Bool {
+pub spec fn Advice.is_true_to(self, window: Window, delays: Delays, plans: [Spell]) -> Bool {
+  (today, opens, last) = (window.today, window.opens, window.last)
   match @reason {
-    :in_good_time => @book_on == ideal and every day in max(opens, today)..ideal {
-      is_home_for(plans, ideal, delays) or not is_home_for(plans, day, delays)
+    :in_good_time => @book_on == last and every day in window.first..last {
+      is_home_for(plans, last, delays) or not is_home_for(plans, day, delays)
     }
-    :before_a_trip => @book_on < ideal
+    :before_a_trip => @book_on < last
       and is_home_for(plans, @book_on, delays)
-      and every day in @book_on + 1..=ideal { not is_home_for(plans, day, delays) }
-    :waiting_period => @book_on == opens and ideal < opens and today < opens
-    :running_late => @book_on == today and ideal < today
+      and every day in @book_on + 1..=last { not is_home_for(plans, day, delays) }
+    :waiting_period => @book_on == opens and last < opens and today < opens
+    :running_late => @book_on == today and last < today
     else => false
   }
 }

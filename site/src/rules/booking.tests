@@ -4,7 +4,7 @@ const delays = Delays { quickest: 2, usual: 3, slowest: 5, refills_used: 3 }
 
 // The advice on day 0, with a margin of two days.
 fn advice(needed_by: Int, opens: Int, plans: [Spell] = []) -> (Int, Reason) {
-  found = advise(day(needed_by), day(opens), delays, 2, plans, day(0))
+  found = advise(Window(day(0), day(opens), none, day(needed_by), 2, delays), delays, plans)
   (found.book_on - day(0), found.reason)
 }
 

@@ -1,6 +1,6 @@
 // Chooses the day to book for a family that has said how many cylinders it owns. The dealer leaves
 // a full one only in exchange for an empty, so the date follows the next empty, and not the gas.
-import ./booking { Advice, Reason, is_away_during, is_home_for }
+import ./booking { Advice, Reason, Window, is_away_during, is_home_for }
 import ./days { Day }
 import ./dealer { Delays }
 import ./forecast { Range, Supply }
@@ -33,63 +33,37 @@ pub fn next_empty(
   }
 }
 
-// `opens` is the first day on which the dealer takes a booking, and `last` is the last that leaves
-// the days to spare.
-pub fn advise(
-  empty: NextEmpty,
-  owned: Owned,
-  opens: Int,
-  last: Int,
-  delays: Delays,
-  plans: [Spell],
-  today: Day,
-) -> Advice {
-  require owned is not :not_said and (not empty.is_in_hand or empty.day == today)
-  claim is_the_date(
-    result.book_on,
-    first_day(empty, owned, opens, delays, today),
-    last,
-    delays,
-    plans,
-  )
-  claim is_the_reason(result, empty, owned, opens, delays, today)
+// The soonest that the empty lets a refill be booked. With one cylinder, the stove is cold until
+// the refill comes, so it's booked ahead. With two there's a spare to cook on, so the family can
+// wait until it's sure of an empty.
+pub fn NextEmpty.allows_booking_from(self, owned: Owned, delays: Delays, today: Day) -> Int {
+  if owned is :one { return @day - delays.quickest }
+  if @is_in_hand { @day } else { max(@day, today + 1) }
+}
 
-  first = first_to_book(empty, owned, opens, delays, today)
+pub fn advise(window: Window, empty: NextEmpty, delays: Delays, plans: [Spell]) -> Advice {
+  // The window waits for the empty, unless that's in hand.
+  require empty.day <= window.first + delays.quickest
+  require not empty.is_in_hand or window.first == window.opens
+  claim is_the_date(result.book_on, window, delays, plans)
+  claim is_the_reason(result, window, empty, delays)
+
+  first = window.first
   if is_away_during(plans, first, first + delays.slowest) {
-    for day in first + 1..=last {
+    for day in first + 1..=window.last {
       if not is_away_during(plans, day, day + delays.slowest) {
         return Advice { book_on: day, reason: :after_a_trip }
       }
     }
   }
 
-  reason: Reason = if first == today {
+  reason: Reason = if first == window.today {
     if empty.is_in_hand { :has_an_empty } else { :empty_in_time }
   } else {
-    if first == opens { :booking_opens } else { :awaits_an_empty }
+    if first == window.opens { :booking_opens } else { :awaits_an_empty }
   }
 
   Advice { book_on: first, reason }
-}
-
-pub fn first_to_book(
-  empty: NextEmpty,
-  owned: Owned,
-  opens: Int,
-  delays: Delays,
-  today: Day,
-) -> Int {
-  // With one, the stove is cold until the refill comes, so it's booked ahead. With two there's a
-  // spare to cook on, so the family can wait until it's sure of an empty.
-  ready = if owned is :one {
-    empty.day - delays.quickest
-  } else if empty.is_in_hand {
-    empty.day
-  } else {
-    max(empty.day, today + 1)
-  }
-
-  max(ready, max(opens, today))
 }
 
 // The soonest that a booking is advised for.
@@ -105,14 +79,9 @@ pub spec fn first_day(
   max(max(allowed, empty.day), if empty.is_in_hand { today } else { today + 1 })
 }
 
-// It's the earliest from `first` to `last` with somebody in for the refill, or else `first`.
-pub spec fn is_the_date(
-  book_on: Int,
-  first: Int,
-  last: Int,
-  delays: Delays,
-  plans: [Spell],
-) -> Bool {
+// It's the window's earliest day with somebody in for the refill, or else its first.
+pub spec fn is_the_date(book_on: Int, window: Window, delays: Delays, plans: [Spell]) -> Bool {
+  (first, last) = (window.first, window.last)
   if any day in first..=last { is_home_for(plans, day, delays) } {
     first <= book_on <= last
       and is_home_for(plans, book_on, delays)
@@ -124,18 +93,16 @@ pub spec fn is_the_date(
 
 pub spec fn is_the_reason(
   advice: Advice,
+  window: Window,
   empty: NextEmpty,
-  owned: Owned,
-  opens: Int,
   delays: Delays,
-  today: Day,
 ) -> Bool {
-  (book_on, first) = (advice.book_on, first_day(empty, owned, opens, delays, today))
+  (book_on, today, opens, first) = (advice.book_on, window.today, window.opens, window.first)
   match advice.reason {
     :after_a_trip => first < book_on
     :booking_opens => book_on == first == opens and today < opens
     :has_an_empty => book_on == today and empty.is_in_hand
-    :awaits_an_empty => book_on == first and max(today, opens) < first and not empty.is_in_hand
+    :awaits_an_empty => book_on == first and opens < first and not empty.is_in_hand
     :empty_in_time =>
       book_on == today and not empty.is_in_hand and empty.day <= today + delays.quickest
     else => false

@@ -11,7 +11,9 @@ fn advice(
   plans: [Spell] = [],
 ) -> (Int, Reason) {
   empty = NextEmpty { day: day(empty_on else 0), is_in_hand: empty_on is none }
-  found = advise(empty, owned, day(opens), day(last), delays, plans, day(0))
+  allowed = empty.allows_booking_from(owned, delays, day(0))
+  window = Window(day(0), day(opens), allowed, day(last) + delays.slowest, 0, delays)
+  found = advise(window, empty, delays, plans)
   (found.book_on - day(0), found.reason)
 }
 

@@ -260,6 +260,7 @@ pub proof fn a_day_off_changes_no_other_advice(book: Diary, never_shut: Diary, t
     prove ahead.flame == otherwise.flame
     prove ahead.next_empty == otherwise.next_empty
     prove ahead.waiting == otherwise.waiting
+    prove ahead.window == otherwise.window
     prove ahead.planned == otherwise.planned
     prove ahead.gas_in_connected == otherwise.gas_in_connected
     prove otherwise.step == otherwise.planned

@@ -1,6 +1,6 @@
 // Puts the rules together: everything that the page says is worked out here, from the diary and
 // today's date.
-import ./booking { Advice }
+import ./booking { Advice, Window }
 import ./days { Day }
 import ./dealer { Delays }
 import ./diary { Diary }
@@ -10,7 +10,7 @@ import ./gaps { Arrival, Gap, Miss, days_home, is_the_gap, is_the_miss }
 import ./kitchen { Kitchen, Latest }
 import ./measure { Measurement }
 import ./settings { DayOff, Settings }
-import ./shut_day { Limits, falls_on }
+import ./shut_day { falls_on }
 import ./logbook { Entry, Event }
 import ./reading { changeovers, in_use_since, is_borne_out, spares }
 import ./usage { Usage }
@@ -32,6 +32,7 @@ pub data Outlook {
   // There's none if the family hasn't said how many cylinders it owns.
   next_empty: NextEmpty?,
   waiting: WaitingPeriod?,
+  window: Window,
   // The step differs from the `planned` one only if that's a booking on the dealer's day off.
   planned: NextStep,
   step: NextStep,
@@ -182,54 +183,38 @@ pub fn outlook(diary: Diary, today: Day) -> Outlook {
     :await_refill(booked) => reading.open_booking(so_far, owned) == booked
   }
 
-  // The booking leaves the family's days to spare, unless it's as early as it can be.
+  // The window runs from the first day that the wait and the next empty allow, to the last that
+  // leaves the family's days to spare.
+  claim result.window.today == today
+    and result.window.opens == max(today, result.waiting?.opens else today)
+    and result.window.first == result.first_day(today)
+    and result.window.last
+      == result.all_gas.earliest - result.delays.slowest - diary.settings.margin_days
+
+  // The booking leaves those days to spare, unless it's as early as it can be.
   claim if result.step is :book(advice) {
-    advice.book_on + result.delays.slowest + diary.settings.margin_days <= result.all_gas.earliest
+    advice.book_on <= result.window.last
       or result.is_as_early_as_can_be(advice.book_on, day_off, today)
   }
 
   // With no empty to think of, it's planned no earlier than that, except to have somebody in for
   // the refill.
   claim if result.planned is :book(advice) and owned is :not_said {
-    advice.is_true_to(
-      result.all_gas.earliest - result.delays.slowest - diary.settings.margin_days,
-      result.waiting?.opens else today,
-      result.delays,
-      diary.spells,
-      today,
-    )
+    advice.is_true_to(result.window, result.delays, diary.spells)
   }
 
   // Otherwise it's as soon as the next empty allows, or later to have somebody in for the refill.
   claim if result.planned is :book(advice) and result.next_empty is some(empty) {
-    opening = result.waiting?.opens else today
-    exchange.is_the_date(
-      advice.book_on,
-      exchange.first_day(empty, owned, opening, result.delays, today),
-      result.all_gas.earliest - result.delays.slowest - diary.settings.margin_days,
-      result.delays,
-      diary.spells,
-    ) and exchange.is_the_reason(advice, empty, owned, opening, result.delays, today)
+    exchange.is_the_date(advice.book_on, result.window, result.delays, diary.spells)
+      and exchange.is_the_reason(advice, result.window, empty, result.delays)
   }
 
   // What's planned stands, unless it's a booking on the dealer's day off. That one is moved.
   claim if result.planned is :book(plan) and falls_on(day_off, plan.book_on) {
-    soonest = result.first_day(today)
-    latest = result.all_gas.earliest - result.delays.slowest - diary.settings.margin_days
+    (shut, window) = (plan.book_on, result.window)
     result.step is :book(advice)
-      and shut_day.is_the_move(
-        advice.book_on, plan.book_on, day_off, soonest, latest, result.delays, diary.spells,
-      )
-      and shut_day.is_the_reason(
-        advice,
-        plan.book_on,
-        soonest,
-        latest,
-        result.waiting?.opens else today,
-        result.delays,
-        diary.spells,
-        today,
-      )
+      and shut_day.is_the_move(advice.book_on, shut, day_off, window, result.delays, diary.spells)
+      and shut_day.is_the_reason(advice, shut, window, result.delays, diary.spells)
   } else {
     result.step == result.planned
   }
@@ -290,28 +275,19 @@ pub fn outlook(diary: Diary, today: Day) -> Outlook {
   next_empty = exchange.next_empty(home, flame, learned, diary.spells, today)
 
   waiting = waiting_to_come(diary, today) else waiting_period(home, diary.settings)
-  opens = waiting?.opens else today
+  empty_allows = next_empty.map(it => it.allows_booking_from(home.owned, delays, today))
   margin = diary.settings.margin_days
-  last = all_gas.earliest - margin - delays.slowest
+  window = Window(today, waiting?.opens, empty_allows, all_gas.earliest, margin, delays)
   planned: NextStep = match (home.open_booking, next_empty) {
     (some(booked), _) => :await_refill(booked)
-    (none, some(empty)) =>
-      :book(exchange.advise(empty, home.owned, opens, last, delays, diary.spells, today))
-    (none, none) =>
-      :book(booking.advise(all_gas.earliest, opens, delays, margin, diary.spells, today))
+    (none, some(empty)) => :book(exchange.advise(window, empty, delays, diary.spells))
+    (none, none) => :book(booking.advise(window, delays, diary.spells))
   }
 
   step: NextStep = match planned {
     :await_refill(_) => planned
-    :book(advice) => {
-      first = match next_empty {
-        some(empty) => exchange.first_to_book(empty, home.owned, opens, delays, today)
-        none => max(opens, today)
-      }
-
-      limits = Limits { first, last, opens }
-      :book(shut_day.avoid(advice, diary.settings.day_off, limits, delays, diary.spells, today))
-    }
+    :book(advice) =>
+      :book(shut_day.avoid(advice, diary.settings.day_off, window, delays, diary.spells))
   }
 
   arrival = gaps.arrival(ordered_on(step), delays, today)
@@ -328,6 +304,7 @@ pub fn outlook(diary: Diary, today: Day) -> Outlook {
     all_gas,
     next_empty,
     waiting,
+    window,
     planned,
     step,
     arrival,
@@ -343,15 +320,15 @@ pub fn outlook(diary: Diary, today: Day) -> Outlook {
 
 // Whether a family that's waiting for an empty could book before its date, should it get one
 // sooner.
-pub fn Outlook.could_book_sooner(self, day_off: DayOff, today: Day) -> Bool {
+pub fn Outlook.could_book_sooner(self, day_off: DayOff) -> Bool {
   claim result
-    == (@kitchen.has_no_empty() and @step is :book(advice) and any day in today..advice.book_on {
-      not falls_on(day_off, day) and (@waiting?.opens else today) <= day
-    })
+    == (@kitchen.has_no_empty()
+      and @step is :book(advice)
+      and any day in @window.opens..advice.book_on { not falls_on(day_off, day) })
 
   :book(advice) = @step else return false
-  first = max(today, @waiting?.opens else today)
-  first_open = if shut_day.is_shut(day_off, first) { first + 1 } else { first }
+  opens = @window.opens
+  first_open = if shut_day.is_shut(day_off, opens) { opens + 1 } else { opens }
   prove not falls_on(day_off, first_open)
   @kitchen.has_no_empty() and advice.book_on > first_open
 }

@@ -1,6 +1,5 @@
 // Moves a booking off the day of the week on which the dealer is shut.
-import ./booking { Advice, Reason, is_away_during, is_home_for }
-import ./days { Day }
+import ./booking { Advice, Reason, Window, is_away_during, is_home_for }
 import ./dealer { Delays }
 import ./settings { DayOff }
 import ./spells { Spell }
@@ -12,30 +11,22 @@ pub fn is_shut(day_off: DayOff, day: Int) -> Bool {
   day_off.weekday == (day + 3).floor_mod(7) + 1
 }
 
-// `first` is the soonest that a booking may be advised for, `last` is the last day that leaves the
-// days to spare, and `opens` is when the waiting period is over.
-pub data Limits { first: Int, last: Int, opens: Int }
-
 pub fn avoid(
   planned: Advice,
   day_off: DayOff,
-  limits: Limits,
+  window: Window,
   delays: Delays,
   plans: [Spell],
-  today: Day,
 ) -> Advice {
-  require max(today, limits.opens) <= limits.first
-  require limits.first <= planned.book_on <= max(limits.first, limits.last)
+  require window.first <= planned.book_on <= max(window.first, window.last)
   claim if falls_on(day_off, planned.book_on) {
-    is_the_move(result.book_on, planned.book_on, day_off, limits.first, limits.last, delays, plans)
-      and is_the_reason(
-        result, planned.book_on, limits.first, limits.last, limits.opens, delays, plans, today,
-      )
+    is_the_move(result.book_on, planned.book_on, day_off, window, delays, plans)
+      and is_the_reason(result, planned.book_on, window, delays, plans)
   } else {
     result == planned
   }
 
-  (shut, first, last) = (planned.book_on, limits.first, limits.last)
+  (shut, first, last) = (planned.book_on, window.first, window.last)
   if not is_shut(day_off, shut) { return planned }
 
   for day in reverse first..shut {
@@ -54,9 +45,9 @@ pub fn avoid(
 
   if first < shut { return Advice { book_on: shut - 1, reason: :in_good_time } }
 
-  reason: Reason = if shut == today {
+  reason: Reason = if shut == window.today {
     :shut_today
-  } else if shut == limits.opens {
+  } else if shut == window.opens {
     :shut_as_booking_opens
   } else {
     :awaits_an_empty
@@ -89,17 +80,17 @@ spec fn is_good(day: Int, day_off: DayOff, delays: Delays, plans: [Spell]) -> Bo
   not falls_on(day_off, day) and is_home_for(plans, day, delays)
 }
 
-// It's the latest good day before `shut`, or else the earliest after it, from `first` to `last`.
+// It's the latest good day before `shut`, or else the earliest after it, within the window.
 // With none, it's the day before if that's allowed, or else the day after.
 pub spec fn is_the_move(
   book_on: Int,
   shut: Int,
   day_off: DayOff,
-  first: Int,
-  last: Int,
+  window: Window,
   delays: Delays,
   plans: [Spell],
 ) -> Bool {
+  (first, last) = (window.first, window.last)
   if any day in first..shut { is_good(day, day_off, delays, plans) } {
     first <= book_on < shut
       and is_good(book_on, day_off, delays, plans)
@@ -116,13 +107,11 @@ pub spec fn is_the_move(
 pub spec fn is_the_reason(
   advice: Advice,
   shut: Int,
-  first: Int,
-  last: Int,
-  opens: Int,
+  window: Window,
   delays: Delays,
   plans: [Spell],
-  today: Day,
 ) -> Bool {
+  (today, opens, first, last) = (window.today, window.opens, window.first, window.last)
   book_on = advice.book_on
   is_day_after_first = shut == first and book_on == shut + 1
   match advice.reason {
@@ -135,7 +124,7 @@ pub spec fn is_the_reason(
       and any trip in plans { trip.kind is :away and first <= trip.last < book_on }
     :shut_today => is_day_after_first and shut == today
     :shut_as_booking_opens => is_day_after_first and shut == opens and today < opens
-    :awaits_an_empty => is_day_after_first and max(today, opens) < shut
+    :awaits_an_empty => is_day_after_first and opens < shut
     else => false
   }
 }

@@ -1,3 +1,4 @@
+import ./days { Day }
 import ./fixtures { day, spell }
 
 const delays = Delays { quickest: 2, usual: 3, slowest: 4, refills_used: 3 }
@@ -10,9 +11,9 @@ fn moved(
   opens: Int = 0,
   plans: [Spell] = [],
 ) -> (Int, Reason) {
-  limits = Limits { first: day(first), last: day(last), opens: day(opens) }
+  window = Window { today: day(0), opens: day(opens), first: day(first), last: day(last) }
   advice = Advice { book_on: day(planned), reason: :empty_in_time }
-  found = avoid(advice, :sunday, limits, delays, plans, day(0))
+  found = avoid(advice, :sunday, window, delays, plans)
   (found.book_on - day(0), found.reason)
 }
 
@@ -34,15 +35,9 @@ test "it's the day after if not, whether or not that leaves the days to spare" {
   expect moved(13, 13, last, opens: 13) == (14, :shut_as_booking_opens)
   expect moved(13, 13, last, opens: 12) == (14, :awaits_an_empty)
 
-  today = Limits { first: day(0), last: day(last - 13), opens: day(each(-1, 0)) }
-  expect avoid(
-    Advice { book_on: day(0), reason: :running_late },
-    :monday,
-    today,
-    delays,
-    [],
-    day(0),
-  ) == Advice { book_on: day(1), reason: :shut_today }
+  window = Window(day(0), day(each(-1, 0)), none, day(last - 13) + delays.slowest, 0, delays)
+  expect avoid(Advice { book_on: day(0), reason: :running_late }, :monday, window, delays, [])
+    == Advice { book_on: day(1), reason: :shut_today }
 }
 
 test "it goes back past a trip, and past another day off" {
