@@ -5,7 +5,8 @@ import widgets/dialog
 import widgets/toasts
 import ./parts/editor { Editor }
 import ./rules/diary { Diary }
-import ./rules/outlook { WaitingPeriod }
+import ./rules/outlook
+import ./rules/waiting { WaitingPeriod }
 import ./screens/findings { Findings }
 import ./screens/home { Home }
 import ./screens/journal { Journal }

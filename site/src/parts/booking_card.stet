@@ -6,8 +6,9 @@ import ../rules/dealer
 import ../rules/diary { Diary }
 import ../rules/exchange { NextEmpty }
 import ../rules/gaps { Gap }
-import ../rules/outlook { Outlook, WaitingPeriod }
+import ../rules/outlook { Outlook }
 import ../rules/settings { DayOff, Settings }
+import ../rules/waiting { WaitingPeriod }
 import ../today
 import ../words
 import ./reminder { ReminderButton }

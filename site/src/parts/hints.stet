@@ -3,8 +3,8 @@ import ../rules/days { Day }
 import ../rules/diary { Diary }
 import ../rules/kitchen { Kitchen }
 import ../rules/logbook { Entry }
-import ../rules/outlook
 import ../rules/settings { Settings }
+import ../rules/waiting
 import ../words
 
 pub fn about(typed: Entry, replacing: Entry?, book: Diary, today: Day) -> Text? {
@@ -97,7 +97,7 @@ fn about_booking(booking: Entry, home: Kitchen, chosen: Settings, today: Day) ->
     return "This replaces the booking of {words.date(booked, today)}, which wasn't delivered."
   }
 
-  waiting = try outlook.waiting_period(home, chosen)
-  if not waiting.from.is_logged or booking.day >= waiting.opens { return none }
-  "The dealer takes no booking until {words.date(waiting.opens, today)}, so check that this one went through."
+  wait = try waiting.latest(home, chosen)
+  if not wait.from.is_logged or booking.day >= wait.opens { return none }
+  "The dealer takes no booking until {words.date(wait.opens, today)}, so check that this one went through."
 }

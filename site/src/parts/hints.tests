@@ -1,5 +1,6 @@
 import ../rules/fixtures { day, entry, log_of }
 import ../rules/logbook { Event }
+import ../rules/outlook
 import ../rules/settings { Owned }
 
 // The hint for logging `event` today, after `events`.

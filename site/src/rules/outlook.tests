@@ -1,6 +1,6 @@
 import ./fixtures { day, history, log_of, spell }
-import ./logbook { Event }
-import ./settings { DayOff, Owned }
+import ./logbook { Entry, Event }
+import ./settings { Owned, Settings }
 import ./spells { Spell, SpellKind }
 
 fn outlook_on(

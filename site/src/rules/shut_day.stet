@@ -37,6 +37,8 @@ pub fn avoid(
   }
 
   for day in shut + 1..=last {
+    invariant every passed in shut + 1..day { not is_good(passed, day_off, delays, plans) }
+
     if suits(day, day_off, delays, plans) {
       if day == first + 1 { break }  // It's just the day after, which no trip has put off.
       return Advice { book_on: day, reason: :after_a_trip }
