@@ -11,7 +11,7 @@ pub fn about(typed: Entry, replacing: Entry?, book: Diary, today: Day) -> Text? 
   entry = book.log.in_turn(typed, replacing)
   var log = book.log.up_to(entry)
   if replacing is some(replaced) { log.remove(replaced) }
-  home = kitchen.replay(log, owned: book.settings.owned)
+  home = kitchen.replay(log, book.settings.owned)
   has_spare = home.full_count() > 0 or home.awaits_changeover_on(entry.day)
   is_booked = home.open_booking is not none and not home.keeps_booking_through(entry)
 
@@ -55,16 +55,15 @@ fn about_delivery(
 ) -> Text? {
   owned = book.settings.owned
   var log = book.log.as_of(today)
-  before = kitchen.replay(log, owned: owned)
+  before = kitchen.replay(log, owned)
   if replacing is some(replaced) { log.remove(replaced) }
   log.add(entry)
-  after = kitchen.replay(log, owned: owned)
+  after = kitchen.replay(log, owned)
 
   var said = List<Text>()
 
   // It's judged at the end of its own day, since a later changeover would hide it.
-  if home.has_no_empty()
-      and kitchen.replay(log.as_of(entry.day), owned: owned).unexchanged == entry.day {
+  if home.has_no_empty() and kitchen.replay(log.as_of(entry.day), owned).unexchanged == entry.day {
     said.push("There was no empty to hand over, so this adds no cylinder.")
     said.push("Log any changeover that's missing, or check the date.")
   }

@@ -92,7 +92,7 @@ test "any delivery that had no empty is said to, however old, and no other is" (
   said = about(delivery, replacing, book, day(0)) else ""
 
   if replacing is some(replaced) { log.remove(replaced) }
-  home = kitchen.replay(log.up_to(delivery), owned: owned)
+  home = kitchen.replay(log.up_to(delivery), owned)
   is_lit = home.connected_since() is not none and not log.has(entry(:changed, offset))
   had_no_empty = home.full_count() + (if is_lit { 1 } else { 0 }) == owned.count
   expect said.contains("There was no empty") == had_no_empty

@@ -78,7 +78,7 @@ pub fn Diary.apply(edit self, change: Change, today: Day) -> ignorable Step {
   match change {
     :entry(before, typed) => {
       after = typed.map(it => @log.in_turn(it, before))
-      log = with_entry(copy @log, before, after, today)
+      log = with_entry(copy @log, before, after, @settings.owned, today)
       if before is some(seen) and after is some(entry) and @upsets_spares(seen, entry, log, today) {
         fail Refusal.upsets_spares
       }
@@ -94,7 +94,7 @@ pub fn Diary.apply(edit self, change: Change, today: Day) -> ignorable Step {
 pub fn Diary.spare_count(self, today: Day) -> Size { spares_in(@log, @settings.owned, today) }
 
 fn spares_in(log: Logbook, owned: Owned, today: Day) -> Size {
-  kitchen.replay(log.as_of(today), owned: owned).full_count()
+  kitchen.replay(log.as_of(today), owned).full_count()
 }
 
 // The first screen's own answers stay true on any date, but what has been logged since may not.
@@ -153,7 +153,13 @@ spec fn may_log(entry: Entry, others: [Entry], today: Day) -> Bool {
       or in_use_since(others.filter(it => it.day < entry.day)) is not none)
 }
 
-fn with_entry(take log: Logbook, before: Entry?, after: Entry?, today: Day) -> Logbook {
+fn with_entry(
+  take log: Logbook,
+  before: Entry?,
+  after: Entry?,
+  owned: Owned,
+  today: Day,
+) -> Logbook {
   spec others = without(old log.entries, before)
   claim match after {
     some(entry) => succeeds == may_log(entry, others, today)
@@ -167,7 +173,7 @@ fn with_entry(take log: Logbook, before: Entry?, after: Entry?, today: Day) -> L
   if entry.day > today { fail Refusal.in_the_future }
   if not log.add(entry) { fail Refusal.already_logged }
 
-  if entry.event is :ran_out and kitchen.replay(log.up_to(entry)).connected_since() is none {
+  if entry.event is :ran_out and kitchen.replay(log.up_to(entry), owned).connected_since() is none {
     fail Refusal.nothing_connected
   }
 

@@ -5,7 +5,12 @@ const thirty_days = Capacity { low: 2800, typical: 3000, high: 3300 }
 // The range for a cylinder that was connected on day 0, when a busy day costs two ordinary ones.
 fn range_on(today: Int, plans: [Spell]) -> (Int, Int, Int) {
   learned = Usage { capacity: thirty_days, busy_cost: 200 }
-  supply = left_in_connected(kitchen.replay(log_of([(:changed, 0)])), plans, learned, day(today))
+  supply = left_in_connected(
+    kitchen.replay(log_of([(:changed, 0)]), :not_said),
+    plans,
+    learned,
+    day(today),
+  )
   found = range(supply, plans, 200, day(today))
   (found.earliest - day(0), found.likely - day(0), found.latest - day(0))
 }

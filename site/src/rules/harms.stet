@@ -8,7 +8,7 @@ import ./gaps { days_home }
 import ./logbook { Entry, Logbook }
 import ./outlook { ordered_on, outlook }
 import ./reading {
-  changeovers, dealer_delays, given_spare, in_use_since, last_booking, last_delivered,
+  changeovers, dealer_delays, given_spare, in_use_since, last_booking, last_delivery_entry,
   last_delivery, open_booking, spares, unexchanged,
 }
 import ./settings { Owned, Settings }
@@ -75,7 +75,7 @@ proof fn with_no_limit_all_are_exchanged(entries: [Entry]) {
 
 proof fn a_limit_adds_no_spare(entries: [Entry], owned: Owned) {
   require every later in 0..entries.size {
-    every earlier in 0..later { entries[earlier].is_before(entries[later]) }
+    every earlier in 0..later { entries[earlier].sorts_before(entries[later]) }
   }
 
   claim spares(entries, owned) <= spares(entries, :not_said)
@@ -162,13 +162,13 @@ pub proof fn nobody_waits_for_a_refill_that_came(
 
 proof fn a_delivery_closes_it(entries: [Entry], owned: Owned, booking: Entry, delivery: Entry) {
   require every later in 0..entries.size {
-    every earlier in 0..later { entries[earlier].is_before(entries[later]) }
+    every earlier in 0..later { entries[earlier].sorts_before(entries[later]) }
   }
 
   require booking.event is :booked and delivery.event is :delivered
 
   claim if entries.has(delivery) {
-    last_delivered(entries) is some(last)
+    last_delivery_entry(entries) is some(last)
       and entries.has(last)
       and (last == delivery or delivery.day < last.day)
   }

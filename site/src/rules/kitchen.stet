@@ -17,7 +17,7 @@ pub data Refill { booked: Day, delivered: Day } where booked <= delivered
 pub data Latest { day: Day, is_logged: Bool }
 
 pub type Kitchen {
-  pub readonly owned: Owned = :not_said,
+  pub readonly owned: Owned,
   pub readonly cylinders: List<Cylinder> = [],
   pub readonly empty_count: Size = 0,
   pub readonly open_booking: Day? = none,
@@ -29,7 +29,7 @@ pub type Kitchen {
   // The days of the first screen's spare, and of the booking that was given with it.
   given_spare: Day? = none,
   given_booking: Day? = none,
-  last_delivered: Entry? = none,
+  last_delivery_entry: Entry? = none,
 }
   // Cylinders are used in the order that they came: first the empty ones, then at most one that's
   // connected, and then the full ones.
@@ -44,7 +44,7 @@ pub type Kitchen {
   // No more are full or connected than the family owns.
   claim if @owned.count is some(count) { @cylinders.size - @empty_count <= count }
 
-pub fn replay(log: Logbook, owned: Owned = :not_said) -> Kitchen {
+pub fn replay(log: Logbook, owned: Owned) -> Kitchen {
   claim result.owned == owned
 
   // The cylinders that have been used are just those that the changeovers and flame-outs describe.
@@ -80,7 +80,7 @@ pub fn replay(log: Logbook, owned: Owned = :not_said) -> Kitchen {
     invariant kitchen.last_delivery == reading.last_delivery(log.entries[..at], owned)
     invariant kitchen.last_booking == reading.last_booking(log.entries[..at], owned)
     invariant kitchen.open_booking == reading.open_booking(log.entries[..at], owned)
-    invariant kitchen.last_delivered == reading.last_delivered(log.entries[..at])
+    invariant kitchen.last_delivery_entry == reading.last_delivery_entry(log.entries[..at])
     invariant kitchen.given_spare == reading.given_spare(log.entries[..at])
     invariant kitchen.given_booking == reading.given_booking(log.entries[..at])
 
@@ -161,7 +161,7 @@ fn Kitchen.book(edit self, booking: Entry) {
 // if the family logged the booking first.
 pub fn Kitchen.has_already_answered(self, booking: Entry) -> Bool {
   @had_unbooked_delivery_on(booking.day)
-    or (@last_delivered is some(delivery)
+    or (@last_delivery_entry is some(delivery)
       and delivery.day == booking.day
       and booking.was_logged_before(delivery))
 }
@@ -177,7 +177,7 @@ fn Kitchen.receive(edit self, delivery: Entry) {
   @note_delivery(Latest { day, is_logged: true })
   if @has_no_empty() { @unexchanged = day } else { @cylinders.push(:full(day)) }
   if delivery.given is some(:spare) { @given_spare = day }
-  @last_delivered = delivery
+  @last_delivery_entry = delivery
 }
 
 fn Kitchen.note_delivery(edit self, delivery: Latest) {

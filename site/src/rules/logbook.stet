@@ -19,9 +19,11 @@ pub data Entry {
   turn: Int? = none,
 }
 
+// The order in which the family typed them in, whatever their dates.
 pub fn Entry.was_logged_before(self, other: Entry) -> Bool { (@turn else 0) < (other.turn else 0) }
 
-pub fn Entry.is_before(self, other: Entry) -> Bool {
+// The order in which the logbook keeps them.
+pub fn Entry.sorts_before(self, other: Entry) -> Bool {
   @day < other.day or (@day == other.day and Int(@event) < Int(other.event))
 }
 
@@ -31,7 +33,7 @@ pub fn Entry.is_same_as(self, other: Entry) -> Bool { @day == other.day and @eve
 pub type Logbook { pub readonly entries: List<Entry> = [] }
   // allow(slow-guard): a household logs about 40 entries a year.
   claim every later in 0..@entries.size {
-    every earlier in 0..later { @entries[earlier].is_before(@entries[later]) }
+    every earlier in 0..later { @entries[earlier].sorts_before(@entries[later]) }
   }
 
 pub Logbook is Json
@@ -58,18 +60,19 @@ pub fn Logbook.add(edit self, entry: Entry) -> ignorable Bool {
   claim result == not old @has(entry)
   claim if result { is_permutation(@entries, old @entries + [entry]) }
   claim if result { @entries == placed(entry, old @entries) }
-  claim @entries.filter(it => it.is_before(entry)) == old @entries.filter(it => it.is_before(entry))
+  claim @entries.filter(it => it.sorts_before(entry))
+    == old @entries.filter(it => it.sorts_before(entry))
   claim if not result { identical(self, old self) }
 
   if @has(entry) { return false }
-  place = @entries.find_where(it => entry.is_before(it)) else @entries.size
+  place = @entries.find_where(it => entry.sorts_before(it)) else @entries.size
 
   // The entries are in order, so those before the new one are just those before its place.
-  prove @entries.filter(it => it.is_before(entry)) == @entries[..place] by {
+  prove @entries.filter(it => it.sorts_before(entry)) == @entries[..place] by {
     prove @entries == @entries[..place] + @entries[place..]
   }
 
-  prove @entries.filter(it => entry.is_before(it)) == @entries[place..] by {
+  prove @entries.filter(it => entry.sorts_before(it)) == @entries[place..] by {
     prove @entries == @entries[..place] + @entries[place..]
   }
 
@@ -78,7 +81,9 @@ pub fn Logbook.add(edit self, entry: Entry) -> ignorable Bool {
 }
 
 pub spec fn placed(entry: Entry, others: [Entry]) -> [Entry] {
-  others.filter(it => it.is_before(entry)) + [entry] + others.filter(it => entry.is_before(it))
+  others.filter(it => it.sorts_before(entry))
+    + [entry]
+    + others.filter(it => entry.sorts_before(it))
 }
 
 pub fn Logbook.remove(edit self, entry: Entry) {
@@ -89,7 +94,7 @@ pub fn Logbook.remove(edit self, entry: Entry) {
 
 // The logbook as it stood just before `entry`.
 pub fn Logbook.up_to(self, entry: Entry) -> Logbook {
-  Logbook { entries: @entries.filter(it => it.is_before(entry)) }
+  Logbook { entries: @entries.filter(it => it.sorts_before(entry)) }
 }
 
 // The logbook without any entries that are dated after `today`. Those can't be typed in, but a

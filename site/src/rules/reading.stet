@@ -163,13 +163,13 @@ pub spec fn came_unbooked(entries: [Entry], day: Day, owned: Owned) -> Bool {
 
 // So is this: the delivery was on the booking's day, and was logged after it.
 pub spec fn came_after(entries: [Entry], booking: Entry) -> Bool {
-  delivery = last_delivered(entries) else return false
+  delivery = last_delivery_entry(entries) else return false
   delivery.day == booking.day and (booking.turn else 0) < (delivery.turn else 0)
 }
 
-pub spec fn last_delivered(entries: [Entry]) -> Entry? {
+pub spec fn last_delivery_entry(entries: [Entry]) -> Entry? {
   last = entries.last() else return none
-  if last.event is :delivered { last } else { last_delivered(entries[..entries.size - 1]) }
+  if last.event is :delivered { last } else { last_delivery_entry(entries[..entries.size - 1]) }
 }
 
 // The days from each booking to the delivery that answered it, where both were logged.

@@ -6,7 +6,7 @@ import ./settings { Owned }
 test "a spare stays a spare, whether it came before the changeover, with it or after" {
   spare_arrived = day(each(-3, 0, 3))
   answers = Answers { connected: day(0), spare_arrived, last_booked: none, settings: Settings {} }
-  home = kitchen.replay(first_diary(answers).log)
+  home = kitchen.replay(first_diary(answers).log, :not_said)
   expect home.cylinders == [:connected(day(0)), :full(spare_arrived)]
 }
 
@@ -14,7 +14,7 @@ test "the spare's booking is timed against the spare" {
   spare_arrived = day(each(-3, 0, 3))
   booked = spare_arrived - each(0, 1, 2)
   answers = Answers { connected: day(0), spare_arrived, last_booked: booked, settings: Settings {} }
-  home = kitchen.replay(first_diary(answers).log)
+  home = kitchen.replay(first_diary(answers).log, :not_said)
   expect home.refills == [Refill { booked, delivered: spare_arrived }]
   expect home.last_booking == Latest { day: booked, is_logged: true }
 }
@@ -25,7 +25,7 @@ test "whatever the order of the dates, the diary says just what the family said"
   last_booked: Day? = if has_booked { day(each(-4..=3)) } else { none }
   owned = each(Owned.not_said, Owned.two)
   answers = Answers { connected: day(0), spare_arrived, last_booked, settings: Settings { owned } }
-  home = kitchen.replay(first_diary(answers).log, owned: owned)
+  home = kitchen.replay(first_diary(answers).log, owned)
   expect home.connected_since() == day(0) and home.empty_count == 0 and home.unexchanged is none
   expect home.full_count() == if has_spare { 1 } else { 0 }
   if spare_arrived is some(arrived) {
@@ -56,7 +56,7 @@ fn Family.diary(self) -> Diary {
   })
 }
 
-fn kitchen_of(book: Diary) -> Kitchen { kitchen.replay(book.log, owned: book.settings.owned) }
+fn kitchen_of(book: Diary) -> Kitchen { kitchen.replay(book.log, book.settings.owned) }
 
 fn move_changeover(edit book: Diary, from: Offset, to: Offset) {
   seen = book.log.entries.first_where(it => it.is_same_as(entry(:changed, from)))

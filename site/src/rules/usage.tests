@@ -17,7 +17,7 @@ fn learned_from(cylinders: [(Int, Int, Int)]) -> Usage {
     log.add(entry(:changed, at))
   }
 
-  learn(measure.measure(kitchen.replay(log), diary_spells), 40)
+  learn(measure.measure(kitchen.replay(log, :not_said), diary_spells), 40)
 }
 
 fn plain(lives: [Int]) -> Usage { learned_from(lives.map(life => (life, 0, 0))) }
@@ -89,7 +89,7 @@ test "a leak that goes on is pointed out until it's half of the others among the
   for short in 1..=5 {
     lives = List.filled(9, 35) + List.filled(short, 15)
     log = log_of(List.filled_by(lives.size + 1, i => (:changed, lives[..i].sum())))
-    found = latest_fell_short_of(measure.measure(kitchen.replay(log), []), 150)
+    found = latest_fell_short_of(measure.measure(kitchen.replay(log, :not_said), []), 150)
     expect found == if short <= 4 { some(3500) } else { none }
   }
 }
