@@ -3,6 +3,7 @@ import ../rules/days { Day }
 import ../rules/diary { Diary }
 import ../rules/kitchen { Kitchen }
 import ../rules/logbook { Entry }
+import ../rules/marks
 import ../rules/settings { Settings }
 import ../rules/waiting
 import ../words
@@ -33,12 +34,12 @@ pub fn about(typed: Entry, replacing: Entry?, book: Diary, today: Day) -> Text? 
 fn about_spares(changeover: Entry, replacing: Entry?, book: Diary, today: Day) -> Text? {
   entries = book.log.entries
   is_filled_in = entries.any(it => it.event is :changed and it.day > changeover.day)
-    or (entries.any(it => it.given is some(:spare)) and not entries.any(it => it.event is :changed))
+    or marks.has_lost_its_changeover(book.log)
   if replacing is none and not is_filled_in { return none }
 
   var changed = copy book
   _ = changed.apply(:entry(replacing, changeover), today) catch _ { return none }
-  (before, after) = (book.spare_count(today), changed.spare_count(today))
+  (before, after) = (book.kitchen_on(today).full_count(), changed.kitchen_on(today).full_count())
   if after == before { return none }
 
   left = if after == 0 { "no spare" } else { after.with_noun("spare", "spares") }

@@ -1,8 +1,9 @@
 // All that's saved, and the ways in which it can change.
 import json { Json }
 import ./days { Day }
-import ./kitchen
+import ./kitchen { Kitchen }
 import ./logbook { Entry, Logbook, placed }
+import ./marks
 import ./reading { in_use_since, spares }
 import ./settings { Owned, Settings }
 import ./spells { Spell }
@@ -79,7 +80,9 @@ pub fn Diary.apply(edit self, change: Change, today: Day) -> ignorable Step {
     :entry(before, typed) => {
       after = typed.map(it => @log.in_turn(it, before))
       log = with_entry(copy @log, before, after, @settings.owned, today)
-      if before is some(seen) and after is some(entry) and @upsets_spares(seen, entry, log, today) {
+      if before is some(seen)
+          and after is some(entry)
+          and marks.upsets_spares(seen, entry, @log, log, @settings.owned, today) {
         fail Refusal.upsets_spares
       }
 
@@ -91,21 +94,9 @@ pub fn Diary.apply(edit self, change: Change, today: Day) -> ignorable Step {
   Step { before: earlier, after: self }
 }
 
-pub fn Diary.spare_count(self, today: Day) -> Size { spares_in(@log, @settings.owned, today) }
-
-fn spares_in(log: Logbook, owned: Owned, today: Day) -> Size {
-  kitchen.replay(log.as_of(today), owned).full_count()
-}
-
-// The first screen's own answers stay true on any date, but what has been logged since may not.
-fn Diary.upsets_spares(self, seen: Entry, entry: Entry, corrected: Logbook, today: Day) -> Bool {
-  if seen.given is not some(:cylinder_in_use) { return false }
-  (before, after) = (@spare_count(today), spares_in(corrected, @settings.owned, today))
-  passes_a_delivery = @log.entries.any(
-    it => it.event is :delivered and it.given is none and seen.day < it.day <= entry.day
-  )
-
-  after > before or (after < before and not passes_a_delivery)
+// The cylinders and the bookings, going by the entries whose day has come.
+pub fn Diary.kitchen_on(self, today: Day) -> Kitchen {
+  kitchen.replay(@log.as_of(today), @settings.owned)
 }
 
 pub fn Diary.undo(edit self, step: Step) {

@@ -2,6 +2,7 @@
 // out afresh, so that an entry can be added late, corrected or deleted.
 import ./days { Day }
 import ./logbook { Entry, Logbook }
+import ./marks { Marks }
 import ./reading { changeovers, in_use_since, is_borne_out, spares }
 import ./settings { Owned }
 
@@ -26,9 +27,7 @@ pub type Kitchen {
   pub readonly last_delivery: Latest? = none,
   // The latest delivery that had no empty to take away, until there's a changeover on a later day.
   pub readonly unexchanged: Day? = none,
-  // The days of the first screen's spare, and of the booking that was given with it.
-  given_spare: Day? = none,
-  given_booking: Day? = none,
+  marks: Marks = Marks {},
   last_delivery_entry: Entry? = none,
 }
   // Cylinders are used in the order that they came: first the empty ones, then at most one that's
@@ -81,8 +80,8 @@ pub fn replay(log: Logbook, owned: Owned) -> Kitchen {
     invariant kitchen.last_booking == reading.last_booking(log.entries[..at], owned)
     invariant kitchen.open_booking == reading.open_booking(log.entries[..at], owned)
     invariant kitchen.last_delivery_entry == reading.last_delivery_entry(log.entries[..at])
-    invariant kitchen.given_spare == reading.given_spare(log.entries[..at])
-    invariant kitchen.given_booking == reading.given_booking(log.entries[..at])
+    invariant kitchen.marks.spare == reading.given_spare(log.entries[..at])
+    invariant kitchen.marks.booking == reading.given_booking(log.entries[..at])
 
     // The prover finds this one by itself, but it completes the list.
     invariant kitchen.refills.map(it => it.delivered - it.booked)
@@ -126,11 +125,8 @@ pub fn Kitchen.awaits_changeover_on(self, day: Day) -> Bool {
   @unexchanged == day and @connected_since() is not none
 }
 
-// The first screen's booking wasn't for the cylinder in use, if the family had a spare as well.
 pub fn Kitchen.keeps_booking_through(self, changeover: Entry) -> Bool {
-  changeover.given is some(:cylinder_in_use)
-    and @open_booking is not none
-    and @open_booking == @given_booking
+  @open_booking is some(booked) and @marks.keep_open(booked, changeover)
 }
 
 fn Kitchen.apply(edit self, entry: Entry) {
@@ -154,7 +150,7 @@ fn Kitchen.book(edit self, booking: Entry) {
   }
 
   @last_booking = Latest { day, is_logged: true }
-  if booking.given is some(:booking) { @given_booking = day }
+  @marks.note(booking)
 }
 
 // A day's delivery is taken before its booking. It answers that booking if it answered no other, or
@@ -176,7 +172,7 @@ fn Kitchen.receive(edit self, delivery: Entry) {
   if @open_booking is some(booked) { @refills.push(Refill { booked, delivered: day }) }
   @note_delivery(Latest { day, is_logged: true })
   if @has_no_empty() { @unexchanged = day } else { @cylinders.push(:full(day)) }
-  if delivery.given is some(:spare) { @given_spare = day }
+  @marks.note(delivery)
   @last_delivery_entry = delivery
 }
 
@@ -198,13 +194,10 @@ fn Kitchen.change_over(edit self, changeover: Entry) {
   if is_awaited { @cylinders.push(:full(day)) }
   if is_awaited or @unexchanged != day { @unexchanged = none }
   @connect_the_next(changeover)
-  if changeover.given is some(:cylinder_in_use) { @keep_the_given_spare() }
-}
-
-// The family still had this spare when it began the diary, so no changeover until then used it.
-fn Kitchen.keep_the_given_spare(edit self) {
-  arrived = @given_spare else return
-  if @cylinders.size == @empty_count + 1 and @owned is not :one { @cylinders.push(:full(arrived)) }
+  if @cylinders.size == @empty_count + 1
+      and @marks.spare_left_by(changeover, @owned) is some(arrived) {
+    @cylinders.push(:full(arrived))
+  }
 }
 
 fn Kitchen.empty_the_connected(edit self, day: Day) {

@@ -6,8 +6,7 @@ import ./days { Day }
 // come sooner, by its `turn`.
 pub type Event = ran_out | delivered | changed | booked
 
-// Which of the first screen's answers an entry is. Those were all true at once, whatever their
-// dates are corrected to. A booking is marked only if there was a spare too.
+// Which of the first screen's answers an entry is. marks.stet says what follows from that.
 pub type Given = cylinder_in_use | spare | booking
 
 pub data Entry {

@@ -62,7 +62,7 @@ pub fn outlook(diary: Diary, today: Day) -> Outlook {
   claim promises.shows_the_gaps(result, diary, today)
   claim promises.shows_a_missed_refill(result, diary, today)
 
-  home = kitchen.replay(diary.log.as_of(today), diary.settings.owned)
+  home = diary.kitchen_on(today)
   measurements = measure.measure(home, diary.spells)
   learned = usage.learn(measurements, diary.settings.guessed_life)
   delays = dealer.learn(home.refills, diary.settings.guessed_delay)
