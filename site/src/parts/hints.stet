@@ -1,8 +1,8 @@
 // Says what an entry will do, where that might be a surprise, before it's saved.
 import ../rules/days { Day }
 import ../rules/diary { Diary }
-import ../rules/kitchen { Kitchen }
-import ../rules/logbook { Entry }
+import ../rules/kitchen { Kitchen, Latest }
+import ../rules/logbook { Entry, Logbook }
 import ../rules/marks
 import ../rules/settings { Settings }
 import ../rules/waiting
@@ -13,10 +13,13 @@ pub fn about(typed: Entry, replacing: Entry?, book: Diary, today: Day) -> Text? 
   var log = book.log.up_to(entry)
   if replacing is some(replaced) { log.remove(replaced) }
   home = kitchen.replay(log, book.settings.owned)
-  has_spare = home.full_count() > 0 or home.awaits_changeover_on(entry.day)
+  has_spare = home.full_count() > 0
+    or home.last_delivery == Latest { day: entry.day, is_logged: true }
   is_booked = home.open_booking is not none and not home.keeps_booking_through(entry)
 
   match entry.event {
+    :booked if home.last_delivery?.day == entry.day and is_answered(entry, log, book) =>
+      "This will count as the booking for the cylinder that came the same day."
     :booked => about_booking(entry, home, book.settings, today)
     :delivered => about_delivery(entry, replacing, home, book, today)
     :changed if about_spares(entry, replacing, book, today) is some(said) => said
@@ -88,11 +91,13 @@ fn about_delivery(
   if said.is_empty() { none } else { said.join(" ") }
 }
 
-fn about_booking(booking: Entry, home: Kitchen, chosen: Settings, today: Day) -> Text? {
-  if home.has_already_answered(booking) {
-    return "This will count as the booking for the cylinder that came the same day."
-  }
+// `log` has the entries that come before the booking.
+fn is_answered(booking: Entry, take log: Logbook, book: Diary) -> Bool {
+  log.add(booking)
+  kitchen.replay(log, book.settings.owned).open_booking is none
+}
 
+fn about_booking(booking: Entry, home: Kitchen, chosen: Settings, today: Day) -> Text? {
   if home.open_booking is some(booked) {
     return "This replaces the booking of {words.date(booked, today)}, which wasn't delivered."
   }

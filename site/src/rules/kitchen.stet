@@ -1,7 +1,7 @@
 // The cylinders and the bookings, as the logbook leaves them. None of this is saved. It's worked
 // out afresh, so that an entry can be added late, corrected or deleted.
 import ./days { Day }
-import ./logbook { Entry, Logbook }
+import ./logbook { Entry, Logbook, OneDay }
 import ./marks { Marks }
 import ./reading { changeovers, in_use_since, is_borne_out, spares }
 import ./settings { Owned }
@@ -28,7 +28,6 @@ pub type Kitchen {
   // The latest delivery that had no empty to take away, until there's a changeover on a later day.
   pub readonly unexchanged: Day? = none,
   marks: Marks = Marks {},
-  last_delivery_entry: Entry? = none,
 }
   // Cylinders are used in the order that they came: first the empty ones, then at most one that's
   // connected, and then the full ones.
@@ -66,9 +65,11 @@ pub fn replay(log: Logbook, owned: Owned) -> Kitchen {
   claim result.refills.map(it => it.delivered - it.booked)
     == reading.dealer_delays(log.entries, owned)
 
-  var kitchen = Kitchen { owned }
-  for at, entry in log.entries {
-    // Each claim above holds of the entries so far.
+  var kitchen = Kitchen { owned }, at: Size = 0
+  while at < log.entries.size {
+    // Each claim above holds of the days so far.
+    invariant at <= log.entries.size
+    invariant at == 0 or at == log.entries.size or log.entries[at - 1].day < log.entries[at].day
     invariant kitchen.owned == owned
     invariant kitchen.connected_since() == in_use_since(log.entries[..at])
     invariant every cylinder in kitchen.cylinders { is_borne_out(cylinder, log.entries[..at]) }
@@ -79,15 +80,14 @@ pub fn replay(log: Logbook, owned: Owned) -> Kitchen {
     invariant kitchen.last_delivery == reading.last_delivery(log.entries[..at], owned)
     invariant kitchen.last_booking == reading.last_booking(log.entries[..at], owned)
     invariant kitchen.open_booking == reading.open_booking(log.entries[..at], owned)
-    invariant kitchen.last_delivery_entry == reading.last_delivery_entry(log.entries[..at])
     invariant kitchen.marks.spare == reading.given_spare(log.entries[..at])
     invariant kitchen.marks.booking == reading.given_booking(log.entries[..at])
-
-    // The prover finds this one by itself, but it completes the list.
     invariant kitchen.refills.map(it => it.delivered - it.booked)
       == reading.dealer_delays(log.entries[..at], owned)
 
-    kitchen.apply(entry)
+    logged = log.day_from(at)
+    kitchen.live_through(logged)
+    at += logged.count
   }
 
   kitchen
@@ -120,51 +120,43 @@ pub fn Kitchen.has_gas(self) -> Bool { @connected_since() is not none or @full_c
 // This is never so if the family hasn't said how many cylinders it owns.
 pub fn Kitchen.has_no_empty(self) -> Bool { @cylinders.size - @empty_count == @owned.count }
 
-// Whether a delivery on `day` needs the connected cylinder as its empty.
-pub fn Kitchen.awaits_changeover_on(self, day: Day) -> Bool {
-  @unexchanged == day and @connected_since() is not none
-}
-
 pub fn Kitchen.keeps_booking_through(self, changeover: Entry) -> Bool {
   @open_booking is some(booked) and @marks.keep_open(booked, changeover)
 }
 
-fn Kitchen.apply(edit self, entry: Entry) {
-  match entry.event {
-    :booked => @book(entry)
-    :delivered => @receive(entry)
-    :ran_out => @empty_the_connected(entry.day)
-    :changed => @change_over(entry)
+// Every rule about the order of one day's entries is here.
+fn Kitchen.live_through(edit self, logged: OneDay) {
+  // The old cylinder comes off first, so that the day's delivery can have it as its empty.
+  if logged.flame_out is not none or logged.changeover is not none {
+    @empty_the_connected(logged.day)
   }
+
+  // A changeover ends the doubt about a delivery on an earlier day.
+  if logged.changeover is not none { @unexchanged = none }
+
+  // The day's delivery answers its booking if that was logged first, or if no other is open.
+  // Otherwise the booking comes last, and orders the next refill.
+  is_booked_first = logged.booking is some(booking)
+    and logged.delivery is some(delivery)
+    and (@open_booking is none or booking.was_logged_before(delivery))
+
+  if logged.booking is some(booking) and is_booked_first { @book(booking) }
+  if logged.delivery is some(delivery) { @receive(delivery) }
+  if logged.changeover is some(changeover) { @connect_the_next(changeover) }
+  if logged.booking is some(booking) and not is_booked_first { @book(booking) }
+}
+
+fn Kitchen.empty_the_connected(edit self, day: Day) {
+  since = @connected_since() else return
+  @cylinders[@empty_count] = :empty(since, day)
+  @empty_count += 1
 }
 
 // A new booking replaces one that's still open, which the dealer must have dropped.
 fn Kitchen.book(edit self, booking: Entry) {
-  day = booking.day
-  if @has_already_answered(booking) {
-    // The dealer came the same day, so any booking that the delivery seemed to answer was dropped.
-    if not @had_unbooked_delivery_on(day) { _ = @refills.pop() }
-    @refills.push(Refill { booked: day, delivered: day })
-  } else {
-    @open_booking = day
-  }
-
-  @last_booking = Latest { day, is_logged: true }
+  @open_booking = booking.day
+  @last_booking = Latest { day: booking.day, is_logged: true }
   @marks.note(booking)
-}
-
-// A day's delivery is taken before its booking. It answers that booking if it answered no other, or
-// if the family logged the booking first.
-pub fn Kitchen.has_already_answered(self, booking: Entry) -> Bool {
-  @had_unbooked_delivery_on(booking.day)
-    or (@last_delivery_entry is some(delivery)
-      and delivery.day == booking.day
-      and booking.was_logged_before(delivery))
-}
-
-fn Kitchen.had_unbooked_delivery_on(self, day: Day) -> Bool {
-  @last_delivery == Latest { day, is_logged: true }
-    and @last_booking == Latest { day, is_logged: false }
 }
 
 fn Kitchen.receive(edit self, delivery: Entry) {
@@ -173,7 +165,6 @@ fn Kitchen.receive(edit self, delivery: Entry) {
   @note_delivery(Latest { day, is_logged: true })
   if @has_no_empty() { @unexchanged = day } else { @cylinders.push(:full(day)) }
   @marks.note(delivery)
-  @last_delivery_entry = delivery
 }
 
 fn Kitchen.note_delivery(edit self, delivery: Latest) {
@@ -185,35 +176,18 @@ fn Kitchen.note_delivery(edit self, delivery: Latest) {
   @last_delivery = delivery
 }
 
-// A day's delivery is taken before its changeover, so one that needs the cylinder that's taken off
-// has to wait until now.
-fn Kitchen.change_over(edit self, changeover: Entry) {
-  day = changeover.day
-  is_awaited = @awaits_changeover_on(day)
-  @empty_the_connected(day)
-  if is_awaited { @cylinders.push(:full(day)) }
-  if is_awaited or @unexchanged != day { @unexchanged = none }
-  @connect_the_next(changeover)
-  if @cylinders.size == @empty_count + 1
-      and @marks.spare_left_by(changeover, @owned) is some(arrived) {
-    @cylinders.push(:full(arrived))
-  }
-}
-
-fn Kitchen.empty_the_connected(edit self, day: Day) {
-  since = @connected_since() else return
-  @cylinders[@empty_count] = :empty(since, day)
-  @empty_count += 1
-}
-
-// Changeover dates alone are enough. If no full cylinder is known of, one came without being
-// logged.
 fn Kitchen.connect_the_next(edit self, changeover: Entry) {
   day = changeover.day
-  if @empty_count == @cylinders.size {
+  if @empty_count < @cylinders.size {
+    @cylinders[@empty_count] = :connected(day)
+  } else {
+    // Changeover dates alone are enough. If no full cylinder is known of, one came unlogged.
     if not @keeps_booking_through(changeover) { @note_delivery(Latest { day, is_logged: false }) }
-    @cylinders.push(:full(day))
+    @cylinders.push(:connected(day))
   }
 
-  @cylinders[@empty_count] = :connected(day)
+  has_no_spare = @cylinders.size == @empty_count + 1
+  if has_no_spare and @marks.spare_left_by(changeover, @owned) is some(arrived) {
+    @cylinders.push(:full(arrived))
+  }
 }

@@ -2,8 +2,7 @@
 import json { Json }
 import ./days { Day }
 
-// Things that happen on the same day are taken in this order. Only a booking can be known to have
-// come sooner, by its `turn`.
+// One day's entries are kept in this order. `Kitchen.live_through` says how they're read.
 pub type Event = ran_out | delivered | changed | booked
 
 // Which of the first screen's answers an entry is. marks.stet says what follows from that.
@@ -89,6 +88,36 @@ pub fn Logbook.remove(edit self, entry: Entry) {
   claim @entries == old @entries.filter(it => not it.is_same_as(entry))
 
   @entries.retain(it => not it.is_same_as(entry))
+}
+
+// All that was logged for one day, which is `count` entries.
+pub data OneDay {
+  day: Day,
+  count: Size,
+  flame_out: read Entry?,
+  delivery: read Entry?,
+  changeover: read Entry?,
+  booking: read Entry?,
+}
+
+// The day that begins with the entry at `first`.
+pub fn Logbook.day_from(self, first: Size) -> OneDay {
+  require first < @entries.size
+
+  day = @entries[first].day
+  var next = first
+  flame_out = @next_if(edit next, day, :ran_out)
+  delivery = @next_if(edit next, day, :delivered)
+  changeover = @next_if(edit next, day, :changed)
+  booking = @next_if(edit next, day, :booked)
+  OneDay { day, count: next - first, flame_out, delivery, changeover, booking }
+}
+
+fn Logbook.next_if(self, edit next: Size, day: Day, event: Event) -> read Entry? {
+  entry = try @entries.get(next)
+  if entry.day != day or entry.event != event { return none }
+  next += 1
+  entry
 }
 
 // The logbook as it stood just before `entry`.
