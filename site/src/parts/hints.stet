@@ -1,80 +1,54 @@
 // Says what an entry will do, where that might be a surprise, before it's saved.
 import ../rules/days { Day }
 import ../rules/diary { Diary }
-import ../rules/kitchen { Kitchen, Latest }
-import ../rules/logbook { Entry, Logbook }
+import ../rules/kitchen { Latest }
+import ../rules/logbook { Entry }
 import ../rules/marks
-import ../rules/settings { Settings }
+import ../rules/trial { Trial }
 import ../rules/waiting
 import ../words
 
 pub fn about(typed: Entry, replacing: Entry?, book: Diary, today: Day) -> Text? {
-  entry = book.log.in_turn(typed, replacing)
-  var log = book.log.up_to(entry)
-  if replacing is some(replaced) { log.remove(replaced) }
-  home = kitchen.replay(log, book.settings.owned)
-  has_spare = home.full_count() > 0
-    or home.last_delivery == Latest { day: entry.day, is_logged: true }
-  is_booked = home.open_booking is not none and not home.keeps_booking_through(entry)
-
-  match entry.event {
-    :booked if home.last_delivery?.day == entry.day and is_answered(entry, log, book) =>
-      "This will count as the booking for the cylinder that came the same day."
-    :booked => about_booking(entry, home, book.settings, today)
-    :delivered => about_delivery(entry, replacing, home, book, today)
-    :changed if about_spares(entry, replacing, book, today) is some(said) => said
-    :changed if not has_spare and is_booked => "The refill that you booked will count as delivered. Log its delivery too, to time the dealer."
-    :changed if not has_spare =>
-      "No full cylinder is logged, so the diary will take it that one came."
-    :ran_out if has_spare =>
-      "You have a full cylinder. If you connected it the same day, just log the changeover."
-    else => none
+  trial = Trial(typed, replacing, book, today)
+  match typed.event {
+    :booked => about_booking(trial)
+    :delivered => about_delivery(trial)
+    :changed => about_changeover(trial)
+    :ran_out => about_flame_out(trial)
   }
 }
 
-// The next changeover is expected to take a spare, but one that's corrected or filled in isn't. Nor
-// is one that's typed in again after the first screen's was deleted.
-fn about_spares(changeover: Entry, replacing: Entry?, book: Diary, today: Day) -> Text? {
-  entries = book.log.entries
-  is_filled_in = entries.any(it => it.event is :changed and it.day > changeover.day)
-    or marks.has_lost_its_changeover(book.log)
-  if replacing is none and not is_filled_in { return none }
+fn about_booking(trial: Trial) -> Text? {
+  (day, home) = (trial.entry.day, trial.kitchen(:just_before))
+  if home.last_delivery?.day == day and trial.kitchen(:just_after).open_booking is none {
+    return "This will count as the booking for the cylinder that came the same day."
+  }
 
-  var changed = copy book
-  _ = changed.apply(:entry(replacing, changeover), today) catch _ { return none }
-  (before, after) = (book.kitchen_on(today).full_count(), changed.kitchen_on(today).full_count())
-  if after == before { return none }
+  if home.open_booking is some(booked) {
+    return "This replaces the booking of {words.date(booked, trial.today)}, which wasn't delivered."
+  }
 
-  left = if after == 0 { "no spare" } else { after.with_noun("spare", "spares") }
-  "This leaves you with {left} today, where the diary now has {before}. If that's wrong, check the dates of your deliveries."
+  wait = try waiting.latest(home, trial.book.settings)
+  if not wait.from.is_logged or day >= wait.opens { return none }
+  "The dealer takes no booking until {words.date(wait.opens, trial.today)}, so check that this one went through."
 }
 
-// `home` is the kitchen just before the delivery.
-fn about_delivery(
-  entry: Entry,
-  replacing: Entry?,
-  home: Kitchen,
-  book: Diary,
-  today: Day,
-) -> Text? {
-  owned = book.settings.owned
-  var log = book.log.as_of(today)
-  before = kitchen.replay(log, owned)
-  if replacing is some(replaced) { log.remove(replaced) }
-  log.add(entry)
-  after = kitchen.replay(log, owned)
-
+fn about_delivery(trial: Trial) -> Text? {
+  (day, home) = (trial.entry.day, trial.kitchen(:just_before))
+  (without_it, with_it) = (trial.kitchen_otherwise(), trial.kitchen(:today))
   var said = List<Text>()
 
   // It's judged at the end of its own day, since a later changeover would hide it.
-  if home.has_no_empty() and kitchen.replay(log.as_of(entry.day), owned).unexchanged == entry.day {
+  if home.has_no_empty() and trial.kitchen(:that_evening).unexchanged == day {
     said.push("There was no empty to hand over, so this adds no cylinder.")
     said.push("Log any changeover that's missing, or check the date.")
   }
 
-  is_timed = after.refills.any(it => it.delivered == entry.day)
+  // If a changeover has closed the last booking with no delivery logged, this may be that delivery,
+  // dated late. Asking for its booking would then have the family log the same one twice.
   changeover_took_booking =
     home.last_booking?.is_logged == true and home.last_delivery?.is_logged == false
+  is_timed = with_it.refills.any(it => it.delivered == day)
   if not is_timed and not changeover_took_booking {
     said.push(
       "No booking is open. Log that too, and the diary will learn how long the dealer took."
@@ -82,27 +56,43 @@ fn about_delivery(
   }
 
   // A cylinder that's counted twice puts the booking off by its whole life.
-  was_on_order = before.open_booking is not none and after.open_booking is none
-  if after.full_count() > before.full_count() and not was_on_order {
-    said.push("This adds a full cylinder, which makes {after.full_count()} in the house today.")
+  was_on_order = without_it.open_booking is not none and with_it.open_booking is none
+  if with_it.full_count() > without_it.full_count() and not was_on_order {
+    said.push("This adds a full cylinder, which makes {with_it.full_count()} in the house today.")
     said.push("If you've already connected it, date it no later than its changeover.")
   }
 
   if said.is_empty() { none } else { said.join(" ") }
 }
 
-// `log` has the entries that come before the booking.
-fn is_answered(booking: Entry, take log: Logbook, book: Diary) -> Bool {
-  log.add(booking)
-  kitchen.replay(log, book.settings.owned).open_booking is none
-}
+fn about_changeover(trial: Trial) -> Text? {
+  (changeover, log) = (trial.entry, trial.book.log)
 
-fn about_booking(booking: Entry, home: Kitchen, chosen: Settings, today: Day) -> Text? {
-  if home.open_booking is some(booked) {
-    return "This replaces the booking of {words.date(booked, today)}, which wasn't delivered."
+  // The next changeover is expected to take a spare, but one that's corrected or filled in isn't.
+  is_the_next = trial.replacing is none
+    and not log.entries.any(it => it.event is :changed and it.day > changeover.day)
+    and not marks.has_lost_its_changeover(log)
+  if not is_the_next {
+    (now, then) = (trial.kitchen_otherwise().full_count(), trial.kitchen(:today).full_count())
+    if then != now and trial.would_be_saved() {
+      left = if then == 0 { "no spare" } else { then.with_noun("spare", "spares") }
+      return "This leaves you with {left} today, where the diary now has {now}. If that's wrong, check the dates of your deliveries."
+    }
   }
 
-  wait = try waiting.latest(home, chosen)
-  if not wait.from.is_logged or booking.day >= wait.opens { return none }
-  "The dealer takes no booking until {words.date(wait.opens, today)}, so check that this one went through."
+  // One that came the same day isn't counted as full yet, if this changeover frees its empty.
+  home = trial.kitchen(:just_before)
+  came_that_day = home.last_delivery == Latest { day: changeover.day, is_logged: true }
+  if home.full_count() > 0 or came_that_day { return none }
+
+  if home.open_booking is not none and not home.keeps_booking_through(changeover) {
+    return "The refill that you booked will count as delivered. Log its delivery too, to time the dealer."
+  }
+
+  "No full cylinder is logged, so the diary will take it that one came."
+}
+
+fn about_flame_out(trial: Trial) -> Text? {
+  if trial.kitchen(:just_before).full_count() == 0 { return none }
+  "You have a full cylinder. If you connected it the same day, just log the changeover."
 }

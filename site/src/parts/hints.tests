@@ -1,7 +1,8 @@
 import ../rules/fixtures { day, entry, log_of }
+import ../rules/kitchen
 import ../rules/logbook { Event }
 import ../rules/outlook
-import ../rules/settings { Owned }
+import ../rules/settings { Owned, Settings }
 
 // The hint for logging `event` today, after `events`.
 fn hint(

@@ -67,31 +67,29 @@ pub fn Diary.apply(edit self, change: Change, today: Day) -> ignorable Step {
     }
   }
 
-  // Another tab may have got there while the form was open.
-  match change {
-    :entry(some(seen), _) if not @log.entries.has(seen) => fail Refusal.changed_since
-    :spell(some(seen), _) if not @spells.has(seen) => fail Refusal.changed_since
-    else => {}
-  }
-
-  // The work is done on a copy, so that a refusal leaves the diary as it was.
   earlier = copy self
   match change {
-    :entry(before, typed) => {
-      after = typed.map(it => @log.in_turn(it, before))
-      log = with_entry(copy @log, before, after, @settings.owned, today)
-      if before is some(seen)
-          and after is some(entry)
-          and marks.upsets_spares(seen, entry, @log, log, @settings.owned, today) {
-        fail Refusal.upsets_spares
-      }
-
-      @log = log
-    }
+    :entry(before, typed) => @log = @log_after(before, typed, today)
     :spell(before, after) => @spells = with_spell(copy @spells, before, after)
   }
 
   Step { before: earlier, after: self }
+}
+
+// The logbook that a change to an entry would leave, or else a Refusal.
+pub fn Diary.log_after(self, before: Entry?, typed: Entry?, today: Day) -> Logbook {
+  // Another tab may have got there while the form was open.
+  if before is some(seen) and not @log.entries.has(seen) { fail Refusal.changed_since }
+
+  after = typed.map(it => @log.in_turn(it, before))
+  log = with_entry(copy @log, before, after, @settings.owned, today)
+  if before is some(seen)
+      and after is some(entry)
+      and marks.upsets_spares(seen, entry, @log, log, @settings.owned, today) {
+    fail Refusal.upsets_spares
+  }
+
+  log
 }
 
 // The cylinders and the bookings, going by the entries whose day has come.
@@ -172,6 +170,7 @@ fn with_entry(
 }
 
 fn with_spell(take all: List<Spell>, before: Spell?, after: Spell?) -> List<Spell> {
+  if before is some(seen) and not all.has(seen) { fail Refusal.changed_since }
   all.retain(it => it != before)
   spell = after else return all
   if all.has(spell) { fail Refusal.already_logged }
