@@ -20,7 +20,9 @@ pub fn about(typed: Entry, replacing: Entry?, book: Diary, today: Day) -> Text? 
 
 fn about_booking(trial: Trial) -> Text? {
   (day, home) = (trial.entry.day, trial.kitchen(:just_before))
-  if home.last_delivery?.day == day and trial.kitchen(:just_after).open_booking is none {
+  if home.last_delivery?.day == day
+      and trial.book.log.find(:delivered, day) is some(delivery)
+      and kitchen.answers_that_day(delivery, trial.entry, home.has_timed_a_delivery_on(day)) {
     return "This will count as the booking for the cylinder that came the same day."
   }
 
@@ -48,8 +50,7 @@ fn about_delivery(trial: Trial) -> Text? {
   // dated late. Asking for its booking would then have the family log the same one twice.
   changeover_took_booking =
     home.last_booking?.is_logged == true and home.last_delivery?.is_logged == false
-  is_timed = with_it.refills.any(it => it.delivered == day)
-  if not is_timed and not changeover_took_booking {
+  if not with_it.has_timed_a_delivery_on(day) and not changeover_took_booking {
     said.push(
       "No booking is open. Log that too, and the diary will learn how long the dealer took."
     )
@@ -72,9 +73,9 @@ fn about_changeover(trial: Trial) -> Text? {
   is_the_next = trial.replacing is none
     and not log.entries.any(it => it.event is :changed and it.day > changeover.day)
     and not marks.has_lost_its_changeover(log)
-  if not is_the_next {
+  if not is_the_next and trial.would_be_saved() {
     (now, then) = (trial.kitchen_otherwise().full_count(), trial.kitchen(:today).full_count())
-    if then != now and trial.would_be_saved() {
+    if then != now {
       left = if then == 0 { "no spare" } else { then.with_noun("spare", "spares") }
       return "This leaves you with {left} today, where the diary now has {now}. If that's wrong, check the dates of your deliveries."
     }

@@ -1,7 +1,7 @@
 // The cylinders and the bookings, as the logbook leaves them. None of this is saved. It's worked
 // out afresh, so that an entry can be added late, corrected or deleted.
 import ./days { Day }
-import ./logbook { Entry, Logbook, OneDay }
+import ./logbook { Entry, Logbook }
 import ./marks { Marks }
 import ./reading { changeovers, in_use_since, is_borne_out, spares }
 import ./settings { Owned }
@@ -65,8 +65,8 @@ pub fn replay(log: Logbook, owned: Owned) -> Kitchen {
   claim result.refills.map(it => it.delivered - it.booked)
     == reading.dealer_delays(log.entries, owned)
 
-  var kitchen = Kitchen { owned }, at: Size = 0
-  while at < log.entries.size {
+  var kitchen = Kitchen { owned }, logged = OneDay {}
+  for at, entry in log.entries {
     // Each claim above holds of the days so far.
     invariant at <= log.entries.size
     invariant at == 0 or at == log.entries.size or log.entries[at - 1].day < log.entries[at].day
@@ -85,9 +85,11 @@ pub fn replay(log: Logbook, owned: Owned) -> Kitchen {
     invariant kitchen.refills.map(it => it.delivered - it.booked)
       == reading.dealer_delays(log.entries[..at], owned)
 
-    logged = log.day_from(at)
-    kitchen.live_through(logged)
-    at += logged.count
+    logged.add(entry)
+    if log.entries.get(at + 1)?.day != entry.day {
+      kitchen.live_through(entry.day, logged)
+      logged.clear()
+    }
   }
 
   kitchen
@@ -120,30 +122,57 @@ pub fn Kitchen.has_gas(self) -> Bool { @connected_since() is not none or @full_c
 // This is never so if the family hasn't said how many cylinders it owns.
 pub fn Kitchen.has_no_empty(self) -> Bool { @cylinders.size - @empty_count == @owned.count }
 
+pub fn Kitchen.has_timed_a_delivery_on(self, day: Day) -> Bool {
+  @refills.last_where(it => it.delivered == day) is not none
+}
+
 pub fn Kitchen.keeps_booking_through(self, changeover: Entry) -> Bool {
   @open_booking is some(booked) and @marks.keep_open(booked, changeover)
 }
 
-// Every rule about the order of one day's entries is here.
-fn Kitchen.live_through(edit self, logged: OneDay) {
-  // The old cylinder comes off first, so that the day's delivery can have it as its empty.
-  if logged.flame_out is not none or logged.changeover is not none {
-    @empty_the_connected(logged.day)
+// What was logged for one day.
+data OneDay {
+  flame_out: Entry? = none,
+  delivery: Entry? = none,
+  changeover: Entry? = none,
+  booking: Entry? = none,
+}
+
+fn OneDay.add(edit self, entry: Entry) {
+  match entry.event {
+    :ran_out => @flame_out = entry
+    :delivered => @delivery = entry
+    :changed => @changeover = entry
+    :booked => @booking = entry
   }
+}
+
+fn OneDay.clear(edit self) {
+  (@flame_out, @delivery, @changeover, @booking) = (none, none, none, none)
+}
+
+// Every rule about the order of one day's entries is here.
+fn Kitchen.live_through(edit self, day: Day, logged: OneDay) {
+  // The old cylinder comes off first, so that the day's delivery can have it as its empty.
+  if logged.flame_out is not none or logged.changeover is not none { @empty_the_connected(day) }
 
   // A changeover ends the doubt about a delivery on an earlier day.
   if logged.changeover is not none { @unexchanged = none }
 
-  // The day's delivery answers its booking if that was logged first, or if no other is open.
-  // Otherwise the booking comes last, and orders the next refill.
+  // A booking that the day's delivery doesn't answer comes last, and orders the next refill.
   is_booked_first = logged.booking is some(booking)
     and logged.delivery is some(delivery)
-    and (@open_booking is none or booking.was_logged_before(delivery))
+    and answers_that_day(delivery, booking, @open_booking is not none)
 
   if logged.booking is some(booking) and is_booked_first { @book(booking) }
   if logged.delivery is some(delivery) { @receive(delivery) }
   if logged.changeover is some(changeover) { @connect_the_next(changeover) }
   if logged.booking is some(booking) and not is_booked_first { @book(booking) }
+}
+
+// Whether a delivery answers the booking of its own day, and not one that was open before then.
+pub fn answers_that_day(delivery: Entry, booking: Entry, was_one_open: Bool) -> Bool {
+  not was_one_open or booking.was_logged_before(delivery)
 }
 
 fn Kitchen.empty_the_connected(edit self, day: Day) {

@@ -40,6 +40,10 @@ pub fn Logbook.new() -> Logbook { Logbook {} }
 
 pub fn Logbook.has(self, entry: Entry) -> Bool { @entries.any(it => it.is_same_as(entry)) }
 
+pub fn Logbook.find(self, event: Event, day: Day) -> read Entry? {
+  @entries.last_where(it => it.event == event and it.day == day)
+}
+
 // The entry as it's kept. A new one takes the next turn, and a correction keeps the one it had.
 pub fn Logbook.in_turn(self, entry: Entry, replacing: Entry?) -> Entry {
   claim result == Entry { ..entry, turn: result.turn }
@@ -88,36 +92,6 @@ pub fn Logbook.remove(edit self, entry: Entry) {
   claim @entries == old @entries.filter(it => not it.is_same_as(entry))
 
   @entries.retain(it => not it.is_same_as(entry))
-}
-
-// All that was logged for one day, which is `count` entries.
-pub data OneDay {
-  day: Day,
-  count: Size,
-  flame_out: read Entry?,
-  delivery: read Entry?,
-  changeover: read Entry?,
-  booking: read Entry?,
-}
-
-// The day that begins with the entry at `first`.
-pub fn Logbook.day_from(self, first: Size) -> OneDay {
-  require first < @entries.size
-
-  day = @entries[first].day
-  var next = first
-  flame_out = @next_if(edit next, day, :ran_out)
-  delivery = @next_if(edit next, day, :delivered)
-  changeover = @next_if(edit next, day, :changed)
-  booking = @next_if(edit next, day, :booked)
-  OneDay { day, count: next - first, flame_out, delivery, changeover, booking }
-}
-
-fn Logbook.next_if(self, edit next: Size, day: Day, event: Event) -> read Entry? {
-  entry = try @entries.get(next)
-  if entry.day != day or entry.event != event { return none }
-  next += 1
-  entry
 }
 
 // The logbook as it stood just before `entry`.

@@ -15,14 +15,14 @@ pub fn Trial.new(typed: Entry, replacing: Entry?, book: Diary, today: Day) -> Tr
   Trial { book, entry: book.log.in_turn(typed, replacing), replacing, today }
 }
 
-// When the kitchen is looked at. The first three go by the entry's own place in the logbook.
-pub type When = just_before | just_after | that_evening | today
+// When the kitchen is looked at. Only the first is without the entry.
+pub type When = just_before | that_evening | today
 
 // The entry is put in even if Save would refuse it, unless its event is logged for that day
 // already.
 pub fn Trial.kitchen(self, when: When) -> Kitchen {
   var log = match when {
-    :just_before | :just_after => @book.log.up_to(@entry)
+    :just_before => @book.log.up_to(@entry)
     :that_evening => @book.log.as_of(min(@entry.day, @today))
     :today => @book.log.as_of(@today)
   }
