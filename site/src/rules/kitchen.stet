@@ -1,10 +1,12 @@
 // The cylinders and the bookings, as the logbook leaves them. None of this is saved. It's worked
 // out afresh, so that an entry can be added late, corrected or deleted.
 import ./days { Day }
-import ./logbook { Entry, Logbook }
+import ./logbook { Entry, Event, Logbook }
 import ./marks { Marks }
 import ./reading { changeovers, in_use_since, is_borne_out, spares }
 import ./settings { Owned }
+
+part proofs/kitchen
 
 // A cylinder holds one of these, so it's always exactly one of full, connected or empty. Only an
 // empty one has an end date, so only an empty one can be measured.
@@ -66,32 +68,26 @@ pub fn replay(log: Logbook, owned: Owned) -> Kitchen {
     == reading.dealer_delays(log.entries, owned)
 
   var kitchen = Kitchen { owned }, logged = OneDay {}
+  spec var earlier = log.entries[..0]
   for at, entry in log.entries {
-    // Each claim above holds of the days so far.
-    invariant at <= log.entries.size
-    invariant at == 0 or at == log.entries.size or log.entries[at - 1].day < log.entries[at].day
-    invariant kitchen.owned == owned
-    invariant kitchen.connected_since() == in_use_since(log.entries[..at])
-    invariant every cylinder in kitchen.cylinders { is_borne_out(cylinder, log.entries[..at]) }
-    invariant kitchen.has_one_for_each(changeovers(log.entries[..at]))
-    invariant kitchen.cylinders.size
-      == changeovers(log.entries[..at]).size + spares(log.entries[..at], owned)
-    invariant kitchen.unexchanged == reading.unexchanged(log.entries[..at], owned)
-    invariant kitchen.last_delivery == reading.last_delivery(log.entries[..at], owned)
-    invariant kitchen.last_booking == reading.last_booking(log.entries[..at], owned)
-    invariant kitchen.open_booking == reading.open_booking(log.entries[..at], owned)
-    invariant kitchen.marks.spare == reading.given_spare(log.entries[..at])
-    invariant kitchen.marks.booking == reading.given_booking(log.entries[..at])
-    invariant kitchen.refills.map(it => it.delivered - it.booked)
-      == reading.dealer_delays(log.entries[..at], owned)
+    // The kitchen has lived through the earlier days, and `logged` has the entries since.
+    invariant kitchen.owned == owned and kitchen.is_as_read(earlier)
+    invariant log.entries[..at] == logged.after(earlier)
+    invariant if log.entries.get(at) is some(next) {
+      logged.is_all_on(next.day) and every other in earlier { other.day < next.day }
+    } else {
+      logged == OneDay {}
+    }
 
     logged.add(entry)
     if log.entries.get(at + 1)?.day != entry.day {
-      kitchen.live_through(entry.day, logged)
+      kitchen.live_through(entry.day, logged, proof_only(earlier))
+      spec earlier = logged.after(earlier)
       logged.clear()
     }
   }
 
+  proof the_rest_are_full(kitchen)
   kitchen
 }
 
@@ -147,12 +143,19 @@ fn OneDay.add(edit self, entry: Entry) {
   }
 }
 
+// A new record for each day would slow the replay.
 fn OneDay.clear(edit self) {
   (@flame_out, @delivery, @changeover, @booking) = (none, none, none, none)
 }
 
-// Every rule about the order of one day's entries is here.
-fn Kitchen.live_through(edit self, day: Day, logged: OneDay) {
+// Every rule about the order of one day's entries is here. `earlier` is only for the proof.
+fn Kitchen.live_through(edit self, day: Day, logged: OneDay, earlier: ProofOnly<List<Entry>>) {
+  proved require @is_as_read(earlier) and logged.is_all_on(day)
+  proved require every other in earlier { other.day < day }
+  claim @owned == old @owned and @is_as_read(logged.after(earlier))
+
+  proof a_whole_day_is_read(logged, day, earlier, @owned)
+
   // The old cylinder comes off first, so that the day's delivery can have it as its empty.
   if logged.flame_out is not none or logged.changeover is not none { @empty_the_connected(day) }
 
