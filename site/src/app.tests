@@ -4,15 +4,13 @@ import ./rules/fixtures { day, log_of, spell }
 import ./rules/logbook { Event }
 import ./rules/settings { Settings }
 import ./rules/spells { Spell }
-import ./visits { open_with, text_of }
+import ./visits { fill_first_screen, open_with, started_with, text_of }
 
 with test_tabs
 
-const connected_label = "When did you connect the cylinder you're using?"
-
 test "a family starts a diary, and gets a forecast from its guess" {
   tab = open_tab("/")
-  tab.type(connected_label, "2027-02-19")
+  fill_first_screen(tab, "2027-02-19")
   tab.type("About how many days does one last?", "40")
   tab.click("Start the diary")
   tab.reload()
@@ -22,15 +20,13 @@ test "a family starts a diary, and gets a forecast from its guess" {
 }
 
 test "a diary isn't started without a date, or with one that's still to come" {
-  tab = open_tab("/")
-  tab.type(connected_label, each("", "2027-03-02", "0027-03-01"))
-  tab.click("Start the diary")
+  tab = started_with(each("", "2027-03-02", "0027-03-01"))
   expect tab.is_visible("Start your diary")
 }
 
 test "a diary isn't started with a waiting period that makes no sense" {
   tab = open_tab("/")
-  tab.type(connected_label, "2027-02-19")
+  fill_first_screen(tab, "2027-02-19")
   tab.type("Waiting period in days", each("", "-1", "500", "soon"))
   tab.click("Start the diary")
   expect tab.is_visible("Start your diary")
@@ -45,7 +41,7 @@ test "the example can be changed, but none of it reaches the family's own diary"
   expect tab.stored(:unsent, "gas-diary") is none
 
   tab.click("Start your own diary")
-  tab.type(connected_label, "2027-03-01")
+  fill_first_screen(tab, "2027-03-01")
   tab.click("Start the diary")
   expect not tab.is_visible("Undo")
   expect tab.texts(css(".flame-card dd")) == ["100% · 14.2 kg", "today", "your guess"]
@@ -62,34 +58,14 @@ test "every screen fits a small phone" {
   }
 }
 
-test "on a phone, a new diary opens at the top of Today" {
-  tab = open_tab(each("/", "/?screen=settings"))
-  tab.resize(390, 800)
-  tab.type(connected_label, "2027-02-22")
-  tab.scroll_by(css("form h2"), 0, 2000)
-  expect tab.bounding_box(css(".welcome")).y < 0
-  tab.click("Start the diary")
-  expect tab.bounding_box(css(".shell")).y == 0
-  for card in [".flame-card", ".booking-card"] {
-    headline = tab.bounding_box(css("{card} .headline"))
-    expect headline.y >= 0 and headline.y + headline.height <= 800
-  }
-}
-
 test "a family with a spare and an open booking sees both" {
-  tab = open_tab("/")
-  tab.type(connected_label, "2027-02-01")
-  tab.click("We have a full spare")
-  tab.type("When did the spare arrive?", "2027-02-05")
-  tab.type("When did you last book? (optional)", "2027-02-28")
-  tab.click("Start the diary")
+  tab = started_with("2027-02-01", spare: "2027-02-05", booked: "2027-02-28")
   expect tab.texts(css(".shelf b")) == ["Connected", "Full", "On order"]
 }
 
 test "the waiting period that's entered on the first screen sets the booking date" {
   tab = open_tab("/")
-  tab.type(connected_label, "2027-02-19")
-  tab.type("When did you last book? (optional)", "2027-02-15")
+  fill_first_screen(tab, "2027-02-19", booked: "2027-02-15")
   tab.type("Waiting period in days", "45")
   tab.type("Counted from", "the last booking")
   tab.click("Start the diary")
@@ -100,9 +76,7 @@ test "the waiting period that's entered on the first screen sets the booking dat
 
 test "a spare that's ticked and then unticked isn't counted on" {
   tab = open_tab("/")
-  tab.type(connected_label, "2027-02-01")
-  tab.click("We have a full spare")
-  tab.type("When did the spare arrive?", "2027-02-05")
+  fill_first_screen(tab, "2027-02-01", spare: "2027-02-05")
   tab.click("We have a full spare")
   tab.click("Start the diary")
   expect tab.texts(css(".shelf b")) == ["Connected", "No spare"]
@@ -124,7 +98,7 @@ test "an entry that was logged further east waits for its day" {
   east = open_blank_tab()
   east.set_time_zone("Pacific/Kiritimati")
   east.visit("/")
-  east.type(connected_label, "2027-01-30")
+  fill_first_screen(east, "2027-01-30")
   east.click("Start the diary")
   east.click("Changed over")
   east.click("Save")
@@ -166,7 +140,7 @@ test "a diary of twenty years opens on every screen" {
 
 test "Restore a backup doesn't send the form that it's in" {
   tab = open_tab("/")
-  tab.type(connected_label, "2027-02-19")
+  fill_first_screen(tab, "2027-02-19")
   tab.click("Restore a backup")
   expect tab.is_visible("Start your diary")
 }
@@ -186,10 +160,7 @@ test "a tab that's picked up on another day shows just what a new one would" {
 
 test "a spare that was booked before the changeover and came after it times the dealer" {
   tab = open_tab("/")
-  tab.type(connected_label, "2027-02-19")
-  tab.click("We have a full spare")
-  tab.type("When did the spare arrive?", "2027-02-28")
-  tab.type("When did you last book? (optional)", "2027-02-17")
+  fill_first_screen(tab, "2027-02-19", spare: "2027-02-28", booked: "2027-02-17")
   tab.type("Counted from", "the last booking")
   tab.click("Start the diary")
   expect tab.texts(css(".reasons li"))[1..] == [

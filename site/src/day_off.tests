@@ -1,15 +1,16 @@
 // Families whose dealer is shut one day a week, worked through by hand. Today is Friday 8 January
 // 2027.
-import clock { FakeClock }
 import json
 import test_tabs { BrowserTab, css, open_tab }
 import ./rules/diary { Diary }
 import ./rules/fixtures { diary_of }
 import ./rules/logbook { Event }
 import ./rules/settings { DayOff, Owned, Settings }
-import ./visits { backup_from, change_setting, open_with, restored_from, text_of }
+import ./visits {
+  backup_from, change_setting, clock_on, fill_first_screen, open_with, restored_from, text_of,
+}
 
-with Clock = FakeClock { ms: 1_799_398_800_000 }
+with Clock = clock_on("2027-01-08")
 with test_tabs
 
 const day_off_label = "Which day of the week is the dealer shut?"
@@ -37,7 +38,7 @@ const or_sooner = "You can book sooner if the flame dies sooner, waiting period 
 test "the first screen doesn't ask for the day off, and it starts as none" {
   tab = open_tab("/")
   expect not tab.screen().contains(day_off_label)
-  tab.type("When did you connect the cylinder you're using?", "2027-01-01")
+  fill_first_screen(tab, "2027-01-01")
   tab.click("Start the diary")
   tab.click("Settings")
   expect tab.screen().contains(day_off_label) and tab.value(day_off_label) == "no_day"

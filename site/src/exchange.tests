@@ -1,19 +1,18 @@
 // Families that have said how many cylinders they own, worked through by hand. Today is 8 January
 // 2027.
-import clock { FakeClock }
 import json
 import test_tabs { BrowserTab, css, open_tab }
 import ./rules/diary { Diary }
 import ./rules/fixtures { diary_of, on }
 import ./rules/logbook { Entry, Event }
 import ./rules/settings { Owned, Settings }
-import ./visits { backup_from, change_setting, open_with, restored_from, text_of }
+import ./visits {
+  backup_from, change_setting, clock_on, fill_first_screen, open_with, owned_label, restored_from,
+  started_with, text_of,
+}
 
-with Clock = FakeClock { ms: 1_799_398_800_000 }
+with Clock = clock_on("2027-01-08")
 with test_tabs
-
-const owned_label = "How many cylinders do you own?"
-const connected_label = "When did you connect the cylinder you're using?"
 
 fn owning(owned: Owned, book: Diary) -> Diary {
   Diary { ..book, settings: Settings { ..book.settings, owned } }
@@ -22,14 +21,6 @@ fn owning(owned: Owned, book: Diary) -> Diary {
 // Its flame should die from 26 to 29 January, and most likely on the 28th.
 fn monthly(owned: Owned, more: List<(Event, Str)> = []) -> Diary {
   owning(owned, diary_of(["2026-09-30", "2026-10-30", "2026-11-29", "2026-12-29"], more: more))
-}
-
-fn start_with_two() -> BrowserTab {
-  tab = open_tab("/")
-  tab.type(connected_label, "2027-01-01")
-  tab.type(owned_label, "Two")
-  tab.click("Start the diary")
-  tab
 }
 
 // The booking date, the gap and the shelf.
@@ -62,7 +53,7 @@ test "the number owned starts as not said, and changing it alters no entry" {
 }
 
 test "a backup keeps the number that was given on the first screen" {
-  phone = restored_from(backup_from(start_with_two()))
+  phone = restored_from(backup_from(started_with("2027-01-01", owned: :two)))
   phone.click("Settings")
   expect phone.value(owned_label) == "two"
 }
@@ -81,9 +72,7 @@ test "a diary or a backup from before the number was asked for has it as not sai
 
 test "with one cylinder, the first screen offers no spare, and drops one that was ticked" {
   tab = open_tab("/")
-  tab.type(connected_label, "2027-01-01")
-  tab.click("We have a full spare")
-  tab.type("When did the spare arrive?", each("", "2027-01-05"))
+  fill_first_screen(tab, "2027-01-01", spare: each("", "2027-01-05"))
   tab.type(owned_label, "One")
   expect not tab.screen().contains("spare")
   tab.click("Start the diary")
@@ -237,7 +226,7 @@ test "with one, a delivery that's dated a day late is no spare, and can be corre
 }
 
 test "a new diary with two and no spare has an empty that's never measured" {
-  tab = start_with_two()
+  tab = started_with("2027-01-01", owned: :two)
   expect answers(tab) == "Fri 22 Jan | no gap | Empty, Connected"
   tab.click("Usage")
   expect text_of(tab, "tbody .badge") == "Still in use"

@@ -1,13 +1,12 @@
 // Forms on a small touch screen, where a message could lie over them. Today is 8 January 2027.
-import clock { FakeClock }
 import json
 import test_tabs { BrowserTab, css, open_blank_tab, open_tab, wait }
 import ./rules/diary { Diary }
 import ./rules/fixtures { diary_of }
 import ./rules/settings { Settings }
-import ./visits { text_of }
+import ./visits { choose_backup, clock_on, fill_first_screen, save_elsewhere, text_of }
 
-with Clock = FakeClock { ms: 1_799_398_800_000 }
+with Clock = clock_on("2027-01-08")
 with test_tabs
 
 fn open_on_a_phone(width: Int, height: Int) -> BrowserTab {
@@ -16,7 +15,7 @@ fn open_on_a_phone(width: Int, height: Int) -> BrowserTab {
   tab.add_touch_screen()
   tab.resize(width, height)
   tab.visit("/")
-  tab.store(:unsent, "gas-diary", json.fill(`{"diary": ?}`, book))
+  save_elsewhere(tab, book)
   tab
 }
 
@@ -56,11 +55,6 @@ type Meeting =
   | backup_refused
   | backup_refused_at_first
 
-fn choose_file(tab: BrowserTab, text: Str) {
-  tab.add_file("backup.json", "application/json", text.bytes)
-  tab.type(css("input[type=file]"), "backup.json")
-}
-
 // Returns the message, if it's an answer to something that was done beside the form.
 fn Meeting.bring_about(self, tab: BrowserTab) -> Text? {
   (today, settings) = (css("nav a", text: "Today"), css("nav a", text: "Settings"))
@@ -79,7 +73,7 @@ fn Meeting.bring_about(self, tab: BrowserTab) -> Text? {
     }
     :backup_restored => {
       tap(tab, [settings, "Restore a backup"])
-      choose_file(tab, json.encode(diary_of(["2027-01-01"])))
+      choose_backup(tab, json.encode(diary_of(["2027-01-01"])))
       tap(tab, ["Replace"])
       return "Your diary is restored."
     }
@@ -87,7 +81,7 @@ fn Meeting.bring_about(self, tab: BrowserTab) -> Text? {
       tap(tab, [settings])
       if self is :backup_refused_at_first { tap(tab, ["Erase the diary", "Erase"]) }
       tap(tab, ["Restore a backup"])
-      choose_file(tab, "[1]")
+      choose_backup(tab, "[1]")
       return refusal
     }
   }
@@ -129,14 +123,16 @@ test "every way out of the first screen opens Today at its top, from its foot an
   tab = open_tab(address)
   tab.resize(390, 800)
   has_missed_a_save = each(false, true)
-  if has_missed_a_save {
-    tab.store(:unsent, "gas-diary", json.fill(`{"diary": ?}`, book), is_heard: false)
-  }
+  if has_missed_a_save { save_elsewhere(tab, book, is_heard: false) }
 
-  tab.type("When did you connect the cylinder you're using?", "2027-01-01")
+  fill_first_screen(tab, "2027-01-01")
   tab.scroll_by(css("form h2"), 0, 2000)
   expect tab.bounding_box(css(".welcome")).y < 0
   tab.click(way)
-  if way == "Restore a backup" { choose_file(tab, json.encode(book_owning_one)) }
+  if way == "Restore a backup" { choose_backup(tab, json.encode(book_owning_one)) }
   expect tab.is_visible(css(".flame-card")) and tab.bounding_box(css(".shell")).y == 0
+  for card in [".flame-card", ".booking-card"] {
+    headline = tab.bounding_box(css("{card} .headline"))
+    expect headline.y >= 0 and headline.y + headline.height <= 800
+  }
 }

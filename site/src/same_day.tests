@@ -1,28 +1,21 @@
 // Bookings and deliveries on one day, which mean different things in different orders. Today is
 // Friday 8 January 2027.
-import clock { FakeClock }
 import test_tabs { BrowserTab, css }
 import ./rules/diary { Diary }
 import ./rules/fixtures { diary_of }
 import ./rules/logbook { Event }
 import ./rules/settings { Settings }
-import ./visits { backup_from, open_with, restored_from, text_of }
+import ./visits { backup_from, clock_on, log, open_with, restored_from, text_of }
 
-with Clock = FakeClock { ms: 1_799_398_800_000 }
+with Clock = clock_on("2027-01-08")
 with test_tabs
+
+const today = "2027-01-08"
 
 fn booked_on_1_january(more: List<(Event, Str)> = [], waiting_days: Int = 21) -> Diary {
   changeovers = ["2026-09-12", "2026-10-12", "2026-11-11", "2026-12-11"]
   book = diary_of(changeovers, more: more + [(:booked, "2027-01-01")])
   Diary { ..book, settings: Settings { waiting_days } }
-}
-
-fn log(tab: BrowserTab, buttons: [Str], date: Str = "2027-01-08") {
-  for button in buttons {
-    tab.click(button)
-    tab.type("Date", date)
-    tab.click("Save")
-  }
 }
 
 // The booking date or the due date, and how long the dealer has taken.
@@ -42,14 +35,14 @@ fn expect_to_last(tab: BrowserTab, expected: Str) {
 
 test "a second booking that's delivered the same day is the one that's answered" {
   tab = open_with(booked_on_1_january())
-  log(tab, ["Booked", "Delivered", "Changed over"])
+  for button in ["Booked", "Delivered", "Changed over"] { log(tab, button, today) }
   expect text_of(tab, ".shelf b") == "Connected | No spare"
   expect_to_last(tab, "Book the next refill | Fri 29 Jan | 8 Jan 0 days")
 }
 
 test "one that's logged after the delivery orders the next refill" {
   tab = open_with(booked_on_1_january(waiting_days: 0))
-  log(tab, ["Delivered", "Booked"])
+  for button in ["Delivered", "Booked"] { log(tab, button, today) }
   expect_to_last(tab, "Your refill is due | 15 Jan | 1 Jan 7 days")
 }
 
@@ -66,8 +59,8 @@ test "entries whose dates are corrected to one day keep the order in which they 
   )
 
   is_first_misdated = each(true, false)
-  log(tab, [first], date: if is_first_misdated { "2027-01-07" } else { "2027-01-08" })
-  log(tab, [second], date: if is_first_misdated { "2027-01-08" } else { "2027-01-07" })
+  log(tab, first, if is_first_misdated { "2027-01-07" } else { today })
+  log(tab, second, if is_first_misdated { today } else { "2027-01-07" })
   tab.click("Diary")
   tab.click(css(".entry", showing: "Thu 7 Jan"))
   tab.type("Date", "2027-01-08")
@@ -77,7 +70,7 @@ test "entries whose dates are corrected to one day keep the order in which they 
 
 test "a booking's form says which refill it's for, and without it the delivery answers the older one" {
   tab = open_with(booked_on_1_january(), "/?screen=diary")
-  log(tab, ["Booked", "Delivered"])
+  for button in ["Booked", "Delivered"] { log(tab, button, today) }
   tab.click(css(".entry:first-of-type"))
   expect tab.has_text(css(".hint"), "the booking for the cylinder that came the same day")
   tab.click("Delete")

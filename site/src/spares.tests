@@ -1,25 +1,11 @@
 // The spare that a family gives on the first screen, as its diary is corrected and filled in. Today
 // is Friday 8 January 2027.
-import clock { FakeClock }
-import test_tabs { BrowserTab, css, open_tab }
+import test_tabs { BrowserTab, css }
 import ./rules/settings { Owned }
-import ./visits { backup_from, restored_from, text_of }
+import ./visits { backup_from, clock_on, log, restored_from, started_with, text_of }
 
-with Clock = FakeClock { ms: 1_799_398_800_000 }
+with Clock = clock_on("2027-01-08")
 with test_tabs
-
-fn start(connected: Str, spare: Str?, owned: Owned = :not_said) -> BrowserTab {
-  tab = open_tab("/")
-  tab.type("When did you connect the cylinder you're using?", connected)
-  tab.type("How many cylinders do you own?", owned.label)
-  if spare is some(arrived) {
-    tab.click("We have a full spare")
-    tab.type("When did the spare arrive?", arrived)
-  }
-
-  tab.click("Start the diary")
-  tab
-}
 
 // Leaves the form open, with the new date in it.
 fn redate(tab: BrowserTab, entry: Str, date: Str) {
@@ -36,19 +22,19 @@ fn saved(tab: BrowserTab) -> Text {
 }
 
 test "moving the first screen's date earlier adds no spare" {
-  tab = start("2026-12-20", "2026-12-20")
+  tab = started_with("2026-12-20", spare: "2026-12-20")
   redate(tab, "Changed over", "2026-12-18")
   expect saved(tab) == "Tue 2 Feb | Connected | Full"
 }
 
 test "with two owned, it leaves no delivery without an empty" {
-  tab = start("2026-12-20", "2026-12-20", owned: :two)
+  tab = started_with("2026-12-20", spare: "2026-12-20", owned: :two)
   redate(tab, "Changed over", "2026-12-18")
   expect saved(tab).ends_with("Connected | Full") and tab.count(css(".unexchanged")) == 0
 }
 
 test "moving it later loses none, even on another phone" {
-  first = start("2026-12-18", "2026-12-20")
+  first = started_with("2026-12-18", spare: "2026-12-20")
   tab = if each(false, true) { restored_from(backup_from(first)) } else { first }
   redate(tab, "Changed over", "2026-12-22")
   expect saved(tab) == "Sat 6 Feb | Connected | Full"
@@ -57,13 +43,13 @@ test "moving it later loses none, even on another phone" {
 }
 
 test "nor does correcting the day that the spare came" {
-  tab = start("2026-12-22", "2026-12-25")
+  tab = started_with("2026-12-22", spare: "2026-12-25")
   redate(tab, "Delivered", "2026-12-20")
   expect saved(tab) == "Sat 6 Feb | Connected | Full"
 }
 
 test "an earlier changeover leaves the spare, and the next one uses it" {
-  tab = start("2026-12-20", "2026-11-10", owned: each(Owned.not_said, Owned.two))
+  tab = started_with("2026-12-20", spare: "2026-11-10", owned: each(Owned.not_said, Owned.two))
   tab.click("Changed over")
   tab.type("Date", each("2026-11-15", "2026-11-05"))
   expect saved(tab).ends_with("Connected | Full")
@@ -71,14 +57,8 @@ test "an earlier changeover leaves the spare, and the next one uses it" {
   expect not saved(tab).contains("Full")
 }
 
-fn log(tab: BrowserTab, button: Str, date: Str) {
-  tab.click(button)
-  tab.type("Date", date)
-  tab.click("Save")
-}
-
 test "the date can't be moved to before its own cylinder came, which would make that a spare" {
-  tab = start("2026-12-20", none)
+  tab = started_with("2026-12-20")
   log(tab, "Delivered", "2026-12-20")
   redate(tab, "Changed over", "2026-12-18")
   tab.click("Save")
@@ -92,7 +72,7 @@ test "the date can't be moved to before its own cylinder came, which would make 
 }
 
 test "moving it past a delivery that was logged afterwards leaves the spares that were given" {
-  tab = start("2026-12-18", none)
+  tab = started_with("2026-12-18")
   log(tab, "Delivered", "2026-12-20")
   redate(tab, "Changed over", "2026-12-22")
   expect text_of(tab, ".hint").starts_with("This leaves you with no spare today")
@@ -100,7 +80,7 @@ test "moving it past a delivery that was logged afterwards leaves the spares tha
 }
 
 test "a changeover that's deleted and typed in again says that it takes the spare" {
-  tab = start("2026-12-20", "2026-11-10")
+  tab = started_with("2026-12-20", spare: "2026-11-10")
   redate(tab, "Changed over", "2026-12-20")
   tab.click("Delete")
   tab.click("Changed over")

@@ -2,14 +2,9 @@ import json
 import test_tabs { BrowserTab, css, open_tab, wait }
 import ./rules/fixtures { entry, spell }
 import ./rules/logbook { Entry }
-import ./visits { household, open_with }
+import ./visits { choose_backup, fill_first_screen, household, open_with, save_elsewhere }
 
 with test_tabs
-
-// A tab that's frozen, or that Back returns to, doesn't hear what other tabs have saved.
-fn save_unheard(tab: BrowserTab, book: Diary) {
-  tab.store(:unsent, "gas-diary", json.encode(Saved { diary: book }), is_heard: false)
-}
 
 fn saved_by(tab: BrowserTab) -> Diary? {
   json.try_decode<Saved>(try tab.stored(:unsent, "gas-diary"))?.diary
@@ -22,13 +17,13 @@ fn booked_today() -> Diary {
 }
 
 fn start_a_diary(tab: BrowserTab) {
-  tab.type("When did you connect the cylinder you're using?", "2027-02-19")
+  fill_first_screen(tab, "2027-02-19")
   tab.click("Start the diary")
 }
 
 test "a first screen that was left open doesn't start over the diary that's there by now" {
   tab = open_tab("/")
-  save_unheard(tab, household(10))
+  save_elsewhere(tab, household(10), is_heard: false)
   start_a_diary(tab)
   expect saved_by(tab) == household(10)
   expect tab.is_visible("Another tab has started a diary here, so that one is kept.")
@@ -53,10 +48,7 @@ fn Errand.prepare(self) -> BrowserTab {
 fn Errand.finish(self, tab: BrowserTab) {
   match self {
     :start => start_a_diary(tab)
-    :restore => {
-      tab.add_file("old.json", "application/json", json.encode(household(20)).bytes)
-      tab.type(css("input[type=file]"), "old.json")
-    }
+    :restore => choose_backup(tab, json.encode(household(20)))
     :log => for label in ["Booked", "Save"] { tab.click(label) }
     :plan => for label in ["Guests", "Save"] { tab.click(label) }
     :delete => for target in [css(".entry:first-of-type"), "Delete"] { tab.click(target) }
@@ -73,7 +65,7 @@ test "whatever is done in a tab that missed a save, nothing from that save is lo
   errand = each(Errand.all)
   tab = errand.prepare()
   newest = household(7, plans: [spell(:away, 3, 4)])
-  save_unheard(tab, newest)
+  save_elsewhere(tab, newest, is_heard: false)
   errand.finish(tab)
 
   kept = if errand is :download {
@@ -91,7 +83,7 @@ test "a tab that missed a save shows it as soon as it's looked at" {
   address = each("/", "/?screen=diary", "/?screen=usage", "/?screen=settings")
   tab = open_with(household(10), address)
   tab.hide()
-  save_unheard(tab, household(7, chosen: Settings { waiting_days: 30 }))
+  save_elsewhere(tab, household(7, chosen: Settings { waiting_days: 30 }), is_heard: false)
   tab.show()
   expect tab.screen() == open_tab(address).screen()
 }

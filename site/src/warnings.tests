@@ -1,13 +1,12 @@
 // The warnings, on diaries that were worked through by hand. Today is 8 January 2027.
-import clock { FakeClock }
 import test_tabs { BrowserTab, css }
 import ./rules/diary { Diary }
 import ./rules/fixtures { diary_of, on }
 import ./rules/logbook { Entry, Event, Logbook }
 import ./rules/settings { Settings, WaitingFrom }
-import ./visits { open_with, text_of }
+import ./visits { clock_on, open_with, text_of }
 
-with Clock = FakeClock { ms: 1_799_398_800_000 }
+with Clock = clock_on("2027-01-08")
 with test_tabs
 
 const every_30_days: [Str] = ["2026-09-12", "2026-10-12", "2026-11-11", "2026-12-11"]

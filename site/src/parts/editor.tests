@@ -1,14 +1,8 @@
-import test_tabs { BrowserTab, css, open_tab, role, wait }
+import test_tabs { css, open_tab, role, wait }
 import ../rules/logbook { Event }
-import ../visits { household, open_with, text_of }
+import ../visits { household, log, open_with, text_of }
 
 with test_tabs
-
-fn log(tab: BrowserTab, button: Str, date: Str) {
-  tab.click(button)
-  tab.type("Date", date)
-  tab.click("Save")
-}
 
 test "a refill is booked, delivered and connected" {
   tab = open_with(household(30))

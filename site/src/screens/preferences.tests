@@ -2,12 +2,11 @@ import json
 import test_tabs { css, open_tab }
 import ../rules/fixtures { day, log_of, spell }
 import ../rules/logbook { Entry, Event }
-import ../visits { household, open_with, text_of }
+import ../visits { choose_backup, household, open_with, restored_from, text_of }
 
 with test_tabs
 
 const address = "/?screen=settings"
-const file_field = "input[type=file]"
 
 test "a new waiting period moves the booking date, and is kept" {
   tab = open_with(household(10), address)
@@ -55,9 +54,7 @@ test "a backup moves the diary to another phone" {
   file = tab.downloads()[0]
   expect file.name == "gas-diary-2027-03-01.json"
 
-  phone = open_tab("/", browser: "phone")
-  phone.add_file(file.name, "application/json", file.body)
-  phone.type(css(file_field), file.name)
+  phone = restored_from(file.text())
   expect text_of(phone, ".flame-card .headline") == "21 Mar – 24 Mar"
 }
 
@@ -71,8 +68,7 @@ test "a backup of twenty years comes back whole" {
   }
 
   tab = open_tab("/")
-  tab.add_file("long.json", "application/json", json.encode(book).bytes)
-  tab.type(css(file_field), "long.json")
+  choose_backup(tab, json.encode(book))
   tab.reload()
   tab.click("Settings")
   tab.click("Download a backup")
@@ -81,8 +77,7 @@ test "a backup of twenty years comes back whole" {
 
 test "a backup replaces a diary only after a yes" {
   tab = open_with(household(10), address)
-  tab.add_file("old.json", "application/json", json.encode(household(20)).bytes)
-  tab.type(css(file_field), "old.json")
+  choose_backup(tab, json.encode(household(20)))
   answer = each("Replace", "Cancel")
   tab.click(answer)
   tab.click("Today")
@@ -94,8 +89,7 @@ test "a backup replaces a diary only after a yes" {
 
 test "a file that isn't a backup changes nothing" {
   tab = open_with(household(10), address)
-  tab.add_file("other.json", "application/json", each("", `{}`, "[1]").bytes)
-  tab.type(css(file_field), "other.json")
+  choose_backup(tab, each("", `{}`, "[1]"))
   expect tab.is_visible("That file isn't a Gas Diary backup, so nothing was changed.")
   tab.click("Today")
   expect tab.has_text(css(".flame-card"), "10 days ago")
@@ -121,8 +115,7 @@ test "a saved diary that can't be read is reported" {
 test "a backup's changeover that's still to come doesn't finish the cylinder in use" {
   log = log_of([-100, -70, -40, -10, 5].map(offset => (:changed, offset)))
   tab = open_tab("/")
-  tab.add_file("ahead.json", "application/json", json.encode(Diary { ..household(0), log }).bytes)
-  tab.type(css(file_field), "ahead.json")
+  choose_backup(tab, json.encode(Diary { ..household(0), log }))
   expect text_of(tab, ".headline") == "19 Mar – 22 Mar | Sat 13 Mar"
   expect text_of(tab, ".future-entries")
     == "1 entry is dated after today, so the forecast leaves it out. Check this device's date, or correct the diary."
