@@ -118,7 +118,7 @@ test "an entry that was logged further east waits for its day" {
 
 test "nothing that a person does at random breaks the page" {
   set_time_limit(120s)
-  tab = open_with(example.household(day(0)), each("/", "/?screen=diary"))
+  tab = open_with(example.diary_on(day(0)), each("/", "/?screen=diary"))
   tab.run_random_steps(50)
 }
 
@@ -149,7 +149,7 @@ test "Restore a backup doesn't send the form that it's in" {
 // Those of a test don't stop, so this comes back seconds after midnight, between two of them.
 test "a tab that's picked up on another day shows just what a new one would" {
   address = each("/", "/?screen=diary", "/?screen=usage", "/?screen=settings")
-  tab = open_with(example.household(day(0)), address)
+  tab = open_with(example.diary_on(day(0)), address)
   wait(each(20s, 40s))
   tab.reload()
   tab.hide()

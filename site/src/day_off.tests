@@ -3,7 +3,7 @@
 import json
 import test_tabs { BrowserTab, css, open_tab }
 import ./rules/diary { Diary }
-import ./rules/fixtures { diary_of }
+import ./rules/fixtures { diary_of, until_16_december }
 import ./rules/logbook { Event }
 import ./rules/settings { DayOff, Owned, Settings }
 import ./visits {
@@ -16,13 +16,12 @@ with test_tabs
 const day_off_label = "Which day of the week is the dealer shut?"
 
 // Its gas could end on 23 January, and the dealer is allowed 4 days.
-fn family(
+fn forty_day_diary(
   chosen: Settings = Settings {},
   more: List<(Event, Str)> = [],
   trips: List<(Str, Str)> = [],
 ) -> Diary {
-  changeovers = ["2026-08-18", "2026-09-27", "2026-11-06", "2026-12-16"]
-  Diary { ..diary_of(changeovers, more: more, trips: trips), settings: chosen }
+  Diary { ..diary_of(until_16_december, more: more, trips: trips), settings: chosen }
 }
 
 fn advice(tab: BrowserTab) -> Text {
@@ -46,14 +45,15 @@ test "the first screen doesn't ask for the day off, and it starts as none" {
 
 test "any day off is saved, and alters nothing else in the diary" {
   day_off = each(DayOff.all)
-  tab = open_with(family(chosen: Settings { day_off: :tuesday }))
+  tab = open_with(forty_day_diary(chosen: Settings { day_off: :tuesday }))
   change_setting(tab, day_off_label, day_off.label)
   tab.reload()
-  expect json.try_decode<Diary>(backup_from(tab)) == family(chosen: Settings { day_off })
+  expect json.try_decode<Diary>(backup_from(tab)) == forty_day_diary(chosen: Settings { day_off })
 }
 
 test "a backup keeps the day off" {
-  phone = restored_from(backup_from(open_with(family(chosen: Settings { day_off: :sunday }))))
+  phone =
+    restored_from(backup_from(open_with(forty_day_diary(chosen: Settings { day_off: :sunday }))))
   expect text_of(phone, ".booking-card .headline") == "Sat 16 Jan"
   phone.click("Settings")
   expect phone.value(day_off_label) == "sunday"
@@ -72,7 +72,7 @@ test "a diary or a backup from before the day off was asked for has none" {
 }
 
 test "a date on the day off moves to the day before, and any other stays" {
-  tab = open_with(family())
+  tab = open_with(forty_day_diary())
   expect advice(tab) == "Sun 17 Jan | That's in 9 days. {in_good_time}"
   as_it_was = text_of(tab, "main")
 
@@ -84,7 +84,7 @@ test "a date on the day off moves to the day before, and any other stays" {
 }
 
 test "the timeline, the calendar and the reminder follow the date that has moved" {
-  tab = open_with(family(chosen: Settings { day_off: :sunday }))
+  tab = open_with(forty_day_diary(chosen: Settings { day_off: :sunday }))
   expect text_of(tab, ".sort-booking p, .sort-refill p") == "Book 16 Jan | Refill comes 20 Jan"
   tab.click("Add to calendar")
   expect tab.downloads()[0].text().contains("DTSTART;VALUE=DATE:20270116")
@@ -93,28 +93,28 @@ test "the timeline, the calendar and the reminder follow the date that has moved
 }
 
 test "the day before can be today" {
-  tab = open_with(family(chosen: Settings { margin_days: 10 }))
+  tab = open_with(forty_day_diary(chosen: Settings { margin_days: 10 }))
   expect advice(tab) == "Sat 9 Jan | That's tomorrow. {in_good_time}"
   change_setting(tab, day_off_label, "Saturday")
   expect advice(tab) == "Today | {moved_off("Saturdays")} {in_good_time}"
 }
 
 test "a date that's early for a trip speaks of both the trip and the day off" {
-  tab = open_with(family(trips: [("2027-01-22", "2027-01-25")]))
+  tab = open_with(forty_day_diary(trips: [("2027-01-22", "2027-01-25")]))
   expect advice(tab) == "Sun 17 Jan | That's in 9 days. {before_the_trip}"
   change_setting(tab, day_off_label, "Sunday")
   expect advice(tab) == "Sat 16 Jan | That's in 8 days. {moved_off("Sundays")} {before_the_trip}"
 }
 
 test "if the family is still away on the day before, it's before the trip" {
-  tab = open_with(family(trips: [("2027-01-17", "2027-01-19")]))
+  tab = open_with(forty_day_diary(trips: [("2027-01-17", "2027-01-19")]))
   expect advice(tab) == "Wed 20 Jan | That's in 12 days. {in_good_time}"
   change_setting(tab, day_off_label, "Wednesday")
   expect advice(tab) == "Tue 12 Jan | That's in 4 days. {moved_off("Wednesdays")} {before_the_trip}"
 }
 
 test "an empty is exchanged today, or tomorrow if the dealer is shut today" {
-  tab = open_with(family(chosen: Settings { owned: :two, day_off: :sunday }))
+  tab = open_with(forty_day_diary(chosen: Settings { owned: :two, day_off: :sunday }))
   expect advice(tab) == "Today | You have an empty to hand over, so there's no need to wait."
   change_setting(tab, day_off_label, "Friday")
   expect advice(tab)
@@ -122,7 +122,7 @@ test "an empty is exchanged today, or tomorrow if the dealer is shut today" {
 }
 
 test "the date never moves into the waiting period, and the longer gap is shown" {
-  tab = open_with(family(chosen: Settings { waiting_days: 35 }))
+  tab = open_with(forty_day_diary(chosen: Settings { waiting_days: 35 }))
   expect text_of(tab, ".booking-card .headline, .gap-warning strong")
     == "Wed 20 Jan | You could be without gas for 1 day (23 Jan)."
   change_setting(tab, day_off_label, "Wednesday")
@@ -133,7 +133,7 @@ test "the date never moves into the waiting period, and the longer gap is shown"
 }
 
 test "nor does it move to before the next empty" {
-  tab = open_with(family(chosen: Settings { owned: :one }))
+  tab = open_with(forty_day_diary(chosen: Settings { owned: :one }))
   why = "Any sooner, and the refill could come before you have an empty. {or_sooner}"
   expect advice(tab) == "Mon 25 Jan | That's in 17 days. {why}"
   change_setting(tab, day_off_label, "Monday")
@@ -159,13 +159,13 @@ test "nor if every sooner day is in the waiting period, or the day off" {
     (39, DayOff.sunday, "Mon 25 Jan", false),
   )
 
-  tab = open_with(family(chosen: Settings { owned: :one, waiting_days, day_off }))
+  tab = open_with(forty_day_diary(chosen: Settings { owned: :one, waiting_days, day_off }))
   expect text_of(tab, ".booking-card .headline") == date
   expect advice(tab).contains(or_sooner) == is_told
 }
 
 test "a booking on the day off is accepted, and its refill may be due on one" {
-  tab = open_with(family(chosen: Settings { day_off: :thursday }))
+  tab = open_with(forty_day_diary(chosen: Settings { day_off: :thursday }))
   tab.click("Booked")
   tab.type("Date", "2027-01-07")
   tab.click("Save")
@@ -175,7 +175,9 @@ test "a booking on the day off is accepted, and its refill may be due on one" {
 }
 
 test "a delivery on the day off is accepted, and counted as any other" {
-  tab = open_with(family(chosen: Settings { day_off: :thursday }, more: [(:booked, "2027-01-01")]))
+  tab = open_with(forty_day_diary(chosen: Settings { day_off: :thursday }, more: [
+    (:booked, "2027-01-01"),
+  ]))
   tab.click("Delivered")
   tab.type("Date", "2027-01-07")
   tab.click("Save")

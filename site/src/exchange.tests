@@ -3,7 +3,7 @@
 import json
 import test_tabs { BrowserTab, css, open_tab }
 import ./rules/diary { Diary }
-import ./rules/fixtures { diary_of, on }
+import ./rules/fixtures { diary_of, on, until_16_december, until_29_december }
 import ./rules/logbook { Entry, Event }
 import ./rules/settings { Owned, Settings }
 import ./visits {
@@ -19,12 +19,11 @@ fn owning(owned: Owned, book: Diary) -> Diary {
 }
 
 // Its flame should die from 26 to 29 January, and most likely on the 28th.
-fn monthly(owned: Owned, more: List<(Event, Str)> = []) -> Diary {
-  owning(owned, diary_of(["2026-09-30", "2026-10-30", "2026-11-29", "2026-12-29"], more: more))
+fn changed_on_29_december(owned: Owned, more: List<(Event, Str)> = []) -> Diary {
+  owning(owned, diary_of(until_29_december, more: more))
 }
 
-// The booking date, the gap and the shelf.
-fn answers(tab: BrowserTab) -> Text {
+fn date_gap_and_shelf(tab: BrowserTab) -> Text {
   gap = text_of(tab, ".gap-warning strong").replace("You could be without gas for ", "")
   shelf = tab.texts(css(".shelf b")).join(", ")
   "{text_of(tab, ".booking-card .headline")} | {if gap.is_empty() { "no gap" } else { gap }} | {shelf}"
@@ -44,7 +43,9 @@ const refills: List<(Event, Str)> = [
 test "the number owned starts as not said, and changing it alters no entry" {
   expect open_tab("/").value(owned_label) == "not_said"
 
-  book = monthly(:not_said, more: [(:delivered, "2027-01-02"), (:delivered, "2027-01-06")])
+  book = changed_on_29_december(:not_said, more: [
+    (:delivered, "2027-01-02"), (:delivered, "2027-01-06"),
+  ])
   tab = open_with(book)
   owned = each(Owned.one, Owned.two)
   change_setting(tab, owned_label, owned.label)
@@ -82,7 +83,7 @@ test "with one cylinder, the first screen offers no spare, and drops one that wa
 }
 
 test "a delivery with no empty is accepted after a warning, and named until a later changeover" {
-  tab = open_with(monthly(:two, more: [(:delivered, "2027-01-02")]))
+  tab = open_with(changed_on_29_december(:two, more: [(:delivered, "2027-01-02")]))
   expect tab.count(css(".unexchanged")) == 0
   tab.click("Delivered")
   tab.type("Date", "2027-01-06")
@@ -100,11 +101,11 @@ test "a delivery with no empty is accepted after a warning, and named until a la
 }
 
 test "the same diary gives each number owned its own date, gap and shelf" {
-  tab = open_with(monthly(:not_said, more: refills))
-  expect answers(tab) == "Tue 19 Jan | no gap | Connected, No spare"
+  tab = open_with(changed_on_29_december(:not_said, more: refills))
+  expect date_gap_and_shelf(tab) == "Tue 19 Jan | no gap | Connected, No spare"
 
   change_setting(tab, owned_label, "One")
-  expect answers(tab) == "Tue 26 Jan | 5 days (26 Jan – 30 Jan). | Connected"
+  expect date_gap_and_shelf(tab) == "Tue 26 Jan | 5 days (26 Jan – 30 Jan). | Connected"
   expect reason(tab)
     == "That's in 18 days. Any sooner, and the refill could come before you have an empty. {or_sooner}"
   expect tab.is_visible(
@@ -113,12 +114,12 @@ test "the same diary gives each number owned its own date, gap and shelf" {
   expect tab.count(css(".unexchanged")) == 0
 
   change_setting(tab, owned_label, "Two")
-  expect answers(tab) == "Tue 19 Jan | no gap | Empty, Connected"
+  expect date_gap_and_shelf(tab) == "Tue 19 Jan | no gap | Empty, Connected"
   expect reason(tab) == "That's in 11 days. It's the first day that the waiting period allows."
 }
 
 test "the timeline, the calendar and the reminder follow the new date" {
-  tab = open_with(monthly(:one, more: refills))
+  tab = open_with(changed_on_29_december(:one, more: refills))
   expect text_of(tab, ".sort-booking p, .sort-refill p, .sort-gap p")
     == "Book 26 Jan | Refill comes 29 Jan – 31 Jan | Maybe no gas 26 Jan – 30 Jan"
   tab.click("Add to calendar")
@@ -131,55 +132,56 @@ test "the timeline, the calendar and the reminder follow the new date" {
 
 test "so does the gap of a missed refill" {
   trip = diary_of([], trips: [("2027-01-30", "2027-02-02")]).spells
-  tab = open_with(Diary { ..monthly(:one, more: refills), spells: trip })
-  expect answers(tab) == "Tue 26 Jan | 4 days (26 Jan – 30 Jan). | Connected"
+  tab = open_with(Diary { ..changed_on_29_december(:one, more: refills), spells: trip })
+  expect date_gap_and_shelf(tab) == "Tue 26 Jan | 4 days (26 Jan – 30 Jan). | Connected"
   expect tab.has_text(css(".missed-refill"), "9 days (26 Jan – 7 Feb)")
 }
 
 test "with one, a flame-out leaves an empty, and only the waiting period to keep" {
-  tab = open_with(monthly(:one, more: refills + [(:ran_out, "2027-01-07")]))
-  expect answers(tab) == "Tue 19 Jan | 16 days (8 Jan – 23 Jan). | Empty"
+  tab = open_with(changed_on_29_december(:one, more: refills + [(:ran_out, "2027-01-07")]))
+  expect date_gap_and_shelf(tab) == "Tue 19 Jan | 16 days (8 Jan – 23 Jan). | Empty"
   expect reason(tab) == "That's in 11 days. It's the first day that the waiting period allows."
 }
 
 test "with one that's nearly gone, the refill is booked today" {
   book = diary_of(["2026-09-10", "2026-10-10", "2026-11-09", "2026-12-09"])
   tab = open_with(owning(:one, book))
-  expect answers(tab) == "Today | 4 days (8 Jan – 11 Jan). | Connected"
+  expect date_gap_and_shelf(tab) == "Today | 4 days (8 Jan – 11 Jan). | Connected"
   expect reason(tab) == "You should have an empty by the time that it comes, so don't put it off."
 }
 
 test "with two, an empty is exchanged at once, or after a trip" {
-  changeovers = ["2026-08-18", "2026-09-27", "2026-11-06", "2026-12-16"]
-  tab = open_with(diary_of(changeovers))
+  tab = open_with(diary_of(until_16_december))
   expect text_of(tab, ".booking-card .headline") == "Sun 17 Jan"
 
   change_setting(tab, owned_label, "Two")
-  expect answers(tab) == "Today | no gap | Empty, Connected"
+  expect date_gap_and_shelf(tab) == "Today | no gap | Empty, Connected"
   expect reason(tab) == "You have an empty to hand over, so there's no need to wait."
 
-  away = open_with(owning(:two, diary_of(changeovers, trips: [("2027-01-10", "2027-01-14")])))
-  expect answers(away) == "Fri 15 Jan | no gap | Empty, Connected"
+  away = open_with(owning(:two, diary_of(until_16_december, trips: [("2027-01-10", "2027-01-14")])))
+  expect date_gap_and_shelf(away) == "Fri 15 Jan | no gap | Empty, Connected"
   expect reason(away)
     == "That's in 7 days. It's after your trip, so that somebody is home for the refill."
 }
 
 test "with two and a spare, the booking waits for the changeover" {
-  tab = open_with(monthly(:two, more: [(:delivered, "2027-01-02")]))
-  expect answers(tab) == "Thu 28 Jan | no gap | Connected, Full"
+  tab = open_with(changed_on_29_december(:two, more: [(:delivered, "2027-01-02")]))
+  expect date_gap_and_shelf(tab) == "Thu 28 Jan | no gap | Connected, Full"
   expect reason(tab)
     == "That's in 20 days. You have no empty to hand over yet. Book only once you've changed over. {or_sooner}"
 
   change_setting(tab, "Waiting period in days", "60")
-  expect answers(tab) == "Wed 3 Mar | 11 days (24 Feb – 6 Mar). | Connected, Full"
+  expect date_gap_and_shelf(tab) == "Wed 3 Mar | 11 days (24 Feb – 6 Mar). | Connected, Full"
   expect reason(tab).contains("waiting period allows. Book only once you've changed over.")
 }
 
 test "a delivery with no empty moves neither the shelf nor the date, until the number is unsaid" {
-  tab = open_with(monthly(:two, more: [(:delivered, "2027-01-02"), (:delivered, "2027-01-06")]))
-  expect answers(tab) == "Thu 28 Jan | no gap | Connected, Full"
+  tab = open_with(changed_on_29_december(:two, more: [
+    (:delivered, "2027-01-02"), (:delivered, "2027-01-06"),
+  ]))
+  expect date_gap_and_shelf(tab) == "Thu 28 Jan | no gap | Connected, Full"
   change_setting(tab, owned_label, "Not said")
-  expect answers(tab) == "Fri 19 Mar | no gap | Connected, Full, Full"
+  expect date_gap_and_shelf(tab) == "Fri 19 Mar | no gap | Connected, Full, Full"
   expect tab.count(css(".unexchanged")) == 0
 }
 
@@ -191,7 +193,7 @@ test "with two and a flame that may die any day, it's tomorrow until the changeo
   expect text_of(tab, ".headline") == "Any day now | Sat 9 Jan"
   tab.click("Changed over")
   tab.click("Save")
-  expect answers(tab) == "Today | no gap | Empty, Connected"
+  expect date_gap_and_shelf(tab) == "Today | no gap | Empty, Connected"
 }
 
 test "with nothing connected, the next empty is a whole cylinder away" {
@@ -205,13 +207,13 @@ test "with nothing connected, the next empty is a whole cylinder away" {
   )
 
   tab = open_with(owning(owned, book))
-  expect answers(tab) == expected
+  expect date_gap_and_shelf(tab) == expected
   expect tab.has_text(css(".reasons"), "an empty on 7 Feb, if you connect a full one today.")
 }
 
 test "with one, a delivery that's dated a day late is no spare, and can be corrected" {
-  tab = open_with(monthly(:one, more: [(:delivered, "2026-12-30")]))
-  expect answers(tab) == "Thu 28 Jan | 6 days (26 Jan – 31 Jan). | Connected"
+  tab = open_with(changed_on_29_december(:one, more: [(:delivered, "2026-12-30")]))
+  expect date_gap_and_shelf(tab) == "Thu 28 Jan | 6 days (26 Jan – 31 Jan). | Connected"
   expect tab.has_text(css(".reasons"), "With no spare")
   expect tab.has_text(css(".unexchanged"), "the delivery on 30 Dec")
 
@@ -221,27 +223,27 @@ test "with one, a delivery that's dated a day late is no spare, and can be corre
   expect not tab.screen().contains("There was no empty")
   tab.click("Save")
   tab.click(css("nav a", text: "Today"))
-  expect answers(tab) == "Thu 28 Jan | 6 days (26 Jan – 31 Jan). | Connected"
+  expect date_gap_and_shelf(tab) == "Thu 28 Jan | 6 days (26 Jan – 31 Jan). | Connected"
   expect tab.count(css(".unexchanged")) == 0
 }
 
 test "a new diary with two and no spare has an empty that's never measured" {
   tab = started_with("2027-01-01", owned: :two)
-  expect answers(tab) == "Fri 22 Jan | no gap | Empty, Connected"
+  expect date_gap_and_shelf(tab) == "Fri 22 Jan | no gap | Empty, Connected"
   tab.click("Usage")
   expect text_of(tab, "tbody .badge") == "Still in use"
 }
 
 test "Settings says what the days to spare can't do, once the number is said" {
   owned = each(Owned.all)
-  tab = open_with(monthly(owned), "/?screen=settings")
+  tab = open_with(changed_on_29_december(owned), "/?screen=settings")
   expect tab.screen().contains("can't bring a booking before the first day")
     == (owned is not :not_said)
 }
 
 test "a refill that's due before there's an empty is warned of, with both dates" {
-  tab = open_with(monthly(:one, more: refills + [(:booked, "2027-01-08")]))
-  expect answers(tab) == "11 Jan – 13 Jan | no gap | Connected, On order"
+  tab = open_with(changed_on_29_december(:one, more: refills + [(:booked, "2027-01-08")]))
+  expect date_gap_and_shelf(tab) == "11 Jan – 13 Jan | no gap | Connected, On order"
   expect text_of(tab, ".too-soon strong, .too-soon p")
     == "You may have no empty to hand over. | The refill may come on 11 Jan, and you'll most "
       + "likely have no empty until 28 Jan. Ask the dealer to bring it later."

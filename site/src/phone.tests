@@ -2,7 +2,7 @@
 import json
 import test_tabs { BrowserTab, css, open_blank_tab, open_tab, wait }
 import ./rules/diary { Diary }
-import ./rules/fixtures { diary_of }
+import ./rules/fixtures { diary_of, until_11_december, until_16_december }
 import ./rules/settings { Settings }
 import ./visits { choose_backup, clock_on, fill_first_screen, save_elsewhere, text_of }
 
@@ -10,7 +10,7 @@ with Clock = clock_on("2027-01-08")
 with test_tabs
 
 fn open_on_a_phone(width: Int, height: Int) -> BrowserTab {
-  book = diary_of(["2026-09-12", "2026-10-12", "2026-11-11", "2026-12-11"])
+  book = diary_of(until_11_december)
   tab = open_blank_tab()
   tab.add_touch_screen()
   tab.resize(width, height)
@@ -117,7 +117,7 @@ test "every way out of the first screen opens Today at its top, from its foot an
   set_time_limit(120s)
   address = each("/", "/?screen=settings")
   way = each("Start the diary", "Look round an example", "Restore a backup")
-  book = diary_of(["2026-08-18", "2026-09-27", "2026-11-06", "2026-12-16"])
+  book = diary_of(until_16_december)
   book_owning_one = Diary { ..book, settings: Settings { owned: :one } }
 
   tab = open_tab(address)

@@ -2,7 +2,7 @@
 // Friday 8 January 2027.
 import test_tabs { BrowserTab, css }
 import ./rules/diary { Diary }
-import ./rules/fixtures { diary_of }
+import ./rules/fixtures { diary_of, until_11_december }
 import ./rules/logbook { Event }
 import ./rules/settings { Settings }
 import ./visits { backup_from, clock_on, log, open_with, restored_from, text_of }
@@ -13,13 +13,12 @@ with test_tabs
 const today = "2027-01-08"
 
 fn booked_on_1_january(more: List<(Event, Str)> = [], waiting_days: Int = 21) -> Diary {
-  changeovers = ["2026-09-12", "2026-10-12", "2026-11-11", "2026-12-11"]
-  book = diary_of(changeovers, more: more + [(:booked, "2027-01-01")])
+  book = diary_of(until_11_december, more: more + [(:booked, "2027-01-01")])
   Diary { ..book, settings: Settings { waiting_days } }
 }
 
 // The booking date or the due date, and how long the dealer has taken.
-fn answers(tab: BrowserTab) -> Text {
+fn refill_and_delays(tab: BrowserTab) -> Text {
   tab.click("Usage")
   delays = text_of(tab, ".deliveries li")
   tab.click(css("nav a", text: "Today"))
@@ -27,10 +26,10 @@ fn answers(tab: BrowserTab) -> Text {
 }
 
 fn expect_to_last(tab: BrowserTab, expected: Str) {
-  expect answers(tab) == expected
+  expect refill_and_delays(tab) == expected
   tab.reload()
-  expect answers(tab) == expected
-  expect answers(restored_from(backup_from(tab))) == expected
+  expect refill_and_delays(tab) == expected
+  expect refill_and_delays(restored_from(backup_from(tab))) == expected
 }
 
 test "a second booking that's delivered the same day is the one that's answered" {
@@ -65,7 +64,7 @@ test "entries whose dates are corrected to one day keep the order in which they 
   tab.click(css(".entry", showing: "Thu 7 Jan"))
   tab.type("Date", "2027-01-08")
   tab.click("Save")
-  expect answers(tab) == expected
+  expect refill_and_delays(tab) == expected
 }
 
 test "a booking's form says which refill it's for, and without it the delivery answers the older one" {

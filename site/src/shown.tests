@@ -218,10 +218,10 @@ fn expect_the_missed_refill_on_screen(book: Diary) {
 }
 
 test "any family that may miss its refill sees the most days that it could go without gas" (
-  family: Travellers,
+  travellers: Travellers,
 ) {
   set_time_limit(120s)
-  expect_the_missed_refill_on_screen(family.diary())
+  expect_the_missed_refill_on_screen(travellers.diary())
 }
 
 test "one day away can leave a gap after a booking that's in good time" {

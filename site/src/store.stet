@@ -78,7 +78,7 @@ pub fn replace_with(take next: Diary?) {
 
 pub fn open_example() {
   offer_undo.stop()
-  @trial = example.household(today.day)
+  @trial = example.diary_on(today.day)
   open_today()
 }
 

@@ -1,7 +1,7 @@
 // The warnings, on diaries that were worked through by hand. Today is 8 January 2027.
 import test_tabs { BrowserTab, css }
 import ./rules/diary { Diary }
-import ./rules/fixtures { diary_of, on }
+import ./rules/fixtures { diary_of, on, until_11_december, until_29_december }
 import ./rules/logbook { Entry, Event, Logbook }
 import ./rules/settings { Settings, WaitingFrom }
 import ./visits { clock_on, open_with, text_of }
@@ -9,15 +9,13 @@ import ./visits { clock_on, open_with, text_of }
 with Clock = clock_on("2027-01-08")
 with test_tabs
 
-const every_30_days: [Str] = ["2026-09-12", "2026-10-12", "2026-11-11", "2026-12-11"]
-
 test "a refill that's due during a trip shows the gap that missing it would cause" {
   trips: List<(Str, Str)> = each(
     [("2027-01-08", "2027-01-20")],
     [("2027-01-08", "2027-01-14"), ("2027-01-15", "2027-01-20")],
   )
 
-  tab = open_with(diary_of(every_30_days, more: [(:booked, "2027-01-07")], trips: trips))
+  tab = open_with(diary_of(until_11_december, more: [(:booked, "2027-01-07")], trips: trips))
   expect text_of(tab, ".booking-card .headline") == "11 Jan"
   expect tab.count(css(".gap-warning")) == 0
   expect text_of(tab, ".missed-refill strong")
@@ -28,9 +26,11 @@ test "a refill that's due during a trip shows the gap that missing it would caus
 
 test "with a spare to come home to, a missed refill leaves no gap" {
   tab = open_with(
-    diary_of(every_30_days, more: [(:delivered, "2026-12-15"), (:booked, "2027-01-07")], trips: [
-      ("2027-01-08", "2027-01-20"),
-    ])
+    diary_of(
+      until_11_december,
+      more: [(:delivered, "2026-12-15"), (:booked, "2027-01-07")],
+      trips: [("2027-01-08", "2027-01-20")],
+    )
   )
 
   expect tab.has_text(css(".reasons"), "ask a neighbour")
@@ -38,7 +38,7 @@ test "with a spare to come home to, a missed refill leaves no gap" {
 }
 
 test "a refill that's only advised can be missed too, and both gaps are shown" {
-  tab = open_with(diary_of(every_30_days, trips: [("2027-01-09", "2027-01-20")]))
+  tab = open_with(diary_of(until_11_december, trips: [("2027-01-09", "2027-01-20")]))
   expect text_of(tab, ".booking-card .headline") == "Today"
   expect text_of(tab, ".gap-warning strong")
     == "You could be without gas for 1 day (8 Jan – 11 Jan)."
@@ -47,7 +47,7 @@ test "a refill that's only advised can be missed too, and both gaps are shown" {
 }
 
 test "a family with no gas isn't told that its refill will be in time" {
-  tab = open_with(diary_of(every_30_days, more: [
+  tab = open_with(diary_of(until_11_december, more: [
     (:booked, "2026-10-08"), (:delivered, "2026-10-10"),
     (:booked, "2026-11-05"), (:delivered, "2026-11-10"),
     (:booked, "2026-12-07"), (:delivered, "2026-12-10"),
@@ -60,7 +60,7 @@ test "a family with no gas isn't told that its refill will be in time" {
 }
 
 test "nor is it told to go easy on the gas" {
-  tab = open_with(diary_of(every_30_days, more: [(:ran_out, "2027-01-05")]))
+  tab = open_with(diary_of(until_11_december, more: [(:ran_out, "2027-01-05")]))
   expect text_of(tab, ".gap-warning strong, .gap-warning p")
     == "You could be without gas for 4 days (8 Jan – 11 Jan). | "
       + "You have no gas until the refill comes. Even if things go as usual, expect 4 days "
@@ -165,10 +165,8 @@ test "cylinders that guests have shortened are still counted, and learned from" 
   expect tab.has_text(css(".figures"), "or 1.9 ordinary days")
 }
 
-const until_29_december: [Str] = ["2026-10-30", "2026-11-29", "2026-12-29"]
-
 test "the notice names an entry after today that the waiting period is counted from" {
-  tab = open_with(diary_of(until_29_december, more: [(:delivered, "2027-01-20")]))
+  tab = open_with(diary_of(until_29_december[1..], more: [(:delivered, "2027-01-20")]))
   expect text_of(tab, ".booking-card .headline") == "Wed 10 Feb"
   expect text_of(tab, ".gap-warning strong")
     == "You could be without gas for 20 days (25 Jan – 13 Feb)."
@@ -178,7 +176,7 @@ test "the notice names an entry after today that the waiting period is counted f
 }
 
 test "the notice says that a changeover after today is left out" {
-  tab = open_with(diary_of(until_29_december, more: [(:changed, "2027-01-20")]))
+  tab = open_with(diary_of(until_29_december[1..], more: [(:changed, "2027-01-20")]))
   expect text_of(tab, ".booking-card .headline") == "Tue 19 Jan"
   expect text_of(tab, ".future-entries")
     == "1 entry is dated after today, so the forecast leaves it out. "
@@ -188,9 +186,7 @@ test "the notice says that a changeover after today is left out" {
 test "with no waiting period, an entry after today doesn't hold the booking date back" {
   (event, waiting_from) =
     each((Event.delivered, WaitingFrom.delivery), (Event.booked, WaitingFrom.booking))
-  book = diary_of(["2026-09-30", "2026-10-30", "2026-11-29", "2026-12-29"], more: [
-    (event, "2027-02-20"),
-  ])
+  book = diary_of(until_29_december, more: [(event, "2027-02-20")])
   tab = open_with(Diary { ..book, settings: Settings { waiting_days: 0, waiting_from } })
   expect text_of(tab, ".booking-card .headline") == "Wed 20 Jan"
   expect tab.count(css(".gap-warning")) == 0

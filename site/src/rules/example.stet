@@ -27,7 +27,7 @@ const occasions: List<(SpellKind, Int, Int, Str)> = [
   (:away, 17, 19, "Weekend in Mysuru"),
 ]
 
-pub fn household(today: Day) -> Diary {
+pub fn diary_on(today: Day) -> Diary {
   var log = Logbook()
   for (event, offset) in events {
     log.add(Entry { day: Day.of(today + offset) else continue, event })

@@ -40,6 +40,12 @@ pub fn diary_of(
   Diary { settings: Settings {}, log, spells: plans }
 }
 
+// Changeovers for `diary_of`, each named by its last. They're for tests on 8 January 2027, when the
+// first is nearly out of gas. The first two are 30 days apart, and the third is 40.
+pub const until_11_december: [Str] = ["2026-09-12", "2026-10-12", "2026-11-11", "2026-12-11"]
+pub const until_29_december: [Str] = ["2026-09-30", "2026-10-30", "2026-11-29", "2026-12-29"]
+pub const until_16_december: [Str] = ["2026-08-18", "2026-09-27", "2026-11-06", "2026-12-16"]
+
 // Three cylinders have each lasted 30 days, so the range is 28.8 to 31.2. The fourth was connected
 // on day 0. The dealer has taken 2, 5 and 3 days.
 pub const history: List<(Event, Int)> = [

@@ -96,9 +96,9 @@ test "any diary has an outlook, even one that runs past today" (
 }
 
 // A kitchen whose gas is known exactly, and whose family does as the diary says.
-data Household { book: Diary, gas: Int, spares: Int = 0, refill_due: Int? = none }
+data TrueKitchen { book: Diary, gas: Int, spares: Int = 0, refill_due: Int? = none }
 
-fn Household.note(edit self, event: Event, today: Day) {
+fn TrueKitchen.note(edit self, event: Event, today: Day) {
   @book.apply(:entry(none, Entry { day: today, event }), today) catch _ { panic("it was refused") }
 }
 
@@ -118,7 +118,7 @@ test "a family that follows the advice never has a cold stove, and its habits ar
     spells: plans,
   }
 
-  var house = Household { book, gas: life * 100 }
+  var house = TrueKitchen { book, gas: life * 100 }
 
   for today in day(0)..day(330) {
     if outlook(house.book, today).step is :book(advice) and advice.book_on == today {
@@ -153,7 +153,7 @@ test "a family that follows the advice always has an empty for the dealer" {
   (owned, count) = each((Owned.one, 1), (Owned.two, 2))
   day_off = each(DayOff.all)
   book = Diary { settings: Settings { owned, day_off }, log: log_of([(:changed, 0)]), spells: [] }
-  var house = Household { book, gas: 35 }, deliveries = 0, cold_days = 0
+  var house = TrueKitchen { book, gas: 35 }, deliveries = 0, cold_days = 0
 
   for today in day(0)..day(330) {
     if house.refill_due == today {

@@ -45,9 +45,9 @@ test "whatever the order of the dates, the diary says just what the family said"
 
 type Offset = Int where -6 <= it <= 0
 
-data Family { connected: Offset, spare_arrived: Offset?, last_booked: Offset?, has_two: Bool }
+data FirstScreen { connected: Offset, spare_arrived: Offset?, last_booked: Offset?, has_two: Bool }
 
-fn Family.diary(self) -> Diary {
+fn FirstScreen.diary(self) -> Diary {
   first_diary(Answers {
     connected: day(@connected),
     spare_arrived: @spare_arrived.map(it => day(it)),
@@ -65,43 +65,41 @@ fn move_changeover(edit book: Diary, from: Offset, to: Offset) {
 }
 
 test "a date that's corrected leaves the kitchen that it would have, had it been typed at first" (
-  family: Family,
+  typed: FirstScreen,
   corrected: Offset,
 ) {
-  var book = family.diary()
-  move_changeover(edit book, family.connected, corrected)
-  expect kitchen_of(book) == kitchen_of(Family { ..family, connected: corrected }.diary())
+  var book = typed.diary()
+  move_changeover(edit book, typed.connected, corrected)
+  expect kitchen_of(book) == kitchen_of(FirstScreen { ..typed, connected: corrected }.diary())
 }
 
 test "earlier changeovers leave the spares that the family gave" (
-  family: Family,
+  typed: FirstScreen,
   earlier: List<Offset>,
 ) {
-  var book = family.diary()
-  for offset in earlier.filter(it => it < family.connected) {
-    book.log.add(entry(:changed, offset))
-  }
+  var book = typed.diary()
+  for offset in earlier.filter(it => it < typed.connected) { book.log.add(entry(:changed, offset)) }
 
-  (home, given) = (kitchen_of(book), kitchen_of(family.diary()))
+  (home, given) = (kitchen_of(book), kitchen_of(typed.diary()))
   expect home.full_count() == given.full_count() and home.unexchanged is none
 }
 
 // The family had no other spare when it answered, so a delivery that the new date passes was the
 // cylinder that it connected.
 test "whatever has been logged since, a correction adds no spare and uses up none but that" (
-  family: Family,
+  typed: FirstScreen,
   since: List<(Event, Offset)>,
   corrected: Offset,
 ) {
-  var book = family.diary(), passes_a_delivery = false
+  var book = typed.diary(), passes_a_delivery = false
   for (event, offset) in since {
     if book.log.add(entry(event, offset)) and event is :delivered {
-      if family.connected < offset <= corrected { passes_a_delivery = true }
+      if typed.connected < offset <= corrected { passes_a_delivery = true }
     }
   }
 
   before = kitchen_of(book).full_count()
-  move_changeover(edit book, family.connected, corrected) catch _ { return }
+  move_changeover(edit book, typed.connected, corrected) catch _ { return }
   after = kitchen_of(book).full_count()
   expect after == before or (after < before and passes_a_delivery)
 }
