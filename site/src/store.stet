@@ -17,22 +17,32 @@ Saved is Json
 live saved = storage.slot("gas-diary", Saved {}, area: :unsent, shows_notice: false)
 
 // While the example is open, changes go to it and nothing is saved.
-var trial: Diary? = none
-pub live is_example = @trial is not none
+var example_diary: Diary? = none
+pub live is_example = @example_diary is not none
 
 // There's none until the family has started one.
-pub live current: Diary? = if @is_example { @trial } else { @saved.value.diary }
+pub live current: Diary? = if @is_example { @example_diary } else { @saved.value.diary }
 pub live has_own_diary = @saved.value.diary is not none
 pub live is_unreadable = @saved.is_unreadable
 
 // The browser refused the latest save, so what's shown lasts only until the page is closed.
 pub live is_unsaved = @saved.has_failed and not @is_example
 
-pub const not_saved = "That change couldn't be saved."
+// What the family is told of something that it has just done.
+pub data Reply { text: Text, is_error: Bool }
 
-// Announces a save that has just been made, unless it failed.
+// It's the `news`, unless the save that has just been made failed.
+pub fn after_saving(news: Str) -> Reply {
+  if @is_unsaved {
+    return Reply { text: "That change couldn't be saved.", is_error: true }
+  }
+
+  Reply { text: news, is_error: false }
+}
+
 pub fn announce(news: Str) {
-  if @is_unsaved { toasts.show(not_saved, kind: :error) } else { toasts.show(news, kind: :success) }
+  reply = after_saving(news)
+  toasts.show(reply.text, kind: if reply.is_error { :error } else { :success })
 }
 
 // A tab that's frozen, or that Back returns to, doesn't hear what other tabs have saved.
@@ -78,43 +88,40 @@ pub fn replace_with(take next: Diary?) {
 
 pub fn open_example() {
   offer_undo.stop()
-  @trial = example.diary_on(today.day)
+  @example_diary = example.diary_on(today.day)
   open_today()
 }
 
 pub fn leave_example() {
   offer_undo.stop()
-  @trial = none
+  @example_diary = none
+}
+
+// Changes the example if that's open, and otherwise the newest saved diary. There's none if another
+// tab has erased it.
+fn change_current<R: Owned, E>(change: pure fn(edit Diary?) -> R fails E) -> R fails E {
+  if @is_example { change(edit @example_diary) } else { @saved.change(it => change(edit it.diary)) }
 }
 
 pub fn set_settings(chosen: Settings) {
-  if edit @trial is some(book) {
-    book.settings = chosen
-  } else {
-    @saved.change(it => if edit it.diary is some(book) { book.settings = chosen })
-  }
+  change_current(found => if edit found is some(book) { book.settings = chosen })
 }
 
 // Makes the change, or fails with a Refusal. It's announced with a button that undoes it.
 pub fn make(change: Change, announcement: Str) {
-  step = apply(change)
-  offer_undo(step, if @is_unsaved { not_saved } else { announcement })
-}
-
-fn apply(change: Change) -> Step {
   day = today.day
-  if edit @trial is some(book) { return book.apply(change, day) }
-  @saved.change(it => {
-    if edit it.diary is some(book) { return book.apply(change, day) }
-    fail Refusal.changed_since
+  step = change_current(found => {
+    edit book = found else fail Refusal.changed_since
+    book.apply(change, day)
   })
+
+  offer_undo(step, after_saving(announcement).text)
 }
 
 fn undo(step: Step) {
-  if edit @trial is some(book) { return book.undo(step) }
-  @saved.change(it => {
-    if edit it.diary is some(book) { return book.undo(step) }
-    fail Refusal.changed_since
+  change_current(found => {
+    edit book = found else fail Refusal.changed_since
+    book.undo(step)
   })
 }
 

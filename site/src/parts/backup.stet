@@ -5,9 +5,9 @@ import uploads
 import widgets/dialog
 import ../rules/days
 import ../rules/diary { Diary }
-import ../store
+import ../store { Reply }
 import ../today
-import ./reply { Reply, ReplyLine }
+import ./reply { ReplyLine }
 
 // A century of entries is well under this.
 const max_backup_bytes = 1_000_000
@@ -63,7 +63,7 @@ pub view RestoreButton() {
       on.answer={
         if value {
           store.replace_with(book)
-          @outcome = reply.after_saving(restored)
+          @outcome = store.after_saving(restored)
         }
         @offered = none
       }

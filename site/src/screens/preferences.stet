@@ -2,10 +2,10 @@
 import widgets/dialog
 import ../parts/backup { RestoreButton }
 import ../parts/fields { OwnedField, WaitingFields }
-import ../parts/reply { Reply, ReplyLine }
+import ../parts/reply { ReplyLine }
 import ../rules/diary { Diary }
 import ../rules/settings { CylinderSize, DayOff, Settings }
-import ../store
+import ../store { Reply }
 
 pub view Preferences(book: Diary) {
   var outcome: Reply? = none
@@ -26,7 +26,7 @@ view SettingsForm(saved: Settings, edit outcome: Reply?) {
 
   fn save() {
     store.set_settings(@chosen)
-    @outcome = reply.after_saving("Your settings are saved.")
+    @outcome = store.after_saving("Your settings are saved.")
   }
 
   <form class="panel stack" on.submit={save()} on.input={@outcome = none}>
