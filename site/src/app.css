@@ -9,6 +9,3 @@
   font-size: 0.9rem;
   background: color-mix(in srgb, var(--busy) 18%, var(--card));
 }
-
-.future-entries { max-width: none }
-.unsaved { max-width: none; margin: 0; border-radius: 0 }

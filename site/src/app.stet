@@ -4,9 +4,9 @@ import icons { Icon }
 import widgets/dialog
 import widgets/toasts
 import ./parts/editor { Editor }
+import ./parts/warnings { FutureEntries, Unsaved }
 import ./rules/diary { Diary }
 import ./rules/outlook
-import ./rules/waiting { WaitingPeriod }
 import ./screens/findings { Findings }
 import ./screens/home { Home }
 import ./screens/journal { Journal }
@@ -14,7 +14,6 @@ import ./screens/preferences { Preferences }
 import ./screens/welcome { Welcome }
 import ./store
 import ./today
-import ./words
 
 table Screen | label: Str {
   today      | "Today"
@@ -74,36 +73,9 @@ view OpenDiary(book: Diary, screen: Screen) {
   <Editor book={book}/>
 }
 
-view Unsaved() {
-  <p class="unsaved alert danger" role="alert">
-    "This browser couldn't save your latest changes, so closing the page will lose them."
-    if store.has_own_diary { " To keep them, download a backup from Settings." }
-  </p>
-}
-
 view ExampleNotice() {
   <aside class="example-notice">
     "This is an example family. Try anything, as nothing is saved."
     <button class="small" on.click={store.leave_example()}>"Start your own diary"</button>
   </aside>
-}
-
-view FutureEntries(book: Diary, waiting: WaitingPeriod?) {
-  count = book.log.entries.count(it => it.day > today.day)
-
-  if count == 0 { return }
-
-  chosen = book.settings
-
-  <p class="future-entries alert warning" role="status">
-    "{count.with_noun("entry is", "entries are")} dated after today"
-    if waiting?.from is some(from) and from.day > today.day {
-      ". The waiting period is counted from the {chosen.waiting_from.name} "
-      "on {words.date(from.day, today.day)}, but otherwise "
-    } else {
-      ", so "
-    }
-    "the forecast leaves {if count == 1 { "it" } else { "them" }} out. "
-    "Check this device's date, or correct the diary."
-  </p>
 }

@@ -1,11 +1,10 @@
-// When to book or when to expect the refill, why, and any days that may be left without gas.
+// When to book or when to expect the refill, and why.
 import icons { Icon }
 import ../rules/booking { Advice }
 import ../rules/days
 import ../rules/dealer
 import ../rules/diary { Diary }
 import ../rules/exchange { NextEmpty }
-import ../rules/gaps { Gap }
 import ../rules/outlook { Outlook }
 import ../rules/settings { DayOff, Settings }
 import ../rules/waiting { WaitingPeriod }
@@ -147,57 +146,4 @@ fn about_the_wait(waiting: WaitingPeriod, chosen: Settings) -> Text {
   from = words.date(waiting.from.day, today.day)
   if waiting.from.is_logged { return "{start} your {chosen.waiting_from.name} on {from}." }
   "{start} {from}. Log your last {chosen.waiting_from.name}, and it may be sooner."
-}
-
-const no_gas = "You have no gas until the refill comes."
-
-fn even_as_usual(likely: Gap) -> Text { "Even if things go as usual, expect {describe(likely)}." }
-
-pub view GapWarning(ahead: Outlook) {
-  worst = ahead.worst_gap else return
-  has_gas = ahead.kitchen.has_gas()
-
-  <div class="gap-warning callout tone-gap" role="status">
-    <Icon name={icons.triangle_alert}/>
-    <div>
-      <strong>"You could be without gas for {describe(worst)}."</strong>
-      <p>
-        if ahead.arrival.is_overdue {
-          "That's if the refill comes tomorrow, and the gap grows with each day that it doesn't."
-          if not has_gas { " {no_gas}" }
-        } else if not has_gas {
-          "{no_gas} "
-          if ahead.likely_gap is some(likely) { "{even_as_usual(likely)} " }
-          "Line up another way to cook."
-        } else if ahead.likely_gap is some(likely) {
-          "{even_as_usual(likely)} Go easy on the gas, and line up another way to cook."
-        } else {
-          "That's if the gas ends early and the dealer is slow. "
-          "If things go as usual, the refill will be in time."
-        }
-      </p>
-    </div>
-  </div>
-}
-
-pub view MissedRefillWarning(ahead: Outlook) {
-  miss = ahead.miss else return
-  gap = ahead.missed_gap else return
-
-  <div class="missed-refill callout tone-gap" role="status">
-    <Icon name={icons.luggage}/>
-    <div>
-      <strong>
-        "If nobody takes the refill in, you could be without gas for {describe(gap)}."
-      </strong>
-      <p>
-        "That's if the dealer comes again by {words.date(miss.arrives, today.day)}, "
-        "{words.day_count(ahead.delays.slowest)} after you're home on {words.date(miss.home_on, today.day)}."
-      </p>
-    </div>
-  </div>
-}
-
-fn describe(gap: Gap) -> Text {
-  "{words.day_count(gap.cold_days)} ({words.dates(gap.first, gap.last, today.day)})"
 }

@@ -1,7 +1,7 @@
 // What the diary has learned, and the cylinders and deliveries that it learned from.
 import ../parts/life_chart { LifeChart }
 import ../parts/life_table { LifeTable }
-import ../parts/odd_cylinder { OddCylinder }
+import ../parts/warnings { OddCylinder }
 import ../rules/dealer
 import ../rules/diary { Diary }
 import ../rules/history

@@ -1,13 +1,11 @@
 // The screen that answers the two questions: when will the gas run out, and when should we book?
-import ../parts/booking_card { BookingCard, GapWarning, MissedRefillWarning }
+import ../parts/booking_card { BookingCard }
 import ../parts/flame_card { FlameCard }
 import ../parts/log_buttons { LogButtons }
-import ../parts/no_empty { TooSoonWarning, UnexchangedNotice }
-import ../parts/odd_cylinder { OddCylinder }
 import ../parts/shelf { Shelf }
 import ../parts/timeline { Timeline }
+import ../parts/warnings { TodaysWarnings }
 import ../rules/diary { Diary }
-import ../rules/history
 import ../rules/outlook { Outlook }
 import ../today
 
@@ -17,14 +15,7 @@ pub view Home(book: Diary, ahead: Outlook) {
     <FlameCard ahead={ahead} size={book.settings.size}/>
     <BookingCard book={book} ahead={ahead}/>
   </div>
-  <GapWarning ahead={ahead}/>
-  <MissedRefillWarning ahead={ahead}/>
-  <TooSoonWarning ahead={ahead}/>
-  <UnexchangedNotice ahead={ahead}/>
-  if history.lives(book, ahead, today.day).last_where(life => life.until is not none)
-      is some(last) {
-    <OddCylinder life={last} typical={ahead.usage.capacity.typical} is_latest={true}/>
-  }
+  <TodaysWarnings book={book} ahead={ahead}/>
   <LogButtons day={today.day}/>
   <div class="pictures">
     <Timeline book={book} ahead={ahead}/>

@@ -1,10 +1,10 @@
 // The warnings, on diaries that were worked through by hand. Today is 8 January 2027.
 import test_tabs { BrowserTab, css }
-import ./rules/diary { Diary }
-import ./rules/fixtures { diary_of, on, until_11_december, until_29_december }
-import ./rules/logbook { Entry, Event, Logbook }
-import ./rules/settings { Settings, WaitingFrom }
-import ./visits { clock_on, open_with, text_of }
+import ../rules/diary { Diary }
+import ../rules/fixtures { diary_of, on, until_11_december, until_29_december }
+import ../rules/logbook { Entry, Event, Logbook }
+import ../rules/settings { Settings, WaitingFrom }
+import ../visits { clock_on, open_with, text_of }
 
 with Clock = clock_on("2027-01-08")
 with test_tabs
