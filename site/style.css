@@ -20,10 +20,6 @@
 
 body { background: var(--paper) }
 
-/* A toast would lie over a form's fields and buttons, and take their taps. So what has to be said
-   while there's a form goes in the form, or in a ReplyLine. */
-:root:has(form) .toasts { display: none }
-
 /* A dark panel, against which a blue flame shows. */
 .stove {
   color: #fff;

@@ -33,10 +33,14 @@ fn Screen.icon(self) -> icons.Drawing {
 
 // The screen is in the query string, so that Back works on a host that only serves files.
 view App(screen: Screen = :today) at "/" {
+  // A toast would lie over a form's fields and buttons, and take their taps. So what has to be said
+  // while there's a form goes in the form, or in a ReplyLine. A new form has to be listed here.
+  live has_form = store.current is none or screen is :settings or editor.is_open
+
   if store.is_unsaved { <Unsaved/> }
   if store.current is some(book) { <OpenDiary book={book} screen={screen}/> } else { <Welcome/> }
   <dialog.ConfirmDialog/>
-  <toasts.ToastList/>
+  <toasts.ToastList hidden={@has_form}/>
 }
 
 view NotFound(error: CallError) at else {

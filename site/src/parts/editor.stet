@@ -17,6 +17,7 @@ type Draft = entry(Entry, is_saved: Bool) | spell(Spell, is_saved: Bool)
 
 var draft: Draft? = none
 var problem: Text? = none
+pub live is_open = @draft is not none
 
 fn show(next: Draft?) { (@draft, @problem) = (next, none) }
 
