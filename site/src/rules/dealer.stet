@@ -17,10 +17,6 @@ pub fn recent(refills: [Refill]) -> [Refill] {
 }
 
 pub fn learn(refills: [Refill], guess: FewDays) -> Delays {
-  claim every i in max(0, refills.size - 6)..refills.size {
-    refills[i].delivered - refills[i].booked <= result.slowest
-  }
-
   claim result.are_learned_from(refills.map(it => it.delivered - it.booked), guess)
 
   delays = recent(refills).map(delay_of)

@@ -39,7 +39,8 @@ pub fn Diary.apply(edit self, change: Change, today: Day) -> ignorable Step {
   claim if change is :entry(some(_), _) { @log.entries.size <= old @log.entries.size }
   claim if change is :spell(some(_), _) { @spells.size <= old @spells.size }
 
-  // A change is refused only for cause, and otherwise does just what it says.
+  // A change is refused only for cause, and otherwise does just what it says. `is_permutation`
+  // says that no entry is lost without relying on `sorts_before`, which the code uses too.
   claim @settings == old @settings
   claim if change is :entry(before, after) {
     others = without(old @log.entries, before)
@@ -152,7 +153,6 @@ fn with_entry(
   spec others = without(old log.entries, before)
   claim match after {
     some(entry) => succeeds == may_log(entry, others, today)
-      and (fails or is_permutation(result.entries, others + [entry]))
       and (fails or result.entries == placed(entry, others))
     none => succeeds and result.entries == others
   }

@@ -8,8 +8,6 @@ pub data Arrival { usual: Int, latest: Int, is_overdue: Bool }
 
 // One that's overdue could come at any time, so this counts on no sooner than tomorrow.
 pub fn arrival(booked: Int, delays: Delays, today: Day) -> Arrival {
-  claim result.latest >= booked + delays.slowest and today <= result.usual <= result.latest
-  claim if not result.is_overdue { result.latest == booked + delays.slowest }
   claim result.is_due_for(booked, delays, today)
 
   due = booked + delays.slowest

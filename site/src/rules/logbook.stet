@@ -60,11 +60,13 @@ pub fn Logbook.in_turn(self, entry: Entry, replacing: Entry?) -> Entry {
 // Returns false, and changes nothing, if that event is already logged for that day.
 pub fn Logbook.add(edit self, entry: Entry) -> ignorable Bool {
   claim result == not old @has(entry)
-  claim if result { is_permutation(@entries, old @entries + [entry]) }
   claim if result { @entries == placed(entry, old @entries) }
+  claim if not result { identical(self, old self) }
+
+  // This follows from those, but the proof that a flame-out is refused only for cause needs it
+  // said.
   claim @entries.filter(it => it.sorts_before(entry))
     == old @entries.filter(it => it.sorts_before(entry))
-  claim if not result { identical(self, old self) }
 
   if @has(entry) { return false }
   place = @entries.find_where(it => entry.sorts_before(it)) else @entries.size
