@@ -1,10 +1,12 @@
 // What must never happen to a family, in its own terms. These stand beside the claims of `outlook`,
-// so that a rule that's wrong in both the code and reading.stet is still noticed.
+// so that a rule that's wrong in both the code and reading.stet is still noticed. Each says its
+// piece in its `require` and `claim` lines. What follows those is only its proof.
 import time
 import ./days { Day }
+import ./dealer { Delays }
 import ./diary { Diary }
 import ./forecast { burned, burned_on }
-import ./gaps { days_home }
+import ./gaps { Miss, days_home, is_the_miss }
 import ./logbook { Entry, Logbook }
 import ./outlook { ordered_on, outlook }
 import ./reading {
@@ -15,6 +17,8 @@ import ./settings { Owned, Settings }
 import ./shut_day { falls_on }
 import ./spells { BusyCost, Spell, cooking_on }
 import ./stock
+
+part proofs/harms
 
 // A button that's pressed twice can't use up a cylinder, and the entries are never out of order.
 pub proof fn nothing_is_logged_twice(log: Logbook) {
@@ -55,43 +59,6 @@ spec fn given_at(entries: [Entry]) -> Int {
   if is_the_start and given_spare(entries) is not none { 1 } else { 0 }
 }
 
-proof fn spares_are_a_surplus(entries: [Entry]) {
-  claim any from in 0..=entries.size {
-    spares(entries, :not_said) == given_at(entries[..from]) + surplus(entries[from..])
-  }
-
-  if spares(entries, :not_said) > 0 {
-    earlier = entries[..entries.size - 1]
-    spares_are_a_surplus(earlier)
-    with_no_limit_all_are_exchanged(earlier)
-  }
-}
-
-proof fn with_no_limit_all_are_exchanged(entries: [Entry]) {
-  claim unexchanged(entries, :not_said) is none
-
-  if entries.size > 0 { with_no_limit_all_are_exchanged(entries[..entries.size - 1]) }
-}
-
-proof fn a_limit_adds_no_spare(entries: [Entry], owned: Owned) {
-  require every later in 0..entries.size {
-    every earlier in 0..later { entries[earlier].sorts_before(entries[later]) }
-  }
-
-  claim spares(entries, owned) <= spares(entries, :not_said)
-
-  // While a changeover could still find a delivery its empty, there's that one to spare.
-  claim if unexchanged(entries, owned) is some(day) {
-    entries.last() is some(last)
-      and day <= last.day
-      and (day < last.day
-        or last.event is :changed | :booked
-        or spares(entries, owned) < spares(entries, :not_said))
-  }
-
-  if entries.size > 0 { a_limit_adds_no_spare(entries[..entries.size - 1], owned) }
-}
-
 // Nor is the first screen's spare lost, whatever the dates are corrected to and whatever is filled
 // in before them, until there's a later changeover.
 pub proof fn the_given_spare_stays(book: Diary, today: Day) {
@@ -105,26 +72,6 @@ pub proof fn the_given_spare_stays(book: Diary, today: Day) {
 
   a_spare_is_given(so_far)
   nothing_takes_the_given_spare(so_far, book.settings.owned)
-}
-
-proof fn a_spare_is_given(entries: [Entry]) {
-  claim (given_spare(entries) is not none)
-    == any entry in entries { entry.event is :delivered and entry.given is some(:spare) }
-
-  if entries.size > 0 { a_spare_is_given(entries[..entries.size - 1]) }
-}
-
-proof fn nothing_takes_the_given_spare(entries: [Entry], owned: Owned) {
-  claim if owned is not :one
-      and given_spare(entries) is not none
-      and changeovers(entries).last() is some(last)
-      and last.given is some(:cylinder_in_use) {
-    spares(entries, owned) >= 1
-  }
-
-  if entries.size > 0 {
-    nothing_takes_the_given_spare(entries[..entries.size - 1], owned)
-  }
 }
 
 // A family that has said how many cylinders it owns finds just that many on the shelf, whatever it
@@ -160,32 +107,6 @@ pub proof fn nobody_waits_for_a_refill_that_came(
   a_delivery_closes_it(so_far, book.settings.owned, booking, delivery)
 }
 
-proof fn a_delivery_closes_it(entries: [Entry], owned: Owned, booking: Entry, delivery: Entry) {
-  require every later in 0..entries.size {
-    every earlier in 0..later { entries[earlier].sorts_before(entries[later]) }
-  }
-
-  require booking.event is :booked and delivery.event is :delivered
-
-  claim if entries.has(delivery) {
-    last_delivery_entry(entries) is some(last)
-      and entries.has(last)
-      and (last == delivery or delivery.day < last.day)
-  }
-
-  claim if entries.has(delivery) and open_booking(entries, owned) is some(day) {
-    delivery.day <= day
-      and (any entry in entries { entry.event is :booked and entry.day == day })
-      and not (entries.has(booking)
-        and booking.day == day == delivery.day
-        and (booking.turn else 0) < (delivery.turn else 0))
-  }
-
-  if entries.size > 0 {
-    a_delivery_closes_it(entries[..entries.size - 1], owned, booking, delivery)
-  }
-}
-
 // A family with no empty isn't sent to hand back gas. If its cylinder holds the usual amount, that
 // can't last through the day that the advised refill `comes`, whether the dealer is as quick as on
 // any of the last six deliveries or, with none timed, comes the same day.
@@ -214,17 +135,6 @@ pub proof fn no_refill_comes_before_an_empty(book: Diary, today: Day, delay: Int
     prove burned(book.spells, ahead.usage.busy_cost, today, today) == 0
     gas_stays_gone(book.spells, ahead.usage.busy_cost, today, empty.day, comes)
   }
-}
-
-proof fn gas_stays_gone(plans: [Spell], cost: BusyCost, since: Int, ends: Int, later: Int) {
-  claim if since <= ends <= later {
-    burned(plans, cost, since, ends) + burned_on(plans, cost, ends)
-      <= burned(plans, cost, since, later) + burned_on(plans, cost, later)
-  }
-
-  decreases max(0, later - ends)
-
-  if ends < later { gas_stays_gone(plans, cost, since, ends, later - 1) }
 }
 
 // A family is never sent to ring a dealer who's shut, going by the calendar on its wall.
@@ -268,7 +178,13 @@ pub proof fn a_day_off_changes_no_other_advice(book: Diary, never_shut: Diary, t
       prove ahead.arrival == otherwise.arrival
       prove ahead.worst_gap == otherwise.worst_gap
       prove ahead.likely_gap == otherwise.likely_gap
-      prove ahead.miss == otherwise.miss
+      prove ahead.miss == otherwise.miss by {
+        first = max(today, ordered_on(ahead.step))
+        only_one_miss(
+          ahead.miss, otherwise.miss, first, ahead.arrival.latest, ahead.delays, book.spells,
+        )
+      }
+
       prove ahead.missed_gap == otherwise.missed_gap
       prove ahead == otherwise
     }
@@ -288,25 +204,6 @@ pub proof fn changeovers_alone_keep_the_wait(book: Diary, today: Day) {
   }
 
   each_changeover_brings_one(book.log.entries.filter(it => it.day <= today), book.settings.owned)
-}
-
-proof fn each_changeover_brings_one(entries: [Entry], owned: Owned) {
-  require every entry in entries { entry.event is :changed | :ran_out }
-  require every later in 0..entries.size {
-    every earlier in 0..later { entries[earlier].day <= entries[later].day }
-  }
-
-  claim spares(entries, owned) == 0 and open_booking(entries, owned) is none
-  claim last_booking(entries, owned) == last_delivery(entries, owned)
-  claim every entry in entries {
-    if entry.event is :changed {
-      last_delivery(entries, owned) is some(last) and entry.day <= last.day
-    }
-  }
-
-  if entries.size > 0 {
-    each_changeover_brings_one(entries[..entries.size - 1], owned)
-  }
 }
 
 // The stove never goes cold without a warning, so long as no cylinder holds less than the low end
@@ -370,31 +267,6 @@ pub proof fn no_cold_homecoming_is_a_surprise(
       more_days_count_more(book.spells, ahead.all_gas.earliest, ahead.arrival.latest, miss.arrives)
     }
   }
-}
-
-proof fn more_days_count_more(plans: [Spell], since: Int, sooner: Int, until: Int) {
-  claim if sooner <= until {
-    days_home(plans, since, sooner) <= days_home(plans, since, until)
-  }
-
-  claim every day in max(since, sooner)..until {
-    cooking_on(plans, day) is :away
-      or days_home(plans, since, sooner) < days_home(plans, since, until)
-  }
-
-  decreases max(0, until - sooner)
-
-  if sooner < until { more_days_count_more(plans, since, sooner, until - 1) }
-}
-
-proof fn more_days_burn_more(plans: [Spell], cost: BusyCost, since: Int, until: Int) {
-  claim every day in since..until {
-    burned(plans, cost, since, day + 1) <= burned(plans, cost, since, until)
-  }
-
-  decreases max(0, until - since)
-
-  if since < until { more_days_burn_more(plans, cost, since, until - 1) }
 }
 
 // Whether the cylinders in the house, at `holds` each, are too little to cook through `day`.
