@@ -150,7 +150,4 @@ proof fn only_one_miss(
   require is_the_miss(one, first, last, delays, plans)
   require is_the_miss(other, first, last, delays, plans)
   claim one == other
-
-  if one is some(a) { prove cooking_on(plans, a.away_on) is :away }
-  if other is some(b) { prove cooking_on(plans, b.away_on) is :away }
 }

@@ -143,6 +143,4 @@ proof fn no_delivery_yet_on(day: Day, earlier: [Entry], owned: Owned) {
 proof fn the_rest_are_full(kitchen: Kitchen) {
   spec used = kitchen.empty_count + if kitchen.connected_since() is none { 0 } else { 1 }
   claim kitchen.full_count() == kitchen.cylinders.size - used
-
-  prove kitchen.cylinders == kitchen.cylinders[..used] + kitchen.cylinders[used..]
 }
