@@ -1,10 +1,11 @@
 import test_tabs { css, open_blank_tab, open_tab, wait }
+import ./rules/days
 import ./rules/example
 import ./rules/fixtures { day, log_of, spell }
 import ./rules/logbook { Event }
 import ./rules/settings { Settings }
 import ./rules/spells { Spell }
-import ./visits { fill_first_screen, open_with, started_with, text_of }
+import ./visits { change_setting, fill_first_screen, open_with, started_with, text_of }
 
 with test_tabs
 
@@ -17,6 +18,24 @@ test "a family starts a diary, and gets a forecast from its guess" {
   expect tab.texts(css(".flame-card .headline")) == ["21 Mar – 10 Apr"]
   expect tab.texts(css(".flame-card .detail")) == ["Most likely Wed 31 Mar, in 30 days."]
   expect tab.texts(css(".flame-card dd")) == ["75% · 10.7 kg", "10 days ago", "your guess"]
+}
+
+// These are a Monday, a Sunday, the last day of a year and a leap day.
+test "README.md's example works as it's shown, on any day" {
+  days_later = each(0, 6, 305, 365)
+  tab = open_blank_tab()
+  wait(24h * days_later)
+  tab.visit("/")
+  fill_first_screen(tab, "{days.to_date(day(days_later))}")
+  tab.type("About how many days does one last?", "40")
+  tab.click("Start the diary")
+  expect text_of(tab, ".flame-card .detail").ends_with("in 40 days.")
+  expect text_of(tab, ".booking-card .detail").starts_with("That's in 24 days.")
+  expect tab.count(css(".gap-warning")) == 0
+
+  change_setting(tab, "Waiting period in days", "30")
+  expect text_of(tab, ".booking-card .detail").starts_with("That's in 30 days.")
+  expect text_of(tab, ".gap-warning strong").starts_with("You could be without gas for 4 days")
 }
 
 test "a diary isn't started without a date, or with one that's still to come" {
