@@ -56,6 +56,13 @@ test "a changeover isn't said to lack the cylinder that came for it the same day
     .starts_with("No full cylinder")
 }
 
+test "a changeover that Save would refuse isn't said to change the spares" {
+  events: List<(Event, Int)> = [(:changed, -30), (:delivered, -2)]
+  corrected = entry(:changed, -30)
+  expect hint(:changed, events, replacing: corrected).starts_with("This leaves you with no spare")
+  expect hint(:changed, events, replacing: Entry { ..corrected, note: "since rubbed out" }) == ""
+}
+
 type Offset = Int where -6 <= it <= 0
 
 test "any delivery that adds a spare is one that was on order, or says how many that makes" (
