@@ -34,8 +34,8 @@ example" on the first screen.
   with nothing connected, or replaces something that has changed since you saw it. "The first screen's
   spare" has the only other cause.
 - **Undo** takes back the latest change, unless the entries, guests, festivals or trips have changed since.
-  It's offered for ten seconds. No message floats over a form, so Undo is hidden while one is open, and
-  Settings and the first screen answer beneath their buttons.
+  It's offered for ten seconds. No message floats over a form, so Undo is hidden for as long as one is open,
+  and Settings and the first screen answer beneath their buttons.
 - **One day's entries** are read in the order ran out, delivered, changed over, booked. The cylinder that a
   changeover takes off can still be the empty for that day's delivery.
 - **A delivery answers the booking of its own day,** with a delay of 0 days, if that booking was logged first
@@ -52,8 +52,8 @@ example" on the first screen.
 - **Every cylinder is exactly one of full, connected or empty.** A delivery adds a full one. A changeover
   empties the connected one and connects a full one, and a flame-out only empties it.
 - **A changeover with no full cylinder** means that one came unlogged. That closes any open booking without
-  timing it, even if you really used a spare that the diary didn't know of. A first screen with no spare is
-  read in the same way.
+  timing it, even if you really used a spare that the diary didn't know of. If the first screen gave no spare,
+  its changeover closes an earlier booking in the same way.
 - **The form warns you** if a delivery that wasn't on order adds a spare, or if a changeover that's corrected
   or filled in changes their number. Even so, a forgotten changeover, or a delivery that's dated after its
   changeover, can leave a spare that isn't there, and put the booking off by a whole cylinder. Today may not
@@ -126,10 +126,10 @@ clear if nobody is away from then until the slowest delivery.
   spare, which start at two. If that's before the first day, the date is the first day.
 - **The date** is the latest clear day between the two, or else the last day. If you've said how many you own,
   it's the earliest clear day, or else the first day.
-- **A date on the dealer's day off** moves, and Today says so. Within those two days, it goes to the latest
-  earlier day that's open and clear, or else to the earliest later one. Failing that, it goes to the day
-  before, unless that's before the first day, and then to the day after, even if that leaves a gap. The day
-  off starts as none. Delays and the waiting period don't skip it, so either can end on it.
+- **A date on the dealer's day off** moves, and Today says so. Between the first day and the last, it goes to
+  the latest earlier day that's open and clear, or else to the earliest later one. Failing that, it goes to
+  the day before if the first day allows, or else to the day after, even if that leaves a gap. There's no day
+  off until you give one in Settings. Delays and the waiting period don't skip it, so either can end on it.
 - **Today says that you can book sooner** should the flame die sooner, if you have no empty and there's an
   earlier day, from today on, that the waiting period and the day off allow.
 
@@ -161,11 +161,12 @@ The proofs hold for any diary on any day. They cover what's worked out, and not 
 say, and they don't rule out a crash. They go by the diary, which may not match your kitchen. They also take
 the estimates as given, so a cold day can come unwarned if a cylinder holds less than the range, a busy day
 costs more than was learned, or the dealer is slower than was allowed for. Likewise, a refill can find no
-empty if the gas lasts longer than is likeliest, or the dealer is quicker than ever.
+empty if the gas lasts longer than is likeliest, or the dealer is quicker than on its last six deliveries.
 
 These are proved:
 
 - A change or an Undo does just what it says, or is refused for one of the causes above and alters nothing.
+  The entries stay in order, and each new one counts as logged after all the others.
 - The cylinders, the spares, the refill on order and the dealer's delays follow from the entries as the rules
   say, and the shelf has the right numbers of full and connected ones.
 - Each finished cylinder is measured once, with its days counted rightly, and the usage is learned from
@@ -175,8 +176,8 @@ These are proved:
   about the refill all follow their rules.
 - Separately from those rules, no spare is imagined, the first screen's isn't lost, and the shelf has as many
   as you own. Nobody waits for a refill that has come, rings a dealer who's shut, or is advised a refill that
-  would come before the next empty. A day off changes no advice but a date that falls on it, and no cold day
-  before the next refill comes unwarned.
+  would come before the next empty. A day off changes no advice but a date that falls on it, and once a
+  delivery has been timed, you're warned of every cold day until the next refill.
 
 That correcting the first screen's changeover keeps the spares is checked on every correction. A saved diary
 or a backup is checked whenever it's read.

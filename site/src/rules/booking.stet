@@ -39,7 +39,7 @@ pub type Reason =
   | after_a_trip           // It's later, for the same reason.
   | waiting_period         // The waiting period ends too late to leave the days to spare.
   | running_late           // The last day that left them has passed.
-  | booking_opens          // The empty would allow an earlier day, but the waiting period doesn't.
+  | booking_opens          // It's the first day that the waiting period allows.
   | has_an_empty           // It's today, as there's an empty in hand.
   | empty_in_time          // It's today, as there should be one by the time that the refill comes.
   | awaits_an_empty        // Any sooner, and there may be no empty.
